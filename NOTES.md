@@ -1,0 +1,14 @@
+# Notes
+
+## Open questions about the spec
+- **What is a part's limit?** The spec gives an "allowed imbalance" and no formula. Every part has the same limit here: the total weight divided by the number of parts and rounded up, times 1 + imbalance, rounded down. Rounding up first lets 10 equal nodes go into 3 parts with no imbalance. There is no lower limit.
+- **What if no balanced split is found?** There may be none, and deciding that is bin packing. The call doesn't fail. It returns the split with the least weight over the limits that it found, and doesn't mark it balanced.
+- **Does an edge of weight 0 make two nodes neighbors?** Here it does. It costs nothing to cut, but each side still hears from the other, since a missing neighbor does more harm than a spare one.
+
+## Rules that must always hold
+1. Every node lands in exactly one of the parts that I asked for.
+2. A node that I pinned is in the part that I pinned it to.
+3. A result is marked balanced exactly when no part weighs more than its limit.
+4. The crossing weight is what I get by going through my edges and adding up those between two parts.
+5. Refining a balanced split leaves it balanced, and never raises its crossing weight.
+6. Each part is told of every outside node that it has an edge to, and of no other.
