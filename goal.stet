@@ -66,11 +66,15 @@ pub spec fn is_goal(graph: Graph, goal: Goal) -> Bool {
 // The most that one part may weigh. No part can outweigh the whole graph, so the limit stops there.
 pub fn part_limit(graph: Graph, goal: Goal) -> Int {
   require goal.parts >= 1, goal.imbalance >= 0
-
-  spec even = (graph.node_weights.sum() + goal.parts - 1) / goal.parts
-  claim result == min(even + even * goal.imbalance.units / 1_000_000, graph.node_weights.sum())
+  claim result == limit_for(graph, goal)
 
   share = i128(graph.total_weight.ceil_div(goal.parts))
   extra = share * goal.imbalance.units / 1_000_000
   Int(min(share + extra, graph.total_weight))
+}
+
+pub spec fn limit_for(graph: Graph, goal: Goal) -> Int {
+  total = graph.node_weights.sum()
+  even = (total + goal.parts - 1) / max(goal.parts, 1)
+  min(even * (1_000_000 + goal.imbalance.units) / 1_000_000, total)
 }
