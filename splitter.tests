@@ -1,4 +1,4 @@
-fn edge(a: Int, b: Int, weight: Int = 1) -> Edge { Edge { a, b, weight } }
+import ./samples { edge }
 
 test "a measured split has its weights, its crossing weight and its outside neighbors" {
   graph = Graph([1, 2, 3, 4], [edge(0, 1, 5), edge(3, 1, 2), edge(1, 2, 7), edge(0, 2, 1)])
