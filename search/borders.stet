@@ -1,0 +1,196 @@
+// Improves a split by moving nodes across the borders between its parts.
+//
+// This is Fiduccia and Mattheyses's search, run on each pair of parts that touch. It moves the best
+// node again and again, even when that makes things worse or overfills a part, and then takes back
+// the moves after the best point. So it can climb out of a dip and swap nodes between full parts,
+// and the score never ends up worse.
+
+import ./layout { Layout, Score, Ties }
+import ./level { Level }
+
+const max_rounds = 8
+
+// A search gives up after this many moves without a new best, or sooner on a short border.
+const max_patience = 400
+
+// A node joins at most this many searches in a round. Joining reads all of its edges, so a hub that
+// touches every part would otherwise make a round quadratic.
+const max_visits = 6
+
+pub fn improve_borders(level: Level, edit layout: Layout) {
+  var search = Search { nodes: List.filled(level.node_count(), NodeState {}) }
+  var changed_in = List.filled(layout.part_count(), 0)  // The last round that changed each part.
+  var total_gain = 0.0
+  for round in 1..=max_rounds {
+    overload = layout.overload()
+    var seeds = List<Seed>()
+    var gain = sweep(level, edit layout, edit seeds, part => { changed_in[part] = round })
+    seeds.sort_by_int(seed => seed.parts[0] * layout.part_count() + seed.parts[1])
+    for border in seeds.chunks_by(seed => seed.parts) {
+      parts = border[0].parts
+      if parts.all(part => changed_in[part] < round - 1) { continue }
+      gain += search.run(level, edit layout, border) else continue
+      for part in parts { changed_in[part] = round }
+    }
+
+    // Stop when a round adds little to what the ones before it gained.
+    total_gain += F64(max(gain, 0))
+    if layout.overload() == overload and F64(gain) <= 0.02 * total_gain { return }
+    for edit state in search.nodes { state.visits = 0 }
+  }
+}
+
+// A node on the border between two parts, of which the lower comes first.
+data Seed { parts: [Int; 2], node: Int }
+
+// Makes every move that fits and helps at once, and returns their gain. Each border node that stays
+// becomes a seed for the part that pulls it hardest.
+fn sweep(level: Level, edit layout: Layout, edit seeds: List<Seed>, on_change: fn(Int)) -> Int {
+  var ties = Ties(layout.part_count()), gain = 0
+  for node in 0..level.node_count() {
+    home = layout.part_of[node]
+    if level.links_of(node).all(link => layout.part_of[link.neighbor] == home) { continue }
+    if not level.is_free(node) { continue }
+
+    ties.gather(level, layout, node)
+    fitting = ties.best_move(part => level.weights[node] <= layout.room(part))
+    if fitting is some(move) and move.gain > 0 and layout.can_leave(level, node) {
+      layout.move(level, node, move.to)
+      gain += move.gain
+      on_change(home)
+      on_change(move.to)
+    } else if ties.best_move(_ => true) is some(move) {
+      seeds.push(Seed { parts: [min(home, move.to), max(home, move.to)], node })
+    }
+  }
+
+  gain
+}
+
+// gain and has_moved belong to the search whose number is in search.
+data NodeState { gain: Int = 0, search: Int = 0, visits: u8 = 0, has_moved: Bool = false }
+
+// A node is queued again whenever its gain changes, and the stale entry is dropped when it
+// surfaces.
+data Entry { gain: Int, order: Int, node: Int }
+
+// Among equal gains the newest comes first, so that moves run along a border and don't scatter.
+fn comes_first(a: Entry, b: Entry) -> Bool {
+  a.gain > b.gain or (a.gain == b.gain and a.order > b.order)
+}
+
+// One search at a time, in memory that they all reuse. A side is 0 or 1, and indexes parts.
+type Search {
+  nodes: List<NodeState>,
+  number: Int = 0,
+  parts: [Int; 2] = [0, 0],
+  queues: List<Heap<Entry>> = [Heap(), Heap()],
+  queued: Int = 0,
+  // The moves since the best point.
+  on_trial: List<Int> = [],
+}
+
+// Returns how much the crossing weight fell, or none if no move was kept. It can only have risen if
+// the overload fell.
+fn Search.run(edit self, level: Level, edit layout: Layout, border: [Seed]) -> Int? {
+  @number += 1
+  @parts = border[0].parts
+  for edit queue in @queues { queue.clear() }
+  for seed in border { @admit(level, layout, seed.node) }
+
+  patience = min(8 + border.size, max_patience)
+  start = Score { overload: @overload(layout), crossing_weight: 0 }
+  var best = start, gain = 0
+  while @on_trial.size < patience {
+    node = @choose(level, layout) else break
+    gain += @nodes[node].gain
+    @cross(level, edit layout, node)
+
+    score = Score { overload: @overload(layout), crossing_weight: -gain }
+    if score < best {
+      best = score
+      @on_trial.clear()
+    }
+  }
+
+  while @on_trial.pop() is some(node) { layout.move(level, node, @across(layout, node)) }
+  if best == start { none } else { -best.crossing_weight }
+}
+
+fn Search.overload(self, layout: Layout) -> Int { @parts.sum(part => layout.excess(part)) }
+
+// The part on the other side of the border from a node.
+fn Search.across(self, layout: Layout, node: Int) -> Int {
+  if layout.part_of[node] == @parts[0] { @parts[1] } else { @parts[0] }
+}
+
+// Works out a node's gain and queues it, if it may join this search and hasn't yet.
+fn Search.admit(edit self, level: Level, layout: Layout, node: Int) {
+  home = layout.part_of[node]
+  if home != @parts[0] and home != @parts[1] { return }
+  state = @nodes[node]
+  if state.search == @number or state.visits == max_visits or not level.is_free(node) { return }
+
+  away = @across(layout, node)
+  var gain = 0
+  for link in level.links_of(node) {
+    part = layout.part_of[link.neighbor]
+    gain += link.weight * (Int(part == away) - Int(part == home))
+  }
+
+  @nodes[node] = NodeState { gain, search: @number, visits: state.visits + 1 }
+  @enqueue(node, home)
+}
+
+fn Search.enqueue(edit self, node: Int, part: Int) {
+  @queued += 1
+  entry = Entry { gain: @nodes[node].gain, order: @queued, node }
+  @queues[Int(part == @parts[1])].push(entry, comes_first)
+}
+
+// The next node to move. A part that's over its limit has to give, unless both are.
+fn Search.choose(edit self, level: Level, layout: Layout) -> Int? {
+  rooms = [layout.room(@parts[0]), layout.room(@parts[1])]
+  if (rooms[0] < 0) != (rooms[1] < 0) { return @front(layout, Int(rooms[1] < 0)) }
+
+  first = @front(layout, 0) else return @front(layout, 1)
+  second = @front(layout, 1) else return first
+  first_rank = (@nodes[first].gain, level.weights[first] <= rooms[1], rooms[1])
+  second_rank = (@nodes[second].gain, level.weights[second] <= rooms[0], rooms[0])
+  if first_rank >= second_rank { first } else { second }
+}
+
+// The node with the highest gain that can still leave a side.
+fn Search.front(edit self, layout: Layout, side: Int) -> Int? {
+  if not layout.can_spare_a_node(@parts[side]) { return none }
+  loop {
+    entry = try @queues[side].peek()
+    state = @nodes[entry.node]
+    if not state.has_moved and state.gain == entry.gain { return entry.node }
+    @queues[side].pop(comes_first)
+  }
+}
+
+// Moves a node across the border, and updates its neighbors' gains.
+fn Search.cross(edit self, level: Level, edit layout: Layout, node: Int) {
+  from = layout.part_of[node]
+  to = @across(layout, node)
+  layout.move(level, node, to)
+  @nodes[node].has_moved = true
+  @on_trial.push(node)
+
+  for link in level.links_of(node) {
+    part = layout.part_of[link.neighbor]
+    if part != from and part != to { continue }
+    edit state = @nodes[link.neighbor]
+    if state.search != @number or state.has_moved { continue }
+
+    // The change is added twice and not doubled, since twice a weight may not fit in an Int.
+    change = if part == from { link.weight } else { -link.weight }
+    state.gain = state.gain + change + change
+    @enqueue(link.neighbor, part)
+  }
+
+  // Newcomers join afterward, or one with two links to this node would count the second twice.
+  for link in level.links_of(node) { @admit(level, layout, link.neighbor) }
+}

@@ -1,0 +1,96 @@
+// A split of one level while it's being worked on.
+
+import ./level { Level }
+
+pub type Layout {
+  pub readonly part_of: List<Int>,
+  // For each part, the most that it may weigh, what it weighs, and how many nodes it has.
+  pub readonly limits: List<Int>,
+  pub readonly loads: List<Int>,
+  pub readonly sizes: List<Int>,
+}
+
+// Lower is better, and balance comes first.
+pub data Score { overload: Int, crossing_weight: Int }
+
+Score is Ordered
+
+pub fn Layout.new(level: Level, take part_of: List<Int>, take limits: List<Int>) -> Layout {
+  var loads = List.filled(limits.size, 0), sizes = List.filled(limits.size, 0)
+  for node, part in part_of {
+    loads[part] += level.weights[node]
+    sizes[part] += 1
+  }
+
+  Layout { part_of, limits, loads, sizes }
+}
+
+pub fn Layout.part_count(self) -> Size { @limits.size }
+
+// The weight that a part can still take, which is negative if it's over its limit.
+pub fn Layout.room(self, part: Int) -> Int { @limits[part] - @loads[part] }
+
+pub fn Layout.excess(self, part: Int) -> Int { max(0, -@room(part)) }
+
+// The total weight over the limits.
+pub fn Layout.overload(self) -> Int {
+  var total = 0
+  for part in 0..@part_count() { total += @excess(part) }
+  total
+}
+
+pub fn Layout.score(self, level: Level) -> Score {
+  Score { overload: @overload(), crossing_weight: level.crossing_weight(@part_of) }
+}
+
+// A part keeps its last node, since a caller who asked for four parts has no use for three.
+pub fn Layout.can_spare_a_node(self, part: Int) -> Bool { @sizes[part] > 1 }
+
+pub fn Layout.can_leave(self, level: Level, node: Int) -> Bool {
+  level.is_free(node) and @can_spare_a_node(@part_of[node])
+}
+
+pub fn Layout.move(edit self, level: Level, node: Int, to: Int) {
+  require level.is_free(node)
+
+  from = replace(edit @part_of[node], to)
+  @loads[from] -= level.weights[node]
+  @loads[to] += level.weights[node]
+  @sizes[from] -= 1
+  @sizes[to] += 1
+}
+
+// A move of a node to another part. Its gain is how much it lowers the crossing weight.
+pub data Move { to: Int, gain: Int }
+
+// How strongly one node is tied to each part. It's reused from node to node.
+pub type Ties { weight_to: List<Int>, touched: List<Int> = [], home: Int = 0 }
+
+pub fn Ties.new(part_count: Size) -> Ties { Ties { weight_to: List.filled(part_count, 0) } }
+
+pub fn Ties.gather(edit self, level: Level, layout: Layout, node: Int) {
+  for part in @touched { @weight_to[part] = 0 }
+  @touched.clear()
+  @home = layout.part_of[node]
+  for link in level.links_of(node) {
+    part = layout.part_of[link.neighbor]
+    if @weight_to[part] == 0 { @touched.push(part) }
+    @weight_to[part] += link.weight
+  }
+}
+
+pub fn Ties.move_to(self, part: Int) -> Move {
+  Move { to: part, gain: @weight_to[part] - @weight_to[@home] }
+}
+
+// The best move to a part that the node has an edge to, among those that are allowed.
+pub fn Ties.best_move(self, is_allowed: fn(Int) -> Bool) -> Move? {
+  var best = @home, strongest = 0
+  for part in @touched {
+    if part != @home and @weight_to[part] > strongest and is_allowed(part) {
+      (best, strongest) = (part, @weight_to[part])
+    }
+  }
+
+  if best == @home { none } else { @move_to(best) }
+}
