@@ -53,7 +53,7 @@ fn sweep(level: Level, edit layout: Layout, edit seeds: List<Seed>, on_change: f
     if not level.is_free(node) { continue }
 
     ties.gather(level, layout, node)
-    fitting = ties.best_move(part => level.weights[node] <= layout.room(part))
+    fitting = ties.best_move(part => level.weights[node] <= layout.rooms[part])
     if fitting is some(move) and move.gain > 0 and layout.can_leave(level, node) {
       layout.move(level, node, move.to)
       gain += move.gain
@@ -150,7 +150,7 @@ fn Search.enqueue(edit self, node: Int, part: Int) {
 
 // The next node to move. A part that's over its limit has to give, unless both are.
 fn Search.choose(edit self, level: Level, layout: Layout) -> Int? {
-  rooms = [layout.room(@parts[0]), layout.room(@parts[1])]
+  rooms = [layout.rooms[@parts[0]], layout.rooms[@parts[1]]]
   if (rooms[0] < 0) != (rooms[1] < 0) { return @front(layout, Int(rooms[1] < 0)) }
 
   first = @front(layout, 0) else return @front(layout, 1)

@@ -54,6 +54,6 @@ fn expect_no_worse(recipe: Recipe) {
   expect after.score(level) < before.score(level) or after.part_of == part_of
 
   recounted = Layout(level, after.part_of, after.limits)
-  expect after.loads == recounted.loads and after.sizes == recounted.sizes
+  expect after.rooms == recounted.rooms and after.sizes == recounted.sizes
   expect after.sizes.map(size => size > 0) == before.sizes.map(size => size > 0)
 }

@@ -4,9 +4,11 @@ import ./level { Level }
 
 pub type Layout {
   pub readonly part_of: List<Int>,
-  // For each part, the most that it may weigh, what it weighs, and how many nodes it has.
+  // The most that each part may weigh.
   pub readonly limits: List<Int>,
-  pub readonly loads: List<Int>,
+  // The weight that each part can still take, which is negative if it's over its limit.
+  pub readonly rooms: List<Int>,
+  // How many nodes each part has.
   pub readonly sizes: List<Int>,
 }
 
@@ -16,21 +18,18 @@ pub data Score { overload: Int, crossing_weight: Int }
 Score is Ordered
 
 pub fn Layout.new(level: Level, take part_of: List<Int>, take limits: List<Int>) -> Layout {
-  var loads = List.filled(limits.size, 0), sizes = List.filled(limits.size, 0)
+  var rooms = copy limits, sizes = List.filled(limits.size, 0)
   for node, part in part_of {
-    loads[part] += level.weights[node]
+    rooms[part] -= level.weights[node]
     sizes[part] += 1
   }
 
-  Layout { part_of, limits, loads, sizes }
+  Layout { part_of, limits, rooms, sizes }
 }
 
 pub fn Layout.part_count(self) -> Size { @limits.size }
 
-// The weight that a part can still take, which is negative if it's over its limit.
-pub fn Layout.room(self, part: Int) -> Int { @limits[part] - @loads[part] }
-
-pub fn Layout.excess(self, part: Int) -> Int { max(0, -@room(part)) }
+pub fn Layout.excess(self, part: Int) -> Int { max(0, -@rooms[part]) }
 
 // The total weight over the limits.
 pub fn Layout.overload(self) -> Int {
@@ -54,8 +53,8 @@ pub fn Layout.move(edit self, level: Level, node: Int, to: Int) {
   require level.is_free(node)
 
   from = replace(edit @part_of[node], to)
-  @loads[from] -= level.weights[node]
-  @loads[to] += level.weights[node]
+  @rooms[from] += level.weights[node]
+  @rooms[to] -= level.weights[node]
   @sizes[from] -= 1
   @sizes[to] += 1
 }
