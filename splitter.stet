@@ -2,9 +2,13 @@
 
 pub module
 
+import random
 import ./goal as goals { is_goal }
 import ./graph as graphs
-import ./report as reports { is_placement, is_true_of, report }
+import ./report as reports { is_placement, is_true_of, meets_limits, recount, report }
+import ./search/layout { Layout }
+import ./search/level { Level }
+import ./search/multilevel
 
 pub type Edge = graphs.Edge
 pub type Graph = graphs.Graph
@@ -16,6 +20,34 @@ pub type Pin = goals.Pin
 pub type PlacementError = reports.PlacementError
 pub type Split = reports.Split
 
+// Improves a split that you already have, given as each node's part. A balanced split stays
+// balanced, and its crossing weight never rises. In one that isn't, balance comes first, and may
+// cost crossing weight.
+pub fn refine(graph: Graph, goal: Goal, part_of: [Int]) -> Split fails GoalError | PlacementError {
+  claim succeeds == (is_goal(graph, goal) and is_placement(graph, goal, part_of))
+  claim if succeeds {
+    is_placement(graph, goal, result.part_of) and is_true_of(result, graph, goal)
+  }
+
+  claim if succeeds and meets_limits(graph, goal, part_of) {
+    result.is_balanced and result.crossing_weight <= recount(graph, part_of)
+  }
+
+  before = report(graph, goal, part_of)
+  level = Level.of(graph, goal.pins)
+  var rng = random.new(goal.seed)
+  var layout = Layout(level, part_of, List.filled(goal.parts, before.limit))
+  multilevel.improve(level, edit layout, edit rng)
+
+  after = report_found(graph, goal, layout)
+  if before.is_balanced
+      and (not after.is_balanced or after.crossing_weight > before.crossing_weight) {
+    panic("the search only keeps moves that improve a balanced split")
+  }
+
+  after
+}
+
 // Describes a split that you already have, given as each node's part, and moves nothing.
 pub fn measure(graph: Graph, goal: Goal, part_of: [Int]) -> Split fails GoalError | PlacementError {
   claim succeeds == (is_goal(graph, goal) and is_placement(graph, goal, part_of))
@@ -24,4 +56,11 @@ pub fn measure(graph: Graph, goal: Goal, part_of: [Int]) -> Split fails GoalErro
   }
 
   report(graph, goal, part_of)
+}
+
+// The caller's input has been checked by now, so a failure here is a bug in the search.
+fn report_found(graph: Graph, goal: Goal, layout: Layout) -> Split {
+  claim is_placement(graph, goal, result.part_of) and is_true_of(result, graph, goal)
+
+  report(graph, goal, layout.part_of) catch e { panic("the search made a bad split: {e}") }
 }
