@@ -3,12 +3,12 @@
 pub module
 
 import random
-import ./goal as goals { is_goal }
+import ./goal as goals { check_goal, is_goal, part_limit }
 import ./graph as graphs
 import ./report as reports { is_placement, is_true_of, meets_limits, recount, report }
 import ./search/layout { Layout }
 import ./search/level { Level }
-import ./search/multilevel
+import ./search/multilevel { Quota }
 
 pub type Edge = graphs.Edge
 pub type Graph = graphs.Graph
@@ -19,6 +19,21 @@ pub type Imbalance = goals.Imbalance
 pub type Pin = goals.Pin
 pub type PlacementError = reports.PlacementError
 pub type Split = reports.Split
+
+// Splits the graph as the goal asks. There may be no balanced split, or the search may miss one if
+// some nodes are heavy, so look at the result's is_balanced.
+pub fn split(graph: Graph, goal: Goal) -> Split fails GoalError {
+  claim succeeds == is_goal(graph, goal)
+  claim if succeeds {
+    is_placement(graph, goal, result.part_of) and is_true_of(result, graph, goal)
+  }
+
+  check_goal(graph, goal)
+  quota = Quota { share: graph.total_weight.ceil_div(goal.parts), limit: part_limit(graph, goal) }
+  var rng = random.new(goal.seed)
+  layout = multilevel.search(Level.of(graph, goal.pins), List.filled(goal.parts, quota), edit rng)
+  report_found(graph, goal, layout)
+}
 
 // Improves a split that you already have, given as each node's part. A balanced split stays
 // balanced, and its crossing weight never rises. In one that isn't, balance comes first, and may

@@ -1,4 +1,4 @@
-import ./samples { Recipe, Sample, edge, grid }
+import ./samples { Recipe, Sample, edge, grid, star }
 
 test "a measured split has its weights, its crossing weight and its outside neighbors" {
   graph = Graph([1, 2, 3, 4], [edge(0, 1, 5), edge(3, 1, 2), edge(1, 2, 7), edge(0, 2, 1)])
@@ -56,5 +56,75 @@ test "refining only raises the crossing weight to lower the overload" (recipe: R
     after = refine(graph, goal, before.part_of)
     expect (overload(after), after.crossing_weight) <= (overload(before), before.crossing_weight)
     before = after
+  }
+}
+
+test "a ring of tight clusters is cut between the clusters" {
+  // Node n is in cluster n % count, so that the numbering gives nothing away.
+  count = each(2, 3, 5, 8)
+  var edges = List.filled_by(count, cluster => edge(cluster, count + (cluster + 1) % count))
+  for node in 0..count * 40 {
+    for step in [1, 3, 7] { edges.push(edge(node, (node + step * count) % (count * 40))) }
+  }
+
+  found = split(Graph(List.filled(count * 40, 1), edges), Goal { parts: count })
+  expect found.is_balanced and found.crossing_weight == count
+}
+
+test "a grid is cut within 15% of straight lines" {
+  (parts, straight) = each((2, 32), (4, 64), (16, 192))
+  found = split(grid(32, 32), Goal { parts, imbalance: 0.03 })
+  expect found.is_balanced and found.crossing_weight * 100 <= straight * 115
+}
+
+test "parts form around their pins, whatever order they're numbered in" {
+  pins = List.filled_by(4, at => Pin { node: at * 10 + 5, part: [0, 2, 1, 3][at] })
+  found = split(grid(40, 1), Goal { parts: 4, pins })
+  expect found.part_of == List.filled_by(40, node => pins[node / 10].part)
+}
+
+test "pins that overfill a part are kept, and the result isn't marked balanced" {
+  pins = List.filled_by(4, node => Pin { node, part: 1 })
+  found = split(grid(6, 1), Goal { parts: 2, pins })
+  expect found.part_of == [1, 1, 1, 1, 0, 0] and not found.is_balanced
+}
+
+test "a node that's over the limit by itself gets a part of its own" {
+  found = split(Graph([1, 1, 50, 1, 1], grid(5, 1).edges), Goal { parts: 3 })
+  expect found.part_weights.sorted() == [2, 2, 50] and not found.is_balanced
+}
+
+test "a star's hub keeps as many leaves as fit" {
+  found = split(star(999), Goal { parts: 10 })
+  expect found.is_balanced and found.crossing_weight == 1000 - found.limit
+}
+
+test "no nodes, one part, no weight and more parts than nodes all work" {
+  expect split(Graph([], []), Goal { parts: 3 }).part_weights == [0, 0, 0]
+  expect split(grid(9, 9), Goal { parts: 1 }).part_weights == [81]
+  expect split(Graph(List.filled(99, 0), grid(99, 1).edges), Goal { parts: 2 }).crossing_weight == 1
+  expect split(grid(3, 1), Goal { parts: 5 }).part_weights.sorted() == [0, 0, 1, 1, 1]
+}
+
+test "a split repeats, and leaves a part empty only for want of nodes" (recipe: Recipe) {
+  Sample { graph, goal, .. } = recipe.sample()
+  found = split(graph, goal)
+  expect split(graph, goal) == found
+
+  free = graph.node_count() - Set.of(goal.pins.map(pin => pin.node)).size
+  pinned_parts = Set.of(goal.pins.map(pin => pin.part)).size
+  expect Set.of(found.part_of).size == min(goal.parts, pinned_parts + free)
+}
+
+test "light nodes always end up balanced, if the pins allow it" (recipe: Recipe) {
+  Sample { graph, goal, part_of } = recipe.sample()
+  found = split(graph, goal)
+  spare = found.limit - graph.total_weight.ceil_div(goal.parts)
+  var pinned_weights = List.filled(goal.parts, 0)
+  for pin in Set.of(goal.pins) { pinned_weights[pin.part] += graph.node_weights[pin.node] }
+
+  if graph.node_weights.all(weight => weight - 1 <= spare)
+      and pinned_weights.all(weight => weight <= found.limit) {
+    expect found.is_balanced and refine(graph, goal, part_of).is_balanced
   }
 }

@@ -2,19 +2,78 @@
 
 import random { Rng }
 import ./borders { improve_borders }
+import ./grow { grow_parts }
+import ./halve { halve }
 import ./layout { Layout }
 import ./level { Level }
-import ./shed { shed_overload }
+import ./shed { fill_empty_parts, shed_overload }
 import ./shrink { Shrunk, shrink }
 
 // Shrinking stops at about this many nodes for each part.
 const nodes_per_part = 30
+
+// How many first splits are grown for one cut in two.
+const growth_tries = 6
+
+// What a part would weigh in a perfectly even split, and the most that it may weigh.
+pub data Quota { share: Int, limit: Int }
+
+// Splits a graph from scratch, into a part for each quota.
+pub fn search(level: Level, quotas: [Quota], edit rng: Rng) -> Layout {
+  var layout = divide(level, quotas, edit rng)
+  fill_empty_parts(level, edit layout)
+  improve(level, edit layout, edit rng)
+  layout
+}
 
 // Balances a layout if it needs that, and lowers its crossing weight. Its score never gets worse.
 pub fn improve(level: Level, edit layout: Layout, edit rng: Rng) {
   // Single nodes move first. On a ragged border, merged ones would cut steps that are hard to undo.
   settle(level, edit layout)
   polish(level, edit layout, edit rng)
+}
+
+// One trip down to the smallest version of the graph and back.
+pub fn divide(level: Level, quotas: [Quota], edit rng: Rng) -> Layout {
+  one_group = List.filled(level.node_count(), 0)
+  shrunk = shrink_for(quotas.size, level, one_group, edit rng)
+    else return divide_smallest(level, quotas, edit rng)
+
+  small = divide(shrunk.level, loosened(quotas, shrunk.level), edit rng)
+  settled(level, shrunk.unmerge_parts(small.part_of), quotas)
+}
+
+fn divide_smallest(level: Level, quotas: [Quota], edit rng: Rng) -> Layout {
+  var tries = List<Layout>()
+  if quotas.size > 2 {
+    tries.push(settled(level, halve(level, quotas, edit rng), quotas))
+  }
+
+  // Halving usually beats growing many parts at once. But it keeps parts with close numbers side by
+  // side, and pins may want them far apart.
+  if quotas.size <= 2 or level.pins.any(pin => pin is not none) {
+    limits = quotas.map(quota => quota.limit)
+    for _ in 0..growth_tries {
+      tries.push(settled(level, grow_parts(level, limits, edit rng), quotas))
+    }
+  }
+
+  best_of(level, tries)
+}
+
+fn best_of(level: Level, take tries: List<Layout>) -> Layout {
+  best = tries.find_min_by(layout => layout.score(level)) else panic("something was tried")
+  tries.swap_remove(best)
+}
+
+// Merged nodes are too lumpy to meet a tight limit without spoiling the border. So each part gets
+// room for one more average node, and the finer levels take that back.
+fn loosened(quotas: [Quota], small: Level) -> List<Quota> {
+  total = small.weights.sum()
+  average = total.ceil_div(small.node_count())
+  quotas.map(quota => {
+    Quota { ..quota, limit: max(quota.limit, quota.share + min(average, total - quota.share)) }
+  })
 }
 
 // Nodes merge only within their parts, so the split has the same score at every level, and one move
@@ -27,6 +86,12 @@ fn polish(level: Level, edit layout: Layout, edit rng: Rng) {
   }
 
   improve_borders(level, edit layout)
+}
+
+fn settled(level: Level, take part_of: List<Int>, quotas: [Quota]) -> Layout {
+  var layout = Layout(level, part_of, quotas.map(quota => quota.limit))
+  settle(level, edit layout)
+  layout
 }
 
 // Moving a border is the cheapest way to lose weight, so shedding only gets what that leaves.

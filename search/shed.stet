@@ -54,6 +54,26 @@ pub fn shed_overload(level: Level, edit layout: Layout) {
   }
 }
 
+// Gives each empty part the node that's cheapest to cut off, as long as any part can spare one.
+// That never adds to the overload if the parts have the same limit.
+pub fn fill_empty_parts(level: Level, edit layout: Layout) {
+  var empty = List.filled_by(layout.part_count(), part => part)
+  empty.retain(part => layout.sizes[part] == 0)
+  if empty.is_empty() { return }
+
+  var ties = Ties(layout.part_count())
+  costs = List.filled_by(level.node_count(), node => {
+    ties.gather(level, layout, node)
+    (-ties.move_to(empty[0]).gain, node)
+  })
+
+  for (_, node) in costs.sorted() {
+    if not layout.can_leave(level, node) { continue }
+    part = empty.pop() else return
+    layout.move(level, node, part)
+  }
+}
+
 fn should_leave(level: Level, layout: Layout, node: Int) -> Bool {
   layout.rooms[layout.part_of[node]] < 0
     and level.weights[node] > 0

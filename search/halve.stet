@@ -1,0 +1,55 @@
+// Splits a graph into many parts by cutting it in two, and then cutting each half.
+
+import random { Rng }
+import ./level { Level, Link }
+import ./multilevel { Quota, divide }
+
+// Returns each node's part. The quotas are all alike, and this leaves meeting them to its caller.
+pub fn halve(level: Level, quotas: [Quota], edit rng: Rng) -> List<Int> {
+  halve_range(level, 0, quotas.size, quotas[0].limit, edit rng)
+}
+
+// Shares the nodes among the parts first..end, which include all the parts that they're pinned to.
+fn halve_range(level: Level, first: Int, end: Int, limit: Int, edit rng: Rng) -> List<Int> {
+  var part_of = List.filled(level.node_count(), first)
+  if end - first == 1 or part_of.is_empty() { return part_of }
+
+  middle = (first + end) / 2
+  halves = [(first, middle), (middle, end)]
+  quotas =
+    halves.map(((from, to)) => side_quota(level.weights.sum(), to - from, end - first, limit))
+  side_pins: List<Size?> = level.pins.map(pin => pin.map(part => Size(Int(part >= middle))))
+  side_of = divide(Level { ..level, pins: side_pins }, quotas, edit rng).part_of
+
+  for side, (from, to) in halves {
+    nodes = List.filled_by(side_of.size, node => node).filter(node => side_of[node] == side)
+    inner = halve_range(only(level, nodes), from, to, limit, edit rng)
+    for at, node in nodes { part_of[node] = inner[at] }
+  }
+
+  part_of
+}
+
+// A side may only use its portion of the spare room, so that some is left for each later cut.
+fn side_quota(total: Int, side_parts: Int, all_parts: Int, part_limit: Int) -> Quota {
+  share = total.mul_div(side_parts, all_parts, :ceiling) else panic("a share is at most the total")
+  capacity = Int(min(i128(part_limit) * side_parts, total))
+  var cuts = 1
+  while 1 << cuts < all_parts { cuts += 1 }
+  Quota { share, limit: share + max(0, capacity - share) / cuts }
+}
+
+// The graph of just these nodes, numbered by their positions in the list.
+fn only(level: Level, nodes: [Int]) -> Level {
+  var numbers = List<Size?>.filled(level.node_count(), none), inner = Level {}
+  for at, node in nodes { numbers[node] = at }
+  for node in nodes {
+    for link in level.links_of(node) {
+      if numbers[link.neighbor] is some(neighbor) { inner.links.push(Link { ..link, neighbor }) }
+    }
+
+    inner.finish_node(level.weights[node], level.pins[node])
+  }
+
+  inner
+}
