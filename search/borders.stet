@@ -5,6 +5,8 @@
 // the moves after the best point. So it can climb out of a dip and swap nodes between full parts,
 // and the score never ends up worse.
 
+part relay
+
 import ./layout { Layout, Score, Ties }
 import ./level { Level }
 
@@ -36,11 +38,11 @@ pub fn improve_borders(level: Level, edit layout: Layout) {
     // Stop when a round adds little to what the ones before it gained.
     total_gain += F64(max(gain, 0))
     if layout.overload() == overload and F64(gain) <= 0.02 * total_gain { return }
-    for edit state in search.nodes { state.visits = 0 }
+    search.start_round()
   }
 }
 
-// A node on the border between two parts, of which the lower comes first.
+// A node on the border between two parts.
 data Seed { parts: [Int; 2], node: Int }
 
 // Makes every move that fits and helps at once, and returns their gain. Each border node that stays
@@ -88,6 +90,10 @@ type Search {
   queued: Int = 0,
   // The moves since the best point.
   on_trial: List<Int> = [],
+}
+
+fn Search.start_round(edit self) {
+  for edit state in @nodes { state.visits = 0 }
 }
 
 // Returns how much the crossing weight fell, or none if no move was kept. It can only have risen if

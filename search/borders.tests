@@ -57,3 +57,10 @@ fn expect_no_worse(recipe: Recipe) {
   expect after.rooms == recounted.rooms and after.sizes == recounted.sizes
   expect after.sizes.map(size => size > 0) == before.sizes.map(size => size > 0)
 }
+
+test "excess weight is relayed through full parts, and each stays in one piece" {
+  level = Level.of(grid(12, 1), [])
+  var layout = Layout(level, [0, 0, 0, 0, 0, 1, 1, 1, 2, 2, 2, 3], [3, 3, 3, 3])
+  relay_overload(level, edit layout)
+  expect layout.part_of == List.filled_by(12, node => node / 3) and layout.limits == [3, 3, 3, 3]
+}

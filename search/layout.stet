@@ -29,6 +29,13 @@ pub fn Layout.new(level: Level, take part_of: List<Int>, take limits: List<Int>)
 
 pub fn Layout.part_count(self) -> Size { @limits.size }
 
+pub fn Layout.load(self, part: Int) -> Int { @limits[part] - @rooms[part] }
+
+pub fn Layout.set_limit(edit self, part: Int, limit: Int) {
+  @rooms[part] = limit - @load(part)
+  @limits[part] = limit
+}
+
 pub fn Layout.excess(self, part: Int) -> Int { max(0, -@rooms[part]) }
 
 // The total weight over the limits.

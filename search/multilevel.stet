@@ -1,7 +1,7 @@
 // The whole search: shrink the graph, work on the small version, and refine on the way back.
 
 import random { Rng }
-import ./borders { improve_borders }
+import ./borders { improve_borders, relay_overload }
 import ./grow { grow_parts }
 import ./halve { halve }
 import ./layout { Layout }
@@ -67,12 +67,12 @@ fn best_of(level: Level, take tries: List<Layout>) -> Layout {
 }
 
 // Merged nodes are too lumpy to meet a tight limit without spoiling the border. So each part gets
-// room for one more average node, and the finer levels take that back.
+// room for two more average nodes, and the finer levels take that back.
 fn loosened(quotas: [Quota], small: Level) -> List<Quota> {
   total = small.weights.sum()
-  average = total.ceil_div(small.node_count())
+  slack = 2 * i128(total.ceil_div(small.node_count()))
   quotas.map(quota => {
-    Quota { ..quota, limit: max(quota.limit, quota.share + min(average, total - quota.share)) }
+    Quota { ..quota, limit: max(quota.limit, Int(min(quota.share + slack, total))) }
   })
 }
 
@@ -94,12 +94,16 @@ fn settled(level: Level, take part_of: List<Int>, quotas: [Quota]) -> Layout {
   layout
 }
 
-// Moving a border is the cheapest way to lose weight, so shedding only gets what that leaves.
+// Moving a border is the cheapest way to lose weight, and shedding is the dearest.
 fn settle(level: Level, edit layout: Layout) {
   improve_borders(level, edit layout)
   if layout.overload() == 0 { return }
+
+  before = copy layout
+  relay_overload(level, edit layout)
   shed_overload(level, edit layout)
   improve_borders(level, edit layout)
+  if before.score(level) <= layout.score(level) { layout = before }
 }
 
 // Returns none once the graph is small enough for this many parts.
