@@ -73,8 +73,17 @@ test "a ring of tight clusters is cut between the clusters" {
 
 test "a grid is cut within 15% of straight lines" {
   (parts, straight) = each((2, 32), (4, 64), (16, 192))
-  found = split(grid(32, 32), Goal { parts, imbalance: 0.03 })
+  found = split(grid(32, 32), Goal { parts, imbalance: each(0, 0.03) })
   expect found.is_balanced and found.crossing_weight * 100 <= straight * 115
+}
+
+test "a grid is cut within 15% of straight lines when its nodes and edges are shuffled" {
+  var rng = random.new(each(0..3)), names = List.filled_by(1024, node => node)
+  rng.shuffle(edit names)
+  var edges = grid(32, 32).edges.map(link => edge(names[link.a], names[link.b]))
+  rng.shuffle(edit edges)
+  found = split(Graph(List.filled(1024, 1), edges), Goal { parts: 16 })
+  expect found.is_balanced and found.crossing_weight * 100 <= 192 * 115
 }
 
 test "parts form around their pins, whatever order they're numbered in" {

@@ -13,7 +13,7 @@ import ./level { Level }
 const max_rounds = 8
 
 // A search gives up after this many moves without a new best, or sooner on a short border.
-const max_patience = 400
+const max_patience = 2000
 
 // A node joins at most this many searches in a round. Joining reads all of its edges, so a hub that
 // touches every part would otherwise make a round quadratic.

@@ -19,7 +19,7 @@ fn halve_range(level: Level, first: Int, end: Int, limit: Int, edit rng: Rng) ->
   quotas =
     halves.map(((from, to)) => side_quota(level.weights.sum(), to - from, end - first, limit))
   side_pins: List<Size?> = level.pins.map(pin => pin.map(part => Size(Int(part >= middle))))
-  side_of = divide(Level { ..level, pins: side_pins }, quotas, edit rng).part_of
+  side_of = divide(Level { ..level, pins: side_pins }, quotas, :numbered, edit rng).part_of
 
   for side, (from, to) in halves {
     nodes = List.filled_by(side_of.size, node => node).filter(node => side_of[node] == side)

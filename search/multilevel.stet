@@ -7,7 +7,7 @@ import ./halve { halve }
 import ./layout { Layout }
 import ./level { Level }
 import ./shed { fill_empty_parts, shed_overload }
-import ./shrink { Shrunk, shrink }
+import ./shrink { Order, Shrunk, shrink }
 
 // Shrinking stops at about this many nodes for each part.
 const nodes_per_part = 30
@@ -15,15 +15,25 @@ const nodes_per_part = 30
 // How many first splits are grown for one cut in two.
 const growth_tries = 6
 
+// A small graph is searched as many times as it fits in this many nodes and links, since that takes
+// only milliseconds.
+const small_graph_size = 50_000
+const max_searches = 6
+
 // What a part would weigh in a perfectly even split, and the most that it may weigh.
 pub data Quota { share: Int, limit: Int }
 
 // Splits a graph from scratch, into a part for each quota.
 pub fn search(level: Level, quotas: [Quota], edit rng: Rng) -> Layout {
-  var layout = divide(level, quotas, edit rng)
-  fill_empty_parts(level, edit layout)
-  improve(level, edit layout, edit rng)
-  layout
+  size = level.node_count() + level.links.size + quotas.size
+  tries = List.filled_by((small_graph_size / size).clamp(1, max_searches), at => {
+    var layout = divide(level, quotas, if at == 0 { :numbered } else { :shuffled }, edit rng)
+    fill_empty_parts(level, edit layout)
+    improve(level, edit layout, edit rng)
+    layout
+  })
+
+  best_of(level, tries)
 }
 
 // Balances a layout if it needs that, and lowers its crossing weight. Its score never gets worse.
@@ -34,12 +44,12 @@ pub fn improve(level: Level, edit layout: Layout, edit rng: Rng) {
 }
 
 // One trip down to the smallest version of the graph and back.
-pub fn divide(level: Level, quotas: [Quota], edit rng: Rng) -> Layout {
+pub fn divide(level: Level, quotas: [Quota], order: Order, edit rng: Rng) -> Layout {
   one_group = List.filled(level.node_count(), 0)
-  shrunk = shrink_for(quotas.size, level, one_group, edit rng)
+  shrunk = shrink_for(quotas.size, level, one_group, order, edit rng)
     else return divide_smallest(level, quotas, edit rng)
 
-  small = divide(shrunk.level, loosened(quotas, shrunk.level), edit rng)
+  small = divide(shrunk.level, loosened(quotas, shrunk.level), order, edit rng)
   settled(level, shrunk.unmerge_parts(small.part_of), quotas)
 }
 
@@ -79,7 +89,7 @@ fn loosened(quotas: [Quota], small: Level) -> List<Quota> {
 // Nodes merge only within their parts, so the split has the same score at every level, and one move
 // in a small version carries a whole region across a border.
 fn polish(level: Level, edit layout: Layout, edit rng: Rng) {
-  if shrink_for(layout.part_count(), level, layout.part_of, edit rng) is some(shrunk) {
+  if shrink_for(layout.part_count(), level, layout.part_of, :shuffled, edit rng) is some(shrunk) {
     var small = Layout(shrunk.level, shrunk.merge_parts(layout.part_of), layout.limits)
     polish(shrunk.level, edit small, edit rng)
     layout = Layout(level, shrunk.unmerge_parts(small.part_of), small.limits)
@@ -107,8 +117,8 @@ fn settle(level: Level, edit layout: Layout) {
 }
 
 // Returns none once the graph is small enough for this many parts.
-fn shrink_for(parts: Int, level: Level, group_of: [Int], edit rng: Rng) -> Shrunk? {
+fn shrink_for(parts: Int, level: Level, group_of: [Int], order: Order, edit rng: Rng) -> Shrunk? {
   enough = parts * nodes_per_part
   if level.node_count() <= enough { return none }
-  shrink(level, group_of, level.weights.sum().ceil_div(enough) * 3 / 2, edit rng)
+  shrink(level, group_of, level.weights.sum().ceil_div(enough) * 3 / 2, order, edit rng)
 }

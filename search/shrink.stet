@@ -3,8 +3,13 @@
 import random { Rng }
 import ./level { Level, Link }
 
-// Nodes are visited in a random order within blocks of this many. Shuffling the whole graph would
-// miss the cache at every node.
+// The order in which nodes choose their partners. A mesh is usually numbered row by row, and that
+// order merges it into neat blocks, with fewer edges and straighter borders. A shuffled order gives
+// different merges each time.
+pub type Order = numbered | shuffled
+
+// Nodes are shuffled within blocks of this many. Shuffling the whole graph would miss the cache at
+// every node.
 const block_size = 4096
 
 pub data Shrunk {
@@ -16,7 +21,13 @@ pub data Shrunk {
 // Returns a graph of about half the size, or none if too few nodes can merge to be worth a level.
 // Nodes merge only within their group, and free ones only up to max_weight. All the nodes that are
 // pinned to one part become one node, so they have to be in one group.
-pub fn shrink(level: Level, group_of: [Int], max_weight: Int, edit rng: Rng) -> Shrunk? {
+pub fn shrink(
+  level: Level,
+  group_of: [Int],
+  max_weight: Int,
+  order: Order,
+  edit rng: Rng,
+) -> Shrunk? {
   count = level.node_count()
   var merger = Merger {
     level,
@@ -27,7 +38,7 @@ pub fn shrink(level: Level, group_of: [Int], max_weight: Int, edit rng: Rng) -> 
   }
 
   merger.merge_pinned()
-  merger.pair_neighbors(edit rng)
+  merger.pair_neighbors(order, edit rng)
   if merger.remaining * 3 > count * 2 { merger.pair_siblings() }
   if merger.remaining * 10 >= count * 9 { return none }
   merger.contract()
@@ -78,11 +89,11 @@ fn Merger.merge_pinned(edit self) {
   }
 }
 
-fn Merger.pair_neighbors(edit self, edit rng: Rng) {
+fn Merger.pair_neighbors(edit self, order: Order, edit rng: Rng) {
   count = @level.node_count()
   for start in 0..count by block_size {
     var block = List.filled_by(min(block_size, count - start), offset => start + offset)
-    rng.shuffle(edit block)
+    if order is :shuffled { rng.shuffle(edit block) }
     for node in block {
       if @is_single(node) and @closest_single(node) is some(other) { @join(node, other) }
     }

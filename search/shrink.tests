@@ -5,7 +5,13 @@ import ../samples { Recipe, Sample, edge, grid, star }
 
 fn shrink_freely(graph: Graph, max_weight: Int, pins: [Pin] = []) -> Shrunk? {
   var rng = random.new(1)
-  shrink(Level.of(graph, pins), List.filled(graph.node_count(), 0), max_weight, edit rng)
+  shrink(
+    Level.of(graph, pins),
+    List.filled(graph.node_count(), 0),
+    max_weight,
+    each(Order.all),
+    edit rng,
+  )
 }
 
 test "heavy edges are merged away, and the edges that are left add up" {
@@ -33,7 +39,7 @@ test "a split weighs and cuts the same in the smaller graph" (recipe: Recipe) {
   Sample { graph, goal, part_of } = recipe.sample()
   var rng = random.new(goal.seed)
   level = Level.of(graph, goal.pins)
-  shrunk = shrink(level, part_of, graph.total_weight, edit rng) else return
+  shrunk = shrink(level, part_of, graph.total_weight, :shuffled, edit rng) else return
   merged_parts = shrunk.merge_parts(part_of)
   expect shrunk.unmerge_parts(merged_parts) == part_of
   expect shrunk.merged_into.map(merged => shrunk.level.pins[merged]) == level.pins
