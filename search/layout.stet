@@ -85,8 +85,11 @@ pub fn Ties.gather(edit self, level: Level, layout: Layout, node: Int) {
   }
 }
 
+// The weight of the node's edges within its own part.
+pub fn Ties.at_home(self) -> Int { @weight_to[@home] }
+
 pub fn Ties.move_to(self, part: Int) -> Move {
-  Move { to: part, gain: @weight_to[part] - @weight_to[@home] }
+  Move { to: part, gain: @weight_to[part] - @at_home() }
 }
 
 // The best move to a part that the node has an edge to, among those that are allowed.

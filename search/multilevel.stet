@@ -6,6 +6,7 @@ import ./grow { grow_parts }
 import ./halve { halve }
 import ./layout { Layout }
 import ./level { Level }
+import ./pack { displace_lighter, pack_afresh, trade_nodes }
 import ./shed { fill_empty_parts, shed_overload }
 import ./shrink { Order, Shrunk, shrink }
 
@@ -40,7 +41,26 @@ pub fn search(level: Level, quotas: [Quota], edit rng: Rng) -> Layout {
 pub fn improve(level: Level, edit layout: Layout, edit rng: Rng) {
   // Single nodes move first. On a ragged border, merged ones would cut steps that are hard to undo.
   settle(level, edit layout)
+  if layout.overload() > 0 { repack(level, edit layout) }
   polish(level, edit layout, edit rng)
+}
+
+// Tries ever rougher ways of fitting heavy nodes.
+fn repack(level: Level, edit layout: Layout) {
+  trade_nodes(level, edit layout)
+  if layout.overload() == 0 { return }
+
+  var displaced = copy layout
+  displace_lighter(level, edit displaced)
+  trade_nodes(level, edit displaced)
+  if displaced.overload() < layout.overload() { layout = displaced }
+  if layout.overload() == 0 { return }
+
+  // Starting afresh cuts most edges, which is only worth it for a balanced split.
+  var fresh = copy layout
+  pack_afresh(level, edit fresh)
+  trade_nodes(level, edit fresh)
+  if fresh.overload() == 0 { layout = fresh }
 }
 
 // One trip down to the smallest version of the graph and back.

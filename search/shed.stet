@@ -64,7 +64,7 @@ pub fn fill_empty_parts(level: Level, edit layout: Layout) {
   var ties = Ties(layout.part_count())
   costs = List.filled_by(level.node_count(), node => {
     ties.gather(level, layout, node)
-    (-ties.move_to(empty[0]).gain, node)
+    (ties.at_home(), node)
   })
 
   for (_, node) in costs.sorted() {

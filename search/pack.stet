@@ -1,0 +1,105 @@
+// Balances parts whose nodes are too heavy for any single move to fit. That's bin packing, so these
+// go by weight, and leave it to the border search to mend the edges that they cut.
+
+import ./layout { Layout, Ties }
+import ./level { Level }
+import ./roomiest { Roomiest }
+import ./shed { fill_empty_parts, shed_overload }
+
+const max_passes = 8
+
+// Swaps nodes of overloaded parts for lighter ones from parts with room. The overload never rises.
+pub fn trade_nodes(level: Level, edit layout: Layout) {
+  if layout.overload() == 0 { return }
+
+  var ties = Ties(layout.part_count())
+  attachment = List.filled_by(level.node_count(), node => {
+    ties.gather(level, layout, node)
+    ties.at_home()
+  })
+
+  // The most loosely attached nodes are offered first, and more of them only if that isn't enough.
+  var nodes = free_nodes(level), count = 2 * layout.part_count()
+  nodes.sort_by_int(node => attachment[node])
+  while count < nodes.size and layout.overload() > 0 {
+    trade_among(level, edit layout, nodes[..count])
+    count *= 2
+  }
+
+  for _ in 0..max_passes {
+    overload = layout.overload()
+    if overload > 0 { trade_among(level, edit layout, nodes) }
+    if layout.overload() == overload { return }
+  }
+}
+
+// Goes from light to heavy, so each node meets the lightest offer whose part can take the
+// difference. An offer that's too light for one node is too light for all the later ones.
+fn trade_among(level: Level, edit layout: Layout, take nodes: List<Int>) {
+  nodes.sort_by_int(node => level.weights[node])
+  var offers = Deque<Int>()
+  for node in nodes {
+    home = layout.part_of[node]
+    if layout.rooms[home] > 0 { offers.push_back(node) }
+    if layout.rooms[home] >= 0 { continue }
+
+    while offers.first() is some(offer) and level.weights[offer] < level.weights[node] {
+      _ = offers.pop_front()
+      away = layout.part_of[offer]
+      if level.weights[node] - level.weights[offer] <= layout.rooms[away] {
+        layout.move(level, node, away)
+        layout.move(level, offer, home)
+        break
+      }
+    }
+  }
+}
+
+// Sends the heavy nodes that don't fit in their parts to parts whose own nodes are lighter, and has
+// those shed some to make way. The overload may rise.
+pub fn displace_lighter(level: Level, edit layout: Layout) {
+  for _ in 0..max_passes {
+    overload = layout.overload()
+    for node, part in pack_heaviest_first(level, layout, stays_if_it_fits: true) {
+      if layout.rooms[layout.part_of[node]] < 0 and layout.can_leave(level, node) {
+        layout.move(level, node, part)
+      }
+    }
+
+    shed_overload(level, edit layout)
+    if not 0 < layout.overload() < overload { return }
+  }
+}
+
+// The last resort, which forgets where the nodes were. The overload may rise.
+pub fn pack_afresh(level: Level, edit layout: Layout) {
+  layout = Layout(level, pack_heaviest_first(level, layout, stays_if_it_fits: false), layout.limits)
+  fill_empty_parts(level, edit layout)
+}
+
+// Starts with just the pinned nodes, and gives each other node to the part with the most room.
+fn pack_heaviest_first(level: Level, layout: Layout, stays_if_it_fits: Bool) -> List<Int> {
+  var rooms = copy layout.limits, part_of = copy layout.part_of
+  for node, pin in level.pins {
+    if pin is some(part) { rooms[part] -= level.weights[node] }
+  }
+
+  var nodes = free_nodes(level), roomiest = Roomiest(rooms)
+  nodes.sort_by_int(node => -level.weights[node])
+  for node in nodes {
+    weight = level.weights[node]
+    if weight == 0 { break }
+    if not (stays_if_it_fits and weight <= rooms[part_of[node]]) {
+      part_of[node] = roomiest.find(rooms)
+    }
+
+    rooms[part_of[node]] -= weight
+    roomiest.update(rooms, part_of[node])
+  }
+
+  part_of
+}
+
+fn free_nodes(level: Level) -> List<Int> {
+  List.filled_by(level.node_count(), node => node).filter(node => level.is_free(node))
+}

@@ -1,0 +1,33 @@
+import ../goal { part_limit }
+import ../graph { Graph }
+import ../samples { Recipe, Sample }
+
+test "a heavy node is traded for a lighter one when neither fits alone" {
+  level = Level.of(Graph([3, 3, 2, 2, 2], []), [])
+  var layout = Layout(level, [0, 1, 0, 0, 1], [6, 6])
+  trade_nodes(level, edit layout)
+  expect layout.part_of == [1, 1, 0, 0, 0]
+}
+
+test "many light nodes make way for a heavy one" {
+  level = Level.of(Graph([6, 6, 1, 1, 1, 1, 1, 1, 1, 1, 1], []), [])
+  var layout = Layout(level, [0, 0, 1, 1, 1, 1, 1, 2, 2, 2, 2], [7, 7, 7])
+  displace_lighter(level, edit layout)
+  expect layout.rooms == [0, 0, 0]
+}
+
+test "packing afresh deals out the heaviest nodes first" {
+  level = Level.of(Graph([2, 5, 3, 4], []), [])
+  var layout = Layout(level, [0, 0, 0, 0], [7, 7])
+  pack_afresh(level, edit layout)
+  expect layout.part_of == [0, 0, 1, 1]
+}
+
+test "trading adds to no part's excess" (recipe: Recipe) {
+  Sample { graph, goal, part_of } = recipe.sample()
+  level = Level.of(graph, goal.pins)
+  before = Layout(level, part_of, List.filled(goal.parts, part_limit(graph, goal)))
+  var after = copy before
+  trade_nodes(level, edit after)
+  for part in 0..goal.parts { expect after.excess(part) <= before.excess(part) }
+}
