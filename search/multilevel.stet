@@ -6,7 +6,7 @@ import ./grow { grow_parts }
 import ./halve { halve }
 import ./layout { Layout }
 import ./level { Level }
-import ./pack { displace_lighter, pack_afresh, trade_nodes }
+import ./pack { displace_lighter, pack_afresh, pack_exhaustively, trade_nodes }
 import ./shed { fill_empty_parts, shed_overload }
 import ./shrink { Order, Shrunk, shrink }
 
@@ -60,6 +60,7 @@ fn repack(level: Level, edit layout: Layout) {
   var fresh = copy layout
   pack_afresh(level, edit fresh)
   trade_nodes(level, edit fresh)
+  if fresh.overload() > 0 { pack_exhaustively(level, edit fresh) }
   if fresh.overload() == 0 { layout = fresh }
 }
 

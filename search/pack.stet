@@ -8,6 +8,11 @@ import ./shed { fill_empty_parts, shed_overload }
 
 const max_passes = 8
 
+// Trying every packing takes exponential time, so it's only for a few nodes, and it gives up after
+// looking at a part this many times.
+const max_exhaustive_nodes = 32
+const max_exhaustive_steps = 200_000
+
 // Swaps nodes of overloaded parts for lighter ones from parts with room. The overload never rises.
 pub fn trade_nodes(level: Level, edit layout: Layout) {
   if layout.overload() == 0 { return }
@@ -71,19 +76,50 @@ pub fn displace_lighter(level: Level, edit layout: Layout) {
   }
 }
 
-// The last resort, which forgets where the nodes were. The overload may rise.
+// Forgets where the nodes were. The overload may rise.
 pub fn pack_afresh(level: Level, edit layout: Layout) {
   layout = Layout(level, pack_heaviest_first(level, layout, stays_if_it_fits: false), layout.limits)
   fill_empty_parts(level, edit layout)
 }
 
-// Starts with just the pinned nodes, and gives each other node to the part with the most room.
-fn pack_heaviest_first(level: Level, layout: Layout, stays_if_it_fits: Bool) -> List<Int> {
-  var rooms = copy layout.limits, part_of = copy layout.part_of
-  for node, pin in level.pins {
-    if pin is some(part) { rooms[part] -= level.weights[node] }
+// Leaves the layout as it is, unless this finds a balanced one.
+pub fn pack_exhaustively(level: Level, edit layout: Layout) {
+  var nodes = free_nodes(level)
+  if nodes.size > max_exhaustive_nodes { return }
+
+  nodes.sort_by_int(node => -level.weights[node])
+  parts =
+    fit_all(nodes.map(node => level.weights[node]), rooms_after_pins(level, layout)) else return
+  for at, node in nodes { layout.move(level, node, parts[at]) }
+  fill_empty_parts(level, edit layout)
+}
+
+// Finds a part for each weight, by backtracking.
+fn fit_all(weights: [Int], take rooms: List<Int>) -> List<Int>? {
+  if rooms.any(room => room < 0) { return none }
+
+  var chosen = List<Int>(), part = 0
+  for _ in 0..max_exhaustive_steps {
+    weight = weights.get(chosen.size) else return chosen
+    if part == rooms.size {
+      last = try chosen.pop()
+      rooms[last] += weights[chosen.size]
+      part = last + 1
+    } else if weight > rooms[part] or rooms.get(part - 1) == rooms[part] {
+      part += 1  // A part with the same room as the one before it would fail in the same way.
+    } else {
+      rooms[part] -= weight
+      chosen.push(part)
+      part = 0
+    }
   }
 
+  none
+}
+
+// Starts with just the pinned nodes, and gives each other node to the part with the most room.
+fn pack_heaviest_first(level: Level, layout: Layout, stays_if_it_fits: Bool) -> List<Int> {
+  var rooms = rooms_after_pins(level, layout), part_of = copy layout.part_of
   var nodes = free_nodes(level), roomiest = Roomiest(rooms)
   nodes.sort_by_int(node => -level.weights[node])
   for node in nodes {
@@ -98,6 +134,15 @@ fn pack_heaviest_first(level: Level, layout: Layout, stays_if_it_fits: Bool) -> 
   }
 
   part_of
+}
+
+fn rooms_after_pins(level: Level, layout: Layout) -> List<Int> {
+  var rooms = copy layout.limits
+  for node, pin in level.pins {
+    if pin is some(part) { rooms[part] -= level.weights[node] }
+  }
+
+  rooms
 }
 
 fn free_nodes(level: Level) -> List<Int> {

@@ -31,3 +31,14 @@ test "trading adds to no part's excess" (recipe: Recipe) {
   trade_nodes(level, edit after)
   for part in 0..goal.parts { expect after.excess(part) <= before.excess(part) }
 }
+
+test "trying every packing finds the only one that fits, and changes nothing if none does" {
+  level = Level.of(Graph([9, 9, 6, 6, 6], []), [])
+  var fitting = Layout(level, [0, 1, 0, 1, 0], [18, 18])
+  pack_exhaustively(level, edit fitting)
+  expect fitting.part_of == [0, 0, 1, 1, 1]
+
+  var hopeless = Layout(level, [0, 1, 0, 1, 0], [17, 20])
+  pack_exhaustively(level, edit hopeless)
+  expect hopeless.part_of == [0, 1, 0, 1, 0]
+}
