@@ -15,6 +15,10 @@ const max_rounds = 8
 // A search gives up after this many moves without a new best, or sooner on a short border.
 const max_patience = 2000
 
+// It also gives up when this many more of those moves have lost than gained. Along a mesh's border
+// most moves are even, while in a tangled graph they go steadily downhill.
+const max_losses = 12
+
 // A node joins at most this many searches in a round. Joining reads all of its edges, so a hub that
 // touches every part would otherwise make a round quadratic.
 const max_visits = 6
@@ -106,15 +110,17 @@ fn Search.run(edit self, level: Level, edit layout: Layout, border: [Seed]) -> I
 
   patience = min(8 + border.size, max_patience)
   start = Score { overload: @overload(layout), crossing_weight: 0 }
-  var best = start, gain = 0
-  while @on_trial.size < patience {
+  var best = start, gain = 0, losses = 0
+  while @on_trial.size < patience and losses < max_losses {
     node = @choose(level, layout) else break
     gain += @nodes[node].gain
+    losses -= @nodes[node].gain.sign()
     @cross(level, edit layout, node)
 
     score = Score { overload: @overload(layout), crossing_weight: -gain }
     if score < best {
       best = score
+      losses = 0
       @on_trial.clear()
     }
   }

@@ -141,5 +141,16 @@ fn settle(level: Level, edit layout: Layout) {
 fn shrink_for(parts: Int, level: Level, group_of: [Int], order: Order, edit rng: Rng) -> Shrunk? {
   enough = parts * nodes_per_part
   if level.node_count() <= enough { return none }
-  shrink(level, group_of, level.weights.sum().ceil_div(enough) * 3 / 2, order, edit rng)
+  max_weight = level.weights.sum().ceil_div(enough) * 3 / 2
+  var shrunk = try shrink(level, group_of, max_weight, order, edit rng)
+
+  // A tangled graph keeps most of its edges as it shrinks. Such a level would cost as much time and
+  // memory as this one, so it's passed over.
+  while shrunk.level.node_count() > enough and shrunk.level.links.size * 4 > level.links.size * 3 {
+    groups = shrunk.merge_parts(group_of)
+    smaller = shrink(shrunk.level, groups, max_weight, order, edit rng) else break
+    shrunk.continue_to(smaller)
+  }
+
+  shrunk
 }

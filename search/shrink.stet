@@ -56,6 +56,12 @@ pub fn Shrunk.merge_parts(self, part_of: [Int]) -> List<Int> {
   merged_parts
 }
 
+// Makes one step of two, where the second shrank this one's graph.
+pub fn Shrunk.continue_to(edit self, take smaller: Shrunk) {
+  for edit merged in @merged_into { merged = smaller.merged_into[merged] }
+  @level = take smaller.level
+}
+
 type Merger {
   level: read Level,
   group_of: [Int],

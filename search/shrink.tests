@@ -35,11 +35,17 @@ test "the nodes that are pinned to one part become one" {
   expect shrunk.merged_into == [0, 1, 2, 0] and shrunk.level.pins == [1, 0, none]
 }
 
-test "a split weighs and cuts the same in the smaller graph" (recipe: Recipe) {
+test "a split weighs and cuts the same in the smaller graph" (recipe: Recipe, twice: Bool) {
   Sample { graph, goal, part_of } = recipe.sample()
   var rng = random.new(goal.seed)
   level = Level.of(graph, goal.pins)
-  shrunk = shrink(level, part_of, graph.total_weight, :shuffled, edit rng) else return
+  var shrunk = shrink(level, part_of, graph.total_weight, :shuffled, edit rng) else return
+  if twice {
+    groups = shrunk.merge_parts(part_of)
+    smaller = shrink(shrunk.level, groups, graph.total_weight, :numbered, edit rng) else return
+    shrunk.continue_to(smaller)
+  }
+
   merged_parts = shrunk.merge_parts(part_of)
   expect shrunk.unmerge_parts(merged_parts) == part_of
   expect shrunk.merged_into.map(merged => shrunk.level.pins[merged]) == level.pins
