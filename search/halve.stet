@@ -6,6 +6,7 @@ import ./multilevel { Quota, divide }
 
 // Returns each node's part. The quotas are all alike, and this leaves meeting them to its caller.
 pub fn halve(level: Level, quotas: [Quota], edit rng: Rng) -> List<Int> {
+  // allow(may-not-terminate): each call has about half the parts, or a tenth fewer nodes.
   halve_range(level, 0, quotas.size, quotas[0].limit, edit rng)
 }
 

@@ -112,6 +112,8 @@ fn loosened(quotas: [Quota], small: Level) -> List<Quota> {
 fn polish(level: Level, edit layout: Layout, edit rng: Rng) {
   if shrink_for(layout.part_count(), level, layout.part_of, :shuffled, edit rng) is some(shrunk) {
     var small = Layout(shrunk.level, shrunk.merge_parts(layout.part_of), layout.limits)
+
+    // allow(may-not-terminate): each level has at least a tenth fewer nodes.
     polish(shrunk.level, edit small, edit rng)
     layout = Layout(level, shrunk.unmerge_parts(small.part_of), small.limits)
   }
