@@ -137,3 +137,22 @@ test "light nodes always end up balanced, if the pins allow it" (recipe: Recipe)
     expect found.is_balanced and refine(graph, goal, part_of).is_balanced
   }
 }
+
+test "one node or one edge may have nearly all the weight that an Int holds" {
+  most = Int.max_value() - 200
+  weights = List.filled_by(100, node => if node == 7 { most } else { 1 })
+  edges = grid(10, 10).edges + [edge(0, 99, most)]
+  goal = Goal { parts: each(2, 3) }
+  expect not split(Graph(weights, edges), goal).is_balanced
+
+  even = Graph(List.filled(100, 1), edges)
+  apart = List.filled_by(100, node => node * goal.parts / 100)
+  for found in [split(even, goal), refine(even, goal, apart)] {
+    expect found.is_balanced and found.part_of[0] == found.part_of[99]
+  }
+}
+
+test "refining never leaves fewer parts in use" (recipe: Recipe) {
+  Sample { graph, goal, part_of } = recipe.sample()
+  expect Set.of(refine(graph, goal, part_of).part_of).size >= Set.of(part_of).size
+}
