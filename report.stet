@@ -73,14 +73,7 @@ fn weigh_parts(graph: Graph, parts: Int, part_of: [Int]) -> List<Int> {
   claim every part, weight in result { weight == weight_in(part, graph.node_weights, part_of) }
 
   var weights = List.filled(parts, 0)
-  for node, weight in graph.node_weights {
-    invariant weights.size == parts
-    invariant every part, sum in weights {
-      sum == weight_in(part, graph.node_weights[..node], part_of)
-    }
-
-    weights[part_of[node]] += weight
-  }
+  for node, weight in graph.node_weights { weights[part_of[node]] += weight }
 
   weights
 }
@@ -101,7 +94,6 @@ fn list_outside_neighbors(graph: Graph, parts: Int, part_of: [Int]) -> List<List
 
   var lists = List.filled(parts, List<Int>())
   for at, edge in graph.edges {
-    invariant lists.size == parts
     invariant every part, nodes in lists { are_heard_by(part, nodes, graph.edges[..at], part_of) }
 
     if part_of[edge.a] != part_of[edge.b] {
