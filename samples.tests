@@ -60,7 +60,7 @@ pub fn Recipe.sample(self) -> Sample {
   Sample { graph: Graph(node_weights, edges), goal, part_of }
 }
 
-fn draw(weights: Weights, count: Int, edit rng: random.Rng) -> Int {
+pub fn draw(weights: Weights, count: Int, edit rng: random.Rng) -> Int {
   match weights {
     :ones => 1
     :small => rng.below(6)

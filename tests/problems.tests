@@ -1,0 +1,58 @@
+// Draws whole problems from a seed, at any size. Generated numbers lean toward the small ones, and
+// would seldom make a graph that shrinks several times.
+
+import random { Rng }
+import splitter { Edge, Goal, Graph, Imbalance, Pin }
+import ../samples { Sample, Weights, draw }
+
+type Shape = mesh | tangle | hubs | islands
+
+// The split that refining starts from.
+type Start = dealt | stripes | lopsided | one_part
+
+// It may have anything from one part to more parts than nodes, and from no pins to nearly all.
+pub fn problem_for(seed: Int, max_nodes: Int) -> Sample {
+  var rng = random.new(seed)
+  nodes = max_nodes - rng.below(max_nodes * 3 / 4)
+  parts = 1 + rng.below(pick([4, nodes / 100 + 4, nodes / 30 + 4, nodes / 2, nodes + 2], edit rng))
+  weights = pick(Weights.all, edit rng)
+  node_weights = List.filled_by(nodes, _ => draw(weights, nodes, edit rng))
+  graph = Graph(node_weights, draw_edges(nodes, edit rng))
+
+  part_of = draw_start(nodes, parts, edit rng)
+  pins = List.filled_by(rng.below(pick([1, 4, nodes / 10 + 1, 2 * nodes], edit rng)), _ => {
+    node = rng.below(nodes)
+    Pin { node, part: part_of[node] }
+  })
+
+  imbalance = Imbalance.units(pick([0, 1, 3, 10, 50, 200], edit rng) * 10_000)
+  Sample { graph, goal: Goal { parts, imbalance, pins, seed }, part_of }
+}
+
+fn draw_edges(nodes: Int, edit rng: Rng) -> List<Edge> {
+  shape = pick(Shape.all, edit rng)
+  weights = pick(Weights.all, edit rng)
+  List.filled_by(2 * nodes, at => {
+    a = at / 2
+    b = match shape {
+      :mesh => (a + if at % 2 == 0 { 1 } else { nodes.isqrt() }) % nodes
+      :tangle => rng.below(nodes)
+      :hubs => rng.below(min(nodes, 3))
+      :islands => a - rng.below(a % 9 + 1)
+    }
+
+    Edge { a, b, weight: draw(weights, 2 * nodes, edit rng) }
+  })
+}
+
+fn draw_start(nodes: Int, parts: Int, edit rng: Rng) -> List<Int> {
+  start = pick(Start.all, edit rng)
+  List.filled_by(nodes, node => match start {
+    :dealt => node % parts
+    :stripes => node * parts / nodes
+    :lopsided => node * parts / nodes * 2 / 3
+    :one_part => parts - 1
+  })
+}
+
+fn pick<T: Plain>(choices: [T], edit rng: Rng) -> T { choices[rng.below(choices.size)] }

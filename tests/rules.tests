@@ -1,0 +1,92 @@
+// Checks the rules in NOTES.md and README.md on whole problems, using none of the package's counts.
+
+import splitter { Split }
+import ../samples { Sample }
+import ./problems { problem_for }
+
+test "the rules hold on 3,000 tiny problems, where packing is tightest" {
+  expect_rules(problem_for(each(0..3000), 12))
+}
+
+test "the rules hold on problems of up to 300 nodes" (seed: Int) {
+  expect_rules(problem_for(seed, 300))
+}
+
+test "the rules hold on problems of up to 8,000 nodes, with thousands of parts or pins" {
+  set_time_limit(120s)
+  expect_rules(problem_for(each(0..24), 8000))
+}
+
+fn expect_rules(sample: Sample) {
+  found = splitter.split(sample.graph, sample.goal)
+  expect_sound(sample, found)
+
+  free = sample.graph.node_count() - Set.of(sample.goal.pins.map(pin => pin.node)).size
+  pinned_parts = Set.of(sample.goal.pins.map(pin => pin.part)).size
+  expect Set.of(found.part_of).size == min(sample.goal.parts, pinned_parts + free)
+
+  // A poor start needs the most mending, and a good one is the easiest to make worse.
+  for start in [sample.part_of, found.part_of] {
+    refined = splitter.refine(sample.graph, sample.goal, start)
+    expect_sound(sample, refined)
+    expect_no_worse(sample, start, refined.part_of)
+  }
+}
+
+fn expect_sound(sample: Sample, found: Split) {
+  Sample { graph, goal, .. } = sample
+  expect found.part_of.size == graph.node_count()
+  expect found.part_of.all(part => 0 <= part < goal.parts)
+  expect goal.pins.all(pin => found.part_of[pin.node] == pin.part)
+  expect found.limit == limit(sample) and found.part_weights == loads(sample, found.part_of)
+  expect found.is_balanced == (overload(sample, found.part_of) == 0)
+  expect found.is_balanced or not is_balance_promised(sample)
+  expect found.crossing_weight == crossing(sample, found.part_of)
+
+  var heard = List.filled(goal.parts, Set<Int>())
+  for edge in graph.edges {
+    if found.part_of[edge.a] == found.part_of[edge.b] { continue }
+    heard[found.part_of[edge.a]].add(edge.b)
+    heard[found.part_of[edge.b]].add(edge.a)
+  }
+
+  expect found.outside_neighbors == heard.map(nodes => nodes.keys().sorted())
+}
+
+fn expect_no_worse(sample: Sample, before: [Int], after: [Int]) {
+  expect (overload(sample, after), crossing(sample, after))
+    <= (overload(sample, before), crossing(sample, before))
+  expect Set.of(after).size >= Set.of(before).size
+  if overload(sample, before) == 0 { expect Set.of(after) == Set.of(before) }
+}
+
+// Each part's pinned nodes fit, and the nodes are light.
+fn is_balance_promised(sample: Sample) -> Bool {
+  Sample { graph, goal, .. } = sample
+  most = limit(sample)
+  spare = most - graph.total_weight.ceil_div(goal.parts)
+  var pinned = List.filled(goal.parts, 0)
+  for pin in Set.of(goal.pins) { pinned[pin.part] += graph.node_weights[pin.node] }
+  pinned.all(weight => weight <= most) and graph.node_weights.all(weight => weight - 1 <= spare)
+}
+
+fn limit(sample: Sample) -> Int {
+  total = i128(sample.graph.node_weights.sum())
+  even = (total + sample.goal.parts - 1) / sample.goal.parts
+  Int(min(even * (1_000_000 + sample.goal.imbalance.units) / 1_000_000, total))
+}
+
+fn loads(sample: Sample, part_of: [Int]) -> List<Int> {
+  var totals = List.filled(sample.goal.parts, 0)
+  for node, part in part_of { totals[part] += sample.graph.node_weights[node] }
+  totals
+}
+
+fn overload(sample: Sample, part_of: [Int]) -> Int {
+  most = limit(sample)
+  loads(sample, part_of).sum(load => max(0, load - most))
+}
+
+fn crossing(sample: Sample, part_of: [Int]) -> Int {
+  sample.graph.edges.filter(edge => part_of[edge.a] != part_of[edge.b]).sum(edge => edge.weight)
+}
