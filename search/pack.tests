@@ -42,3 +42,11 @@ test "trying every packing finds the only one that fits, and changes nothing if 
   pack_exhaustively(level, edit hopeless)
   expect hopeless.part_of == [0, 1, 0, 1, 0]
 }
+
+test "a new packing leaves no part empty, even if all the nodes fit in one" {
+  level = Level.of(Graph([0, 5], []), [])
+  var afresh = Layout(level, [0, 1], [5, 5]), exhaustive = copy afresh
+  pack_afresh(level, edit afresh)
+  pack_exhaustively(level, edit exhaustive)
+  expect afresh.sizes == [1, 1] and exhaustive.sizes == [1, 1]
+}

@@ -30,7 +30,15 @@ test "refining shifts every border of a strip to reach the room at its far end" 
   expect refined.part_of == List.filled_by(160, node => node % 40 / 10)
 }
 
-test "refining parts two heavy nodes, and keeps together the light ones that make way" {
+test "refining sheds whole stretches of a path to empty parts, however its nodes are numbered" {
+  var rng = random.new(each(0..4)), names = List.filled_by(600, node => node)
+  rng.shuffle(edit names)
+  path = Graph(List.filled(600, 1), List.filled_by(599, at => edge(names[at], names[at + 1])))
+  refined = splitter.refine(path, Goal { parts: 6, imbalance: 0 }, List.filled(600, 0))
+  expect refined.is_balanced and refined.crossing_weight == 5
+}
+
+test "refining separates two heavy nodes, and keeps together the light ones that make way" {
   // Part 0 has a pair of heavy nodes, and parts 1 and 2 share a path of 120 light ones.
   weights = List.filled_by(122, node => if node < 2 { 60 } else { 1 })
   graph = Graph(weights, grid(122, 1).edges.filter(link => link != edge(1, 2)))
@@ -48,6 +56,17 @@ test "parts of four heavy nodes are balanced by trades, which keep many neighbor
 
   // Packing by weight alone would cut nearly all of the 760 edges.
   expect found.is_balanced and found.crossing_weight <= 620
+}
+
+test "the ways of repacking together balance more tight problems than they would with one fewer" {
+  found = List.filled_by(200, seed => {
+    var rng = random.new(seed)
+    graph = Graph(List.filled_by(40, _ => 1 + rng.below(100)), [])
+    splitter.refine(graph, Goal { parts: 16, imbalance: 0.02 }, List.filled_by(40, at => at % 16))
+  })
+
+  // It's 80 now, and at most 66 without packing afresh or either of the later rounds of trades.
+  expect found.count(split => split.is_balanced) >= 74
 }
 
 test "each seed gives a split of its own, and gives it again" {
