@@ -1,18 +1,14 @@
 // Splits and refines a mesh of a million nodes, and splits a star whose hub touches every part.
+// It also refines a smaller mesh from a random split.
 
+import random
 import splitter { Edge, Goal, Graph }
 
 const side = 1000
 const nodes = side * side
 
 fn main() {
-  var edges = List<Edge>()
-  for node in 0..nodes {
-    if node % side > 0 { edges.push(Edge { a: node - 1, b: node }) }
-    if node >= side { edges.push(Edge { a: node - side, b: node }) }
-  }
-
-  mesh = Graph(List.filled(nodes, 1), edges)
+  mesh = square_mesh(side)
   found = splitter.split(mesh, Goal { parts: 64 })
 
   // Seven straight lines each way cut 14,000 edges.
@@ -26,4 +22,23 @@ fn main() {
   if not spread.is_balanced or spread.crossing_weight != nodes - spread.limit {
     panic("the star is badly split")
   }
+
+  // Straight lines cut 1,800. Refining cuts about 3,000, and would cut about 8,000 without
+  // `polish`.
+  var rng = random.new(1)
+  scattered = List.filled_by(300 * 300, _ => rng.below(16))
+  gathered = splitter.refine(square_mesh(300), Goal { parts: 16 }, scattered)
+  if not gathered.is_balanced or gathered.crossing_weight > 3600 {
+    panic("the random split is badly refined")
+  }
+}
+
+fn square_mesh(width: Int) -> Graph {
+  var edges = List<Edge>()
+  for node in 0..width * width {
+    if node % width > 0 { edges.push(Edge { a: node - 1, b: node }) }
+    if node >= width { edges.push(Edge { a: node - width, b: node }) }
+  }
+
+  Graph(List.filled(width * width, 1), edges)
 }
