@@ -1,7 +1,7 @@
 // Splits a graph into many parts by cutting it in two, and then cutting each half.
 
 import random { Rng }
-import ./level { Level, Link }
+import ./level { Draft, Level, Link }
 import ./multilevel { Quota, divide }
 
 // Returns each node's part. The quotas are all alike, and this leaves meeting them to its caller.
@@ -20,7 +20,7 @@ fn halve_range(level: Level, first: Int, end: Int, limit: Int, edit rng: Rng) ->
   quotas =
     halves.map(((from, to)) => side_quota(level.weights.sum(), to - from, end - first, limit))
   side_pins: List<Size?> = level.pins.map(pin => pin.map(part => Size(Int(part >= middle))))
-  side_of = divide(Level { ..level, pins: side_pins }, quotas, :numbered, edit rng).part_of
+  side_of = divide(level.with_pins(side_pins), quotas, :numbered, edit rng).part_of
 
   for side, (from, to) in halves {
     nodes = List.filled_by(side_of.size, node => node).filter(node => side_of[node] == side)
@@ -42,7 +42,7 @@ fn side_quota(total: Int, side_parts: Int, all_parts: Int, part_limit: Int) -> Q
 
 // The graph of just these nodes, numbered by their positions in the list.
 fn only(level: Level, nodes: [Int]) -> Level {
-  var numbers = List<Size?>.filled(level.node_count(), none), inner = Level {}
+  var numbers = List<Size?>.filled(level.node_count(), none), inner = Draft {}
   for at, node in nodes { numbers[node] = at }
   for node in nodes {
     for link in level.links_of(node) {
@@ -52,5 +52,5 @@ fn only(level: Level, nodes: [Int]) -> Level {
     inner.finish_node(level.weights[node], level.pins[node])
   }
 
-  inner
+  inner.finish()
 }

@@ -7,14 +7,15 @@ import ../graph { Edge, Graph }
 pub data Link { neighbor: Size, weight: Int }
 
 // Every edge is listed at both of its ends. No link is weightless or leads back to its own node.
-pub data Level {
-  weights: List<Int> = [],
+pub type Level {
+  pub readonly weights: List<Int>,
   // The part that each node is pinned to, if any.
-  pins: List<Size?> = [],
+  pub readonly pins: List<Size?>,
   // Node n's links are links[starts[n]..starts[n + 1]].
-  starts: List<Size> = [0],
-  links: List<Link> = [],
+  pub readonly starts: List<Size>,
+  pub readonly links: List<Link>,
 }
+  claim @pins.size == @weights.size
 
 pub fn Level.of(graph: Graph, pins: [Pin]) -> Level {
   count = graph.node_count()
@@ -49,11 +50,10 @@ pub fn Level.links_of(self, node: Int) -> [Link] { @links[@starts[node]..@starts
 
 pub fn Level.is_free(self, node: Int) -> Bool { @pins[node] is none }
 
-// Adds a node, whose links are those that were pushed since the node before it.
-pub fn Level.finish_node(edit self, weight: Int, pin: Size?) {
-  @weights.push(weight)
-  @pins.push(pin)
-  @starts.push(@links.size)
+pub fn Level.with_pins(self, take pins: List<Size?>) -> Level {
+  proved require pins.size == @weights.size
+
+  Level { ..self, pins }
 }
 
 pub fn Level.crossing_weight(self, part_of: [Int]) -> Int {
@@ -65,4 +65,26 @@ pub fn Level.crossing_weight(self, part_of: [Int]) -> Int {
   }
 
   total
+}
+
+// A level that's being built, a node at a time.
+pub data Draft {
+  weights: List<Int> = [],
+  pins: List<Size?> = [],
+  starts: List<Size> = [0],
+  links: List<Link> = [],
+}
+
+// Adds a node, whose links are those that were pushed since the node before it.
+pub fn Draft.finish_node(edit self, weight: Int, pin: Size?) {
+  @weights.push(weight)
+  @pins.push(pin)
+  @starts.push(@links.size)
+}
+
+pub fn Draft.finish(take self) -> Level {
+  proved require @pins.size == @weights.size
+
+  Draft { weights, pins, starts, links } = take self
+  Level { weights, pins, starts, links }
 }

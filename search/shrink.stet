@@ -1,7 +1,8 @@
 // Makes a smaller graph by merging nodes that belong together.
 
 import random { Rng }
-import ./level { Level, Link }
+import ./level { Draft, Level, Link }
+import ./rings { Numbering, Rings }
 
 // The order in which nodes choose their partners. A mesh is usually numbered row by row, and that
 // order merges it into neat blocks, with fewer edges and straighter borders. A shuffled order gives
@@ -15,12 +16,30 @@ const block_size = 4096
 pub data Shrunk {
   level: Level,
   // For each node of the larger graph, the node of this one that it became part of.
-  merged_into: List<Size>,
+  merged_into: List<Int>,
+}
+
+// Every node became part of one that has the same pin, and every node here came from some.
+pub spec fn Shrunk.comes_from(self, larger: Level) -> Bool {
+  @merged_into.size == larger.weights.size
+    and (every node, merged in @merged_into {
+      0 <= merged < @level.weights.size and @level.pins[merged] == larger.pins[node]
+    })
+    and every merged in 0..@level.weights.size { @merged_into.has(merged) }
+}
+
+// Nodes that have the same label are in the same group.
+pub spec fn stays_within(labels: [Int], group_of: [Int]) -> Bool {
+  labels.size == group_of.size and every node in 0..labels.size {
+    every other in 0..labels.size {
+      if labels[node] == labels[other] { group_of[node] == group_of[other] }
+    }
+  }
 }
 
 // Returns a graph of about half the size, or none if too few nodes can merge to be worth a level.
-// Nodes merge only within their group, and free ones only up to max_weight. All the nodes that are
-// pinned to one part become one node, so they have to be in one group.
+// Nodes merge only within their group, and free ones only up to max_weight. A group's nodes that
+// are pinned to one part all become one node.
 pub fn shrink(
   level: Level,
   group_of: [Int],
@@ -28,14 +47,13 @@ pub fn shrink(
   order: Order,
   edit rng: Rng,
 ) -> Shrunk? {
-  count = level.node_count()
-  var merger = Merger {
-    level,
-    group_of,
-    max_weight,
-    next: List.filled_by(count, node => node),
-    remaining: count,
+  require group_of.size == level.node_count()
+  claim if result is some(shrunk) {
+    shrunk.comes_from(level) and stays_within(shrunk.merged_into, group_of)
   }
+
+  count = level.node_count()
+  var merger = Merger { level, group_of, max_weight, rings: Rings(count), remaining: count }
 
   merger.merge_pinned()
   merger.pair_neighbors(order, edit rng)
@@ -66,13 +84,16 @@ type Merger {
   level: read Level,
   group_of: [Int],
   max_weight: Int,
-  // The nodes that will become one form a ring, so a node that's still single points to itself.
-  next: List<Int>,
+  rings: Rings,
   // The number of rings.
   remaining: Int,
 }
+  claim @rings.next.size == @level.weights.size and @group_of.size == @level.weights.size
+  claim every node, first in @rings.first_of {
+    @level.pins[node] == @level.pins[first] and @group_of[node] == @group_of[first]
+  }
 
-fn Merger.is_single(self, node: Int) -> Bool { @next[node] == node and @level.is_free(node) }
+fn Merger.is_single(self, node: Int) -> Bool { @rings.is_single(node) and @level.is_free(node) }
 
 fn Merger.can_pair(self, node: Int, other: Int) -> Bool {
   @is_single(other)
@@ -82,15 +103,34 @@ fn Merger.can_pair(self, node: Int, other: Int) -> Bool {
 
 // Joins two different rings.
 fn Merger.join(edit self, node: Int, other: Int) {
-  @next.swap(node, other)
+  proved require @rings.can_join(node, other)
+  proved require @level.pins[node] == @level.pins[other] and @group_of[node] == @group_of[other]
+
+  @rings.join(node, other)
   @remaining -= 1
 }
 
 fn Merger.merge_pinned(edit self) {
-  var firsts = Map<Int, Int>()
+  proved require every node in 0..@group_of.size {
+    @rings.next[node] == node and @rings.first_of[node] == node
+  }
+
+  var firsts = Map<(Int, Int), Int>()
   for node in 0..@level.node_count() {
+    invariant every later in node..@group_of.size {
+      @rings.next[later] == later and @rings.first_of[later] == later
+    }
+
+    invariant every key, first in firsts {
+      0 <= first < node
+        and @group_of[first] == key.0
+        and @level.pins[first] == key.1
+        and @rings.first_of[first] == first
+        and @rings.next[first] < node
+    }
+
     part = @level.pins[node] else continue
-    first = firsts.get_or_insert(part, node)
+    first = firsts.get_or_insert((@group_of[node], part), node)
     if first != node { @join(first, node) }
   }
 }
@@ -133,31 +173,22 @@ fn Merger.pair_siblings(edit self) {
   }
 }
 
-fn Merger.each_in_ring(self, first: Int, visit: fn(Int)) {
-  var node = first
-  loop {
-    visit(node)
-    node = @next[node]
-    if node == first { return }
-  }
-}
-
 // Builds the graph that has a node for each ring, in the order of their first nodes.
 fn Merger.contract(self) -> Shrunk {
-  unnumbered = @remaining
-  var merged_into = List<Size>.filled(@level.node_count(), unnumbered), firsts = List<Int>()
-  for first in 0..merged_into.size {
-    if merged_into[first] != unnumbered { continue }
-    @each_in_ring(first, node => { merged_into[node] = firsts.size })
-    firsts.push(first)
-  }
+  claim result.comes_from(@level) and stays_within(result.merged_into, @group_of)
+
+  Numbering { number_of: merged_into, firsts } = @rings.number()
 
   // Where the latest link to each merged node is, so that parallel links can be added to it.
-  var latest = List.filled(firsts.size, -1), small = Level {}
+  var latest = List.filled(firsts.size, -1), small = Draft {}, ring = List<Int>()
   for merged, first in firsts {
+    invariant small.weights.size == merged and small.pins.size == merged
+    invariant every done in 0..merged { small.pins[done] == @level.pins[firsts[done]] }
+
     start = small.links.size
     var weight = 0
-    @each_in_ring(first, node => {
+    @rings.list(first, edit ring)
+    for node in ring {
       weight += @level.weights[node]
       for link in @level.links_of(node) {
         neighbor = merged_into[link.neighbor]
@@ -169,10 +200,10 @@ fn Merger.contract(self) -> Shrunk {
           small.links.push(Link { neighbor, weight: link.weight })
         }
       }
-    })
+    }
 
     small.finish_node(weight, @level.pins[first])
   }
 
-  Shrunk { level: small, merged_into }
+  Shrunk { level: small.finish(), merged_into }
 }
