@@ -40,6 +40,13 @@ pub fn report(graph: Graph, goal: Goal, part_of: [Int]) -> Split fails GoalError
 
   check_goal(graph, goal)
   check_placement(graph, goal, part_of)
+  describe(graph, goal, part_of)
+}
+
+// Like report, for a split that's known to be valid, as the search's are proved to be.
+pub fn describe(graph: Graph, goal: Goal, part_of: [Int]) -> Split {
+  proved require is_goal(graph, goal) and is_placement(graph, goal, part_of)
+  claim result.part_of == part_of and is_true_of(result, graph, goal)
 
   limit = part_limit(graph, goal)
   part_weights = weigh_parts(graph, goal.parts, part_of)

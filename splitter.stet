@@ -5,7 +5,7 @@ pub module
 import random
 import ./goal as goals { check_goal, is_goal, part_limit }
 import ./graph as graphs
-import ./report as reports { is_placement, is_true_of, meets_limits, recount, report }
+import ./report as reports { describe, is_placement, is_true_of, meets_limits, recount, report }
 import ./search/layout { Layout }
 import ./search/level { Level }
 import ./search/multilevel { Quota }
@@ -32,7 +32,7 @@ pub fn split(graph: Graph, goal: Goal) -> Split fails GoalError {
   quota = Quota { share: graph.total_weight.ceil_div(goal.parts), limit: part_limit(graph, goal) }
   var rng = random.new(goal.seed)
   layout = multilevel.search(Level.of(graph, goal.pins), List.filled(goal.parts, quota), edit rng)
-  report_found(graph, goal, layout)
+  describe(graph, goal, layout.part_of)
 }
 
 // Improves a split that you already have, given as each node's part. A balanced split stays
@@ -54,7 +54,7 @@ pub fn refine(graph: Graph, goal: Goal, part_of: [Int]) -> Split fails GoalError
   var layout = Layout(level, part_of, List.filled(goal.parts, before.limit))
   multilevel.improve(level, edit layout, edit rng)
 
-  after = report_found(graph, goal, layout)
+  after = describe(graph, goal, layout.part_of)
   if before.is_balanced
       and (not after.is_balanced or after.crossing_weight > before.crossing_weight) {
     panic("the search only keeps moves that improve a balanced split")
@@ -71,11 +71,4 @@ pub fn measure(graph: Graph, goal: Goal, part_of: [Int]) -> Split fails GoalErro
   }
 
   report(graph, goal, part_of)
-}
-
-// The caller's input has been checked by now, so a failure here is a bug in the search.
-fn report_found(graph: Graph, goal: Goal, layout: Layout) -> Split {
-  claim is_placement(graph, goal, result.part_of) and is_true_of(result, graph, goal)
-
-  report(graph, goal, layout.part_of) catch e { panic("the search made a bad split: {e}") }
 }

@@ -24,15 +24,22 @@ const max_losses = 12
 const max_visits = 6
 
 pub fn improve_borders(level: Level, edit layout: Layout) {
+  proved require layout.is_split_of(level)
+  claim layout.is_split_of(level) and layout.limits == old layout.limits
+
   var search = Search { nodes: List.filled(level.node_count(), NodeState {}) }
   var changed_in = List.filled(layout.part_count(), 0)  // The last round that changed each part.
   var total_gain = 0.0
   for round in 1..=max_rounds {
+    invariant layout.is_split_of(level) and search.is_idle()
+
     overload = layout.overload()
     var seeds = List<Seed>()
     var gain = sweep(level, edit layout, edit seeds, part => { changed_in[part] = round })
     seeds.sort_by_int(seed => seed.parts[0] * layout.part_count() + seed.parts[1])
     for border in seeds.chunks_by(seed => seed.parts) {
+      invariant layout.is_split_of(level) and search.is_idle()
+
       parts = border[0].parts
       if parts.all(part => changed_in[part] < round - 1) { continue }
       gain += search.run(level, edit layout, border) else continue
@@ -49,11 +56,23 @@ pub fn improve_borders(level: Level, edit layout: Layout) {
 // A node on the border between two parts.
 data Seed { parts: [Int; 2], node: Int }
 
+spec fn are_two_parts(parts: [Int; 2], count: Int) -> Bool {
+  parts[0] != parts[1] and 0 <= parts[0] < count and 0 <= parts[1] < count
+}
+
 // Makes every move that fits and helps at once, and returns their gain. Each border node that stays
 // becomes a seed for the part that pulls it hardest.
 fn sweep(level: Level, edit layout: Layout, edit seeds: List<Seed>, on_change: fn(Int)) -> Int {
+  proved require seeds.size == 0
+  claim every seed in seeds { are_two_parts(seed.parts, layout.limits.size) }
+  proved require layout.is_split_of(level)
+  claim layout.is_split_of(level) and layout.limits == old layout.limits
+
   var ties = Ties(layout.part_count()), gain = 0
   for node in 0..level.node_count() {
+    invariant layout.is_split_of(level)
+    invariant every seed in seeds { are_two_parts(seed.parts, layout.limits.size) }
+
     home = layout.part_of[node]
     if level.links_of(node).all(link => layout.part_of[link.neighbor] == home) { continue }
     if not level.is_free(node) { continue }
@@ -96,13 +115,46 @@ type Search {
   on_trial: List<Int> = [],
 }
 
+// What holds between searches.
+spec fn Search.is_idle(self) -> Bool {
+  @on_trial.size == 0 and every state in @nodes { state.search <= @number }
+}
+
+spec fn Search.has_joined(self, node: Int) -> Bool {
+  0 <= node < @nodes.size and @nodes[node].search == @number
+}
+
+spec fn Search.queues_only_joined(self) -> Bool {
+  every queue in @queues {
+    every entry in queue.items() { @has_joined(entry.node) }
+  }
+}
+
+// What holds during a search. Only free nodes of its two parts join it, and only they're queued.
+spec fn Search.follows(self, level: Level, part_of: [Int]) -> Bool {
+  (every node, state in @nodes {
+    state.search < @number
+      or (state.search == @number
+        and level.can_move(node)
+        and (part_of.get(node) == @parts[0] or part_of.get(node) == @parts[1]))
+  }) and @queues_only_joined()
+}
+
 fn Search.start_round(edit self) {
+  claim if (old self).is_idle() { @is_idle() }
+
   for edit state in @nodes { state.visits = 0 }
 }
 
 // Returns how much the crossing weight fell, or none if no move was kept. It can only have risen if
 // the overload fell.
 fn Search.run(edit self, level: Level, edit layout: Layout, border: [Seed]) -> Int? {
+  proved require @is_idle()
+    and every seed in border { are_two_parts(seed.parts, layout.limits.size) }
+  claim @is_idle()
+  proved require layout.is_split_of(level)
+  claim layout.is_split_of(level) and layout.limits == old layout.limits
+
   @number += 1
   @parts = border[0].parts
   for edit queue in @queues { queue.clear() }
@@ -112,6 +164,9 @@ fn Search.run(edit self, level: Level, edit layout: Layout, border: [Seed]) -> I
   start = Score { overload: @overload(layout), crossing_weight: 0 }
   var best = start, gain = 0, losses = 0
   while @on_trial.size < patience and losses < max_losses {
+    invariant layout.is_split_of(level) and @follows(level, layout.part_of)
+    invariant every moved in @on_trial { level.can_move(moved) }
+
     node = @choose(level, layout) else break
     gain += @nodes[node].gain
     losses -= @nodes[node].gain.sign()
@@ -125,7 +180,13 @@ fn Search.run(edit self, level: Level, edit layout: Layout, border: [Seed]) -> I
     }
   }
 
-  while @on_trial.pop() is some(node) { layout.move(level, node, @across(layout, node)) }
+  while @on_trial.pop() is some(node) {
+    invariant layout.is_split_of(level)
+    invariant every moved in @on_trial { level.can_move(moved) }
+
+    layout.move(level, node, @across(layout, node))
+  }
+
   if best == start { none } else { -best.crossing_weight }
 }
 
@@ -138,6 +199,9 @@ fn Search.across(self, layout: Layout, node: Int) -> Int {
 
 // Works out a node's gain and queues it, if it may join this search and hasn't yet.
 fn Search.admit(edit self, level: Level, layout: Layout, node: Int) {
+  proved require @follows(level, layout.part_of)
+  claim @follows(level, layout.part_of)
+
   home = layout.part_of[node]
   if home != @parts[0] and home != @parts[1] { return }
   state = @nodes[node]
@@ -155,6 +219,10 @@ fn Search.admit(edit self, level: Level, layout: Layout, node: Int) {
 }
 
 fn Search.enqueue(edit self, node: Int, part: Int) {
+  proved require @has_joined(node)
+  proved require @queues_only_joined()
+  claim @queues_only_joined()
+
   @queued += 1
   entry = Entry { gain: @nodes[node].gain, order: @queued, node }
   @queues[Int(part == @parts[1])].push(entry, comes_first)
@@ -162,6 +230,10 @@ fn Search.enqueue(edit self, node: Int, part: Int) {
 
 // The next node to move. A part that's over its limit has to give, unless both are.
 fn Search.choose(edit self, level: Level, layout: Layout) -> Int? {
+  proved require @queues_only_joined()
+  claim @queues_only_joined()
+  claim if result is some(node) { @has_joined(node) and not @nodes[node].has_moved }
+
   rooms = [layout.rooms[@parts[0]], layout.rooms[@parts[1]]]
   if (rooms[0] < 0) != (rooms[1] < 0) { return @front(layout, Int(rooms[1] < 0)) }
 
@@ -174,8 +246,14 @@ fn Search.choose(edit self, level: Level, layout: Layout) -> Int? {
 
 // The node with the highest gain that can still leave a side.
 fn Search.front(edit self, layout: Layout, side: Int) -> Int? {
+  proved require @queues_only_joined()
+  claim @queues_only_joined()
+  claim if result is some(node) { @has_joined(node) and not @nodes[node].has_moved }
+
   if not layout.can_spare_a_node(@parts[side]) { return none }
   loop {
+    invariant @queues_only_joined()
+
     entry = try @queues[side].peek()
     state = @nodes[entry.node]
     if not state.has_moved and state.gain == entry.gain { return entry.node }
@@ -185,6 +263,13 @@ fn Search.front(edit self, layout: Layout, side: Int) -> Int? {
 
 // Moves a node across the border, and updates its neighbors' gains.
 fn Search.cross(edit self, level: Level, edit layout: Layout, node: Int) {
+  proved require @has_joined(node) and are_two_parts(@parts, layout.limits.size)
+  proved require @follows(level, layout.part_of)
+  claim @follows(level, layout.part_of)
+  claim @on_trial == old @on_trial + [node]
+  proved require layout.is_split_of(level)
+  claim layout.is_split_of(level) and layout.limits == old layout.limits
+
   from = layout.part_of[node]
   to = @across(layout, node)
   layout.move(level, node, to)
@@ -192,6 +277,8 @@ fn Search.cross(edit self, level: Level, edit layout: Layout, node: Int) {
   @on_trial.push(node)
 
   for link in level.links_of(node) {
+    invariant @follows(level, layout.part_of)
+
     part = layout.part_of[link.neighbor]
     if part != from and part != to { continue }
     edit state = @nodes[link.neighbor]

@@ -6,12 +6,18 @@ import ./multilevel { Quota, divide }
 
 // Returns each node's part. The quotas are all alike, and this leaves meeting them to its caller.
 pub fn halve(level: Level, quotas: [Quota], edit rng: Rng) -> List<Int> {
+  proved require quotas.size > 0 and level.is_pinned_within(0, quotas.size)
+  claim level.is_placed_by(result) and every part in result { 0 <= part < quotas.size }
+
   // allow(may-not-terminate): each call has about half the parts, or a tenth fewer nodes.
   halve_range(level, 0, quotas.size, quotas[0].limit, edit rng)
 }
 
 // Shares the nodes among the parts first..end, which include all the parts that they're pinned to.
 fn halve_range(level: Level, first: Int, end: Int, limit: Int, edit rng: Rng) -> List<Int> {
+  proved require 0 <= first < end and level.is_pinned_within(first, end)
+  claim level.is_placed_by(result) and every part in result { first <= part < end }
+
   var part_of = List.filled(level.node_count(), first)
   if end - first == 1 or part_of.is_empty() { return part_of }
 
@@ -23,9 +29,23 @@ fn halve_range(level: Level, first: Int, end: Int, limit: Int, edit rng: Rng) ->
   side_of = divide(level.with_pins(side_pins), quotas, :numbered, edit rng).part_of
 
   for side, (from, to) in halves {
+    invariant part_of.size == level.pins.size and every part in part_of { first <= part < end }
+    invariant every done, pin in level.pins {
+      if pin is some(part) and side_of[done] < side { part_of[done] == part }
+    }
+
     nodes = List.filled_by(side_of.size, node => node).filter(node => side_of[node] == side)
     inner = halve_range(only(level, nodes), from, to, limit, edit rng)
-    for at, node in nodes { part_of[node] = inner[at] }
+    for at, node in nodes {
+      invariant part_of.size == level.pins.size and every part in part_of { first <= part < end }
+      invariant every done, pin in level.pins {
+        if pin is some(part) and (side_of[done] < side or nodes[..at].has(done)) {
+          part_of[done] == part
+        }
+      }
+
+      part_of[node] = inner[at]
+    }
   }
 
   part_of
@@ -42,9 +62,16 @@ fn side_quota(total: Int, side_parts: Int, all_parts: Int, part_limit: Int) -> Q
 
 // The graph of just these nodes, numbered by their positions in the list.
 fn only(level: Level, nodes: [Int]) -> Level {
+  proved require every node in nodes { 0 <= node < level.pins.size }
+  claim result.pins.size == nodes.size
+  claim every at, node in nodes { result.pins[at] == level.pins[node] }
+
   var numbers = List<Size?>.filled(level.node_count(), none), inner = Draft {}
   for at, node in nodes { numbers[node] = at }
-  for node in nodes {
+  for at, node in nodes {
+    invariant inner.pins.size == at and inner.weights.size == at
+    invariant every done in 0..at { inner.pins[done] == level.pins[nodes[done]] }
+
     for link in level.links_of(node) {
       if numbers[link.neighbor] is some(neighbor) { inner.links.push(Link { ..link, neighbor }) }
     }

@@ -11,6 +11,10 @@ pub type Layout {
   // How many nodes each part has.
   pub readonly sizes: List<Int>,
 }
+  claim @rooms.size == @limits.size and @sizes.size == @limits.size
+  claim every part in @part_of { 0 <= part < @limits.size }
+
+pub spec fn Layout.is_split_of(self, level: Level) -> Bool { level.is_placed_by(@part_of) }
 
 // Lower is better, and balance comes first.
 pub data Score { overload: Int, crossing_weight: Int }
@@ -18,6 +22,9 @@ pub data Score { overload: Int, crossing_weight: Int }
 Score is Ordered
 
 pub fn Layout.new(level: Level, take part_of: List<Int>, take limits: List<Int>) -> Layout {
+  proved require level.is_placed_by(part_of) and every part in part_of { 0 <= part < limits.size }
+  claim result.is_split_of(level) and result.part_of == old part_of and result.limits == old limits
+
   var rooms = copy limits, sizes = List.filled(limits.size, 0)
   for node, part in part_of {
     rooms[part] -= level.weights[node]
@@ -57,7 +64,8 @@ pub fn Layout.can_leave(self, level: Level, node: Int) -> Bool {
 }
 
 pub fn Layout.move(edit self, level: Level, node: Int, to: Int) {
-  require level.is_free(node)
+  proved require @is_split_of(level) and level.can_move(node) and 0 <= to < @limits.size
+  claim @is_split_of(level) and @part_of == (old @part_of).with_item_at(node, to)
 
   from = replace(edit @part_of[node], to)
   @rooms[from] += level.weights[node]
@@ -70,7 +78,12 @@ pub fn Layout.move(edit self, level: Level, node: Int, to: Int) {
 pub data Move { to: Int, gain: Int }
 
 // How strongly one node is tied to each part. It's reused from node to node.
-pub type Ties { weight_to: List<Int>, touched: List<Int> = [], home: Int = 0 }
+pub type Ties {
+  pub readonly weight_to: List<Int>,
+  touched: List<Int> = [],
+  pub readonly home: Int = 0,
+}
+  claim every part in @touched { 0 <= part < @weight_to.size }
 
 pub fn Ties.new(part_count: Size) -> Ties { Ties { weight_to: List.filled(part_count, 0) } }
 

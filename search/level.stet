@@ -18,6 +18,13 @@ pub type Level {
   claim @pins.size == @weights.size
 
 pub fn Level.of(graph: Graph, pins: [Pin]) -> Level {
+  proved require every pin in pins { 0 <= pin.node < graph.node_count() and pin.part >= 0 }
+  claim result.weights == graph.node_weights
+  claim every pin in pins { result.pins[pin.node] is not none }
+  claim every node, pin in result.pins {
+    if pin is some(part) { pins.has(Pin { node, part }) }
+  }
+
   count = graph.node_count()
   var starts = List<Size>.filled(count + 1, 0)
   for edge in graph.edges {
@@ -38,7 +45,15 @@ pub fn Level.of(graph: Graph, pins: [Pin]) -> Level {
   }
 
   var pin_of = List<Size?>.filled(count, none)
-  for pin in pins { pin_of[pin.node] = pin.part }
+  for at, pin in pins {
+    invariant every done in pins[..at] { pin_of[done.node] is not none }
+    invariant every node, held in pin_of {
+      if held is some(part) { pins.has(Pin { node, part }) }
+    }
+
+    pin_of[pin.node] = pin.part
+  }
+
   Level { weights: graph.node_weights, pins: pin_of, starts, links }
 }
 
@@ -49,6 +64,24 @@ pub fn Level.node_count(self) -> Size { @weights.size }
 pub fn Level.links_of(self, node: Int) -> [Link] { @links[@starts[node]..@starts[node + 1]] }
 
 pub fn Level.is_free(self, node: Int) -> Bool { @pins[node] is none }
+
+pub spec fn Level.can_move(self, node: Int) -> Bool {
+  0 <= node < @pins.size and @pins[node] is none
+}
+
+// Every pin is to one of the parts first..end.
+pub spec fn Level.is_pinned_within(self, first: Int, end: Int) -> Bool {
+  every pin in @pins {
+    if pin is some(part) { first <= part < end }
+  }
+}
+
+// Every node has a part, which is its pin if it has one.
+pub spec fn Level.is_placed_by(self, part_of: [Int]) -> Bool {
+  part_of.size == @pins.size and every node, pin in @pins {
+    if pin is some(part) { part_of[node] == part }
+  }
+}
 
 pub fn Level.with_pins(self, take pins: List<Size?>) -> Level {
   proved require pins.size == @weights.size

@@ -8,7 +8,7 @@ import ./layout { Layout }
 import ./level { Level }
 import ./pack { displace_lighter, pack_afresh, pack_exhaustively, trade_nodes }
 import ./shed { fill_empty_parts, shed_overload }
-import ./shrink { Order, Shrunk, shrink }
+import ./shrink { Order, Shrunk, shrink, stays_within }
 
 // Shrinking stops at about this many nodes for each part.
 const nodes_per_part = 30
@@ -26,6 +26,9 @@ pub data Quota { share: Int, limit: Int }
 
 // Splits a graph from scratch, into a part for each quota.
 pub fn search(level: Level, quotas: [Quota], edit rng: Rng) -> Layout {
+  proved require quotas.size > 0 and level.is_pinned_within(0, quotas.size)
+  claim result.is_split_of(level) and result.limits.size == quotas.size
+
   size = level.node_count() + level.links.size + quotas.size
   tries = List.filled_by((small_graph_size / size).clamp(1, max_searches), at => {
     var layout = divide(level, quotas, if at == 0 { :numbered } else { :shuffled }, edit rng)
@@ -39,6 +42,9 @@ pub fn search(level: Level, quotas: [Quota], edit rng: Rng) -> Layout {
 
 // Balances a layout if it needs that, and lowers its crossing weight. Its score never gets worse.
 pub fn improve(level: Level, edit layout: Layout, edit rng: Rng) {
+  proved require layout.is_split_of(level)
+  claim layout.is_split_of(level) and layout.limits == old layout.limits
+
   // Single nodes move first. On a ragged border, merged ones would cut steps that are hard to undo.
   settle(level, edit layout)
   if layout.overload() > 0 { repack(level, edit layout) }
@@ -47,6 +53,9 @@ pub fn improve(level: Level, edit layout: Layout, edit rng: Rng) {
 
 // Tries ever rougher ways of fitting heavy nodes.
 fn repack(level: Level, edit layout: Layout) {
+  proved require layout.is_split_of(level)
+  claim layout.is_split_of(level) and layout.limits == old layout.limits
+
   trade_nodes(level, edit layout)
   if layout.overload() == 0 { return }
 
@@ -66,6 +75,9 @@ fn repack(level: Level, edit layout: Layout) {
 
 // One trip down to the smallest version of the graph and back.
 pub fn divide(level: Level, quotas: [Quota], order: Order, edit rng: Rng) -> Layout {
+  proved require quotas.size > 0 and level.is_pinned_within(0, quotas.size)
+  claim result.is_split_of(level) and result.limits.size == quotas.size
+
   one_group = List.filled(level.node_count(), 0)
   shrunk = shrink_for(quotas.size, level, one_group, order, edit rng)
     else return divide_smallest(level, quotas, edit rng)
@@ -75,6 +87,9 @@ pub fn divide(level: Level, quotas: [Quota], order: Order, edit rng: Rng) -> Lay
 }
 
 fn divide_smallest(level: Level, quotas: [Quota], edit rng: Rng) -> Layout {
+  proved require quotas.size > 0 and level.is_pinned_within(0, quotas.size)
+  claim result.is_split_of(level) and result.limits.size == quotas.size
+
   var tries = List<Layout>()
   if quotas.size > 2 {
     tries.push(settled(level, halve(level, quotas, edit rng), quotas))
@@ -93,6 +108,8 @@ fn divide_smallest(level: Level, quotas: [Quota], edit rng: Rng) -> Layout {
 }
 
 fn best_of(level: Level, take tries: List<Layout>) -> Layout {
+  claim (old tries).has(result)
+
   best = tries.find_min_by(layout => layout.score(level)) else panic("something was tried")
   tries.swap_remove(best)
 }
@@ -110,6 +127,9 @@ fn loosened(quotas: [Quota], small: Level) -> List<Quota> {
 // Nodes merge only within their parts, so the split has the same score at every level, and one move
 // in a small version carries a whole region across a border.
 fn polish(level: Level, edit layout: Layout, edit rng: Rng) {
+  proved require layout.is_split_of(level)
+  claim layout.is_split_of(level) and layout.limits == old layout.limits
+
   if shrink_for(layout.part_count(), level, layout.part_of, :shuffled, edit rng) is some(shrunk) {
     var small = Layout(shrunk.level, shrunk.merge_parts(layout.part_of), layout.limits)
 
@@ -122,6 +142,9 @@ fn polish(level: Level, edit layout: Layout, edit rng: Rng) {
 }
 
 fn settled(level: Level, take part_of: List<Int>, quotas: [Quota]) -> Layout {
+  proved require level.is_placed_by(part_of) and every part in part_of { 0 <= part < quotas.size }
+  claim result.is_split_of(level) and result.limits.size == quotas.size
+
   var layout = Layout(level, part_of, quotas.map(quota => quota.limit))
   settle(level, edit layout)
   layout
@@ -129,6 +152,9 @@ fn settled(level: Level, take part_of: List<Int>, quotas: [Quota]) -> Layout {
 
 // Moving a border is the cheapest way to lose weight, and shedding is the dearest.
 fn settle(level: Level, edit layout: Layout) {
+  proved require layout.is_split_of(level)
+  claim layout.is_split_of(level) and layout.limits == old layout.limits
+
   improve_borders(level, edit layout)
   if layout.overload() == 0 { return }
 
@@ -141,6 +167,11 @@ fn settle(level: Level, edit layout: Layout) {
 
 // Returns none once the graph is small enough for this many parts.
 fn shrink_for(parts: Int, level: Level, group_of: [Int], order: Order, edit rng: Rng) -> Shrunk? {
+  proved require group_of.size == level.weights.size
+  claim if result is some(found) {
+    found.comes_from(level) and stays_within(found.merged_into, group_of)
+  }
+
   enough = parts * nodes_per_part
   if level.node_count() <= enough { return none }
   max_weight = level.weights.sum().ceil_div(enough) * 3 / 2
@@ -149,6 +180,8 @@ fn shrink_for(parts: Int, level: Level, group_of: [Int], order: Order, edit rng:
   // A tangled graph keeps most of its edges as it shrinks. Such a level would cost as much time and
   // memory as this one, so it's passed over.
   while shrunk.level.node_count() > enough and shrunk.level.links.size * 4 > level.links.size * 3 {
+    invariant shrunk.comes_from(level) and stays_within(shrunk.merged_into, group_of)
+
     groups = shrunk.merge_parts(group_of)
     smaller = shrink(shrunk.level, groups, max_weight, order, edit rng) else break
     shrunk.continue_to(smaller)

@@ -15,6 +15,9 @@ const max_exhaustive_steps = 200_000
 
 // Swaps nodes of overloaded parts for lighter ones from parts with room. The overload never rises.
 pub fn trade_nodes(level: Level, edit layout: Layout) {
+  proved require layout.is_split_of(level)
+  claim layout.is_split_of(level) and layout.limits == old layout.limits
+
   if layout.overload() == 0 { return }
 
   var ties = Ties(layout.part_count())
@@ -41,14 +44,24 @@ pub fn trade_nodes(level: Level, edit layout: Layout) {
 // Goes from light to heavy, so each node meets the lightest offer whose part can take the
 // difference. An offer that's too light for one node is too light for all the later ones.
 fn trade_among(level: Level, edit layout: Layout, take nodes: List<Int>) {
+  proved require every node in nodes { level.can_move(node) }
+  proved require layout.is_split_of(level)
+  claim layout.is_split_of(level) and layout.limits == old layout.limits
+
   nodes.sort_by_int(node => level.weights[node])
   var offers = Deque<Int>()
   for node in nodes {
+    invariant layout.is_split_of(level)
+    invariant every offered in offers.items() { level.can_move(offered) }
+
     home = layout.part_of[node]
     if layout.rooms[home] > 0 { offers.push_back(node) }
     if layout.rooms[home] >= 0 { continue }
 
     while offers.first() is some(offer) and level.weights[offer] < level.weights[node] {
+      invariant layout.is_split_of(level)
+      invariant every offered in offers.items() { level.can_move(offered) }
+
       _ = offers.pop_front()
       away = layout.part_of[offer]
       if level.weights[node] - level.weights[offer] <= layout.rooms[away] {
@@ -63,6 +76,9 @@ fn trade_among(level: Level, edit layout: Layout, take nodes: List<Int>) {
 // Sends the heavy nodes that don't fit in their parts to parts whose own nodes are lighter, and has
 // those shed some to make way. The overload may rise.
 pub fn displace_lighter(level: Level, edit layout: Layout) {
+  proved require layout.is_split_of(level)
+  claim layout.is_split_of(level) and layout.limits == old layout.limits
+
   for _ in 0..max_passes {
     overload = layout.overload()
     for node, part in pack_heaviest_first(level, layout, stays_if_it_fits: true) {
@@ -78,12 +94,18 @@ pub fn displace_lighter(level: Level, edit layout: Layout) {
 
 // Forgets where the nodes were. The overload may rise.
 pub fn pack_afresh(level: Level, edit layout: Layout) {
+  proved require layout.is_split_of(level)
+  claim layout.is_split_of(level) and layout.limits == old layout.limits
+
   layout = Layout(level, pack_heaviest_first(level, layout, stays_if_it_fits: false), layout.limits)
   fill_empty_parts(level, edit layout)
 }
 
 // Leaves the layout as it is, unless this finds a balanced one.
 pub fn pack_exhaustively(level: Level, edit layout: Layout) {
+  proved require layout.is_split_of(level)
+  claim layout.is_split_of(level) and layout.limits == old layout.limits
+
   var nodes = free_nodes(level)
   if nodes.size > max_exhaustive_nodes { return }
 
@@ -96,6 +118,10 @@ pub fn pack_exhaustively(level: Level, edit layout: Layout) {
 
 // Finds a part for each weight, by backtracking.
 fn fit_all(weights: [Int], take rooms: List<Int>) -> List<Int>? {
+  claim if result is some(parts) {
+    every chosen_part in parts { 0 <= chosen_part < old rooms.size }
+  }
+
   if rooms.any(room => room < 0) { return none }
 
   var chosen = List<Int>(), part = 0
@@ -119,6 +145,9 @@ fn fit_all(weights: [Int], take rooms: List<Int>) -> List<Int>? {
 
 // Starts with just the pinned nodes, and gives each other node to the part with the most room.
 fn pack_heaviest_first(level: Level, layout: Layout, stays_if_it_fits: Bool) -> List<Int> {
+  proved require layout.is_split_of(level)
+  claim level.is_placed_by(result) and every part in result { 0 <= part < layout.limits.size }
+
   var rooms = rooms_after_pins(level, layout), part_of = copy layout.part_of
   var nodes = free_nodes(level), roomiest = Roomiest(rooms)
   nodes.sort_by_int(node => -level.weights[node])
@@ -146,5 +175,7 @@ fn rooms_after_pins(level: Level, layout: Layout) -> List<Int> {
 }
 
 fn free_nodes(level: Level) -> List<Int> {
+  claim every node in result { level.can_move(node) }
+
   List.filled_by(level.node_count(), node => node).filter(node => level.is_free(node))
 }

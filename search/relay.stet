@@ -8,11 +8,20 @@ const max_relay_rounds = 12
 // Nodes come whole, so a part may get a little more than it was meant to. That means the overload
 // can rise here, unless all the nodes weigh 1.
 pub fn relay_overload(level: Level, edit layout: Layout) {
+  proved require layout.is_split_of(level)
+  claim layout.is_split_of(level) and layout.limits == old layout.limits
+
   var search = Search { nodes: List.filled(level.node_count(), NodeState {}) }
   for _ in 0..max_relay_rounds {
+    invariant layout.is_split_of(level) and layout.limits == old layout.limits and search.is_idle()
+
     overload = layout.overload()
     borders = all_borders(level, layout)
     for hop in reverse hops_toward_room(layout, borders) {
+      invariant layout.is_split_of(level)
+        and layout.limits == old layout.limits
+        and search.is_idle()
+
       excess = layout.excess(hop.from)
       if excess == 0 { continue }
 
@@ -31,9 +40,15 @@ pub fn relay_overload(level: Level, edit layout: Layout) {
 
 // For each part, its nodes that touch each other part.
 fn all_borders(level: Level, layout: Layout) -> List<Map<Int, List<Seed>>> {
+  claim every touched in result { are_borders(touched, layout.limits.size) }
+
   var borders = List.filled(layout.part_count(), Map<Int, List<Seed>>())
   for node, home in layout.part_of {
+    invariant every touched in borders { are_borders(touched, layout.limits.size) }
+
     for link in level.links_of(node) {
+      invariant every touched in borders { are_borders(touched, layout.limits.size) }
+
       away = layout.part_of[link.neighbor]
       if away == home { continue }
       edit seeds = borders[home].get_or_insert(away, [])
@@ -42,6 +57,12 @@ fn all_borders(level: Level, layout: Layout) -> List<Map<Int, List<Seed>>> {
   }
 
   borders
+}
+
+spec fn are_borders(touched: Map<Int, List<Seed>>, part_count: Int) -> Bool {
+  every _, seeds in touched {
+    every seed in seeds { are_two_parts(seed.parts, part_count) }
+  }
 }
 
 data Hop { from: Int, to: Int }

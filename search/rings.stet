@@ -50,7 +50,6 @@ pub spec fn Rings.can_join(self, first: Int, single: Int) -> Bool {
 pub fn Rings.join(edit self, first: Int, single: Int) {
   proved require @can_join(first, single)
   claim @first_of == (old @first_of).with_item_at(max(first, single), min(first, single))
-  claim (old @first_of)[first] == first and (old @first_of)[single] == single
   claim @next == (old @next).with_item_at(first, single).with_item_at(single, (old @next)[first])
 
   @next.swap(first, single)

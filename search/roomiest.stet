@@ -18,6 +18,8 @@ pub fn Roomiest.update(edit self, rooms: [Int], part: Int) {
 }
 
 pub fn Roomiest.find(edit self, rooms: [Int]) -> Int {
+  claim 0 <= result < rooms.size
+
   loop {
     entry = @queue.peek() else panic("every part has a current entry")
     if entry.room == rooms[entry.part] { return entry.part }

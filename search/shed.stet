@@ -16,6 +16,9 @@ fn entry_for(level: Level, node: Int, gain: F64) -> Entry {
 
 // Only makes moves that fit, so it can leave a part over its limit if its nodes are all too heavy.
 pub fn shed_overload(level: Level, edit layout: Layout) {
+  proved require layout.is_split_of(level)
+  claim layout.is_split_of(level) and layout.limits == old layout.limits
+
   if layout.overload() == 0 { return }
 
   var exits = Exits { ties: Ties(layout.part_count()), roomiest: Roomiest(layout.rooms) }
@@ -57,6 +60,9 @@ pub fn shed_overload(level: Level, edit layout: Layout) {
 // Gives each empty part the node that's cheapest to cut off, as long as any part can spare one.
 // That never adds to the overload if the parts have the same limit.
 pub fn fill_empty_parts(level: Level, edit layout: Layout) {
+  proved require layout.is_split_of(level)
+  claim layout.is_split_of(level) and layout.limits == old layout.limits
+
   var empty = List.filled_by(layout.part_count(), part => part)
   empty.retain(part => layout.sizes[part] == 0)
   if empty.is_empty() { return }
@@ -85,6 +91,10 @@ type Exits { ties: Ties, roomiest: Roomiest }
 // Where a node should go: to a neighbor's part if one has room, or else to the emptiest. Returns
 // none if the node should stay, or fits nowhere.
 fn Exits.best(edit self, level: Level, layout: Layout, node: Int) -> Move? {
+  proved require @ties.weight_to.size == layout.limits.size
+  claim @ties.weight_to.size == layout.limits.size
+  claim if result is some(move) { level.can_move(node) and 0 <= move.to < layout.limits.size }
+
   if not should_leave(level, layout, node) { return none }
   weight = level.weights[node]
   roomiest = @roomiest.find(layout.rooms)

@@ -47,7 +47,7 @@ pub fn shrink(
   order: Order,
   edit rng: Rng,
 ) -> Shrunk? {
-  require group_of.size == level.node_count()
+  proved require group_of.size == level.node_count()
   claim if result is some(shrunk) {
     shrunk.comes_from(level) and stays_within(shrunk.merged_into, group_of)
   }
@@ -69,6 +69,10 @@ pub fn Shrunk.unmerge_parts(self, part_of: [Int]) -> List<Int> {
 
 // The reverse of unmerge_parts, for a graph that was shrunk with its parts as the groups.
 pub fn Shrunk.merge_parts(self, part_of: [Int]) -> List<Int> {
+  proved require stays_within(@merged_into, part_of)
+  claim result.size == @level.weights.size
+  claim every node, merged in @merged_into { result.get(merged) == part_of[node] }
+
   var merged_parts = List.filled(@level.node_count(), 0)
   for node, merged in @merged_into { merged_parts[merged] = part_of[node] }
   merged_parts
@@ -76,6 +80,11 @@ pub fn Shrunk.merge_parts(self, part_of: [Int]) -> List<Int> {
 
 // Makes one step of two, where the second shrank this one's graph.
 pub fn Shrunk.continue_to(edit self, take smaller: Shrunk) {
+  claim identical(@level, old smaller.level) and @merged_into.size == old @merged_into.size
+  claim every node, merged in old @merged_into {
+    (old smaller.merged_into).get(merged) == @merged_into[node]
+  }
+
   for edit merged in @merged_into { merged = smaller.merged_into[merged] }
   @level = take smaller.level
 }
