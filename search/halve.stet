@@ -1,8 +1,12 @@
 // Splits a graph into many parts by cutting it in two, and then cutting each half.
 
 import random { Rng }
-import ./level { Draft, Level, Link }
+import ./level { Draft, Level, Link, one_more_node }
 import ./multilevel { Quota, divide }
+import ./rings { are_distinct, are_members }
+import ./sums { link_pull, link_tie, relabeled, tie }
+
+const left_out = -1
 
 // Returns each node's part. The quotas are all alike, and this leaves meeting them to its caller.
 pub fn halve(level: Level, quotas: [Quota], edit rng: Rng) -> List<Int> {
@@ -34,7 +38,7 @@ fn halve_range(level: Level, first: Int, end: Int, limit: Int, edit rng: Rng) ->
       if pin is some(part) and side_of[done] < side { part_of[done] == part }
     }
 
-    nodes = List.filled_by(side_of.size, node => node).filter(node => side_of[node] == side)
+    nodes = nodes_on(side, side_of)
     inner = halve_range(only(level, nodes), from, to, limit, edit rng)
     for at, node in nodes {
       invariant part_of.size == level.pins.size and every part in part_of { first <= part < end }
@@ -51,6 +55,12 @@ fn halve_range(level: Level, first: Int, end: Int, limit: Int, edit rng: Rng) ->
   part_of
 }
 
+fn nodes_on(side: Int, side_of: [Int]) -> List<Int> {
+  claim are_members(result, side_of, side)
+
+  List.filled_by(side_of.size, node => node).filter(node => side_of[node] == side)
+}
+
 // A side may only use its portion of the spare room, so that some is left for each later cut.
 fn side_quota(total: Int, side_parts: Int, all_parts: Int, part_limit: Int) -> Quota {
   share = total.mul_div(side_parts, all_parts, :ceiling) else panic("a share is at most the total")
@@ -62,22 +72,54 @@ fn side_quota(total: Int, side_parts: Int, all_parts: Int, part_limit: Int) -> Q
 
 // The graph of just these nodes, numbered by their positions in the list.
 fn only(level: Level, nodes: [Int]) -> Level {
-  proved require every node in nodes { 0 <= node < level.pins.size }
+  proved require are_distinct(nodes) and every node in nodes { 0 <= node < level.pins.size }
   claim result.pins.size == nodes.size
   claim every at, node in nodes { result.pins[at] == level.pins[node] }
 
-  var numbers = List<Size?>.filled(level.node_count(), none), inner = Draft {}
-  for at, node in nodes { numbers[node] = at }
+  var numbers = List.filled(level.node_count(), left_out), inner = Draft {}
   for at, node in nodes {
-    invariant inner.pins.size == at and inner.weights.size == at
+    invariant every other, number in numbers { number == left_out or nodes.get(number) == other }
+    invariant every done in 0..at { numbers[nodes[done]] == done }
+
+    numbers[node] = at
+  }
+
+  spec edges = relabeled(level.edges, numbers)
+  for at, node in nodes {
+    invariant inner.lists(edges) and inner.weights.size == at
     invariant every done in 0..at { inner.pins[done] == level.pins[nodes[done]] }
 
-    for link in level.links_of(node) {
-      if numbers[link.neighbor] is some(neighbor) { inner.links.push(Link { ..link, neighbor }) }
+    spec before = inner
+    links = level.links_of(node)
+    copy_links(links, numbers, edit inner.links)
+    prove every other: Size {
+      link_tie(inner.links[before.links.size..], other) == tie(edges, at, other)
+    } by {
+      sums.links_give_the_pull(links, level.edges, node, numbers, other)
+      sums.a_lone_member_gives_the_tie(level.edges, node, numbers, at, other)
     }
 
     inner.finish_node(level.weights[node], level.pins[node])
+    proof one_more_node(before, inner, edges)
   }
 
-  inner.finish()
+  inner.finish(proof_only(edges))
+}
+
+// Pushes the links whose neighbors aren't left out, with those neighbors' new numbers.
+fn copy_links(links: [Link], numbers: [Int], edit copies: List<Link>) {
+  claim (old copies).is_prefix_of(copies)
+  claim every other: Size {
+    link_tie(copies[old copies.size..], other) == link_pull(links, numbers, other)
+  }
+
+  for at, link in links {
+    invariant (old copies).is_prefix_of(copies)
+    invariant every other: Size {
+      link_tie(copies[old copies.size..], other) == link_pull(links[..at], numbers, other)
+    }
+
+    neighbor = numbers[link.neighbor]
+    if neighbor != left_out { copies.push(Link { ..link, neighbor }) }
+  }
 }

@@ -2,6 +2,7 @@
 
 import ../goal { Pin }
 import ../graph { Edge, Graph }
+import ./sums { are_links_of, link_tie, tie }
 
 // One end's view of an edge.
 pub data Link { neighbor: Size, weight: Int }
@@ -14,37 +15,33 @@ pub type Level {
   // Node n's links are links[starts[n]..starts[n + 1]].
   pub readonly starts: List<Size>,
   pub readonly links: List<Link>,
+  // The caller's edges, with their ends numbered as they are at this level.
+  pub readonly edges: ProofOnly<List<Edge>>,
 }
-  claim @pins.size == @weights.size
+  claim @pins.size == @weights.size and @starts.size == @weights.size + 1
+  claim lists_edges(@starts, @links, @edges)
+
+// Each node's links agree with the edges.
+pub spec fn lists_edges(starts: [Size], links: [Link], edges: [Edge]) -> Bool {
+  opaque
+
+  every node in 0..starts.size - 1 {
+    starts[node] <= starts[node + 1] <= links.size
+      and are_links_of(links[starts[node]..starts[node + 1]], edges, node)
+  }
+}
 
 pub fn Level.of(graph: Graph, pins: [Pin]) -> Level {
   proved require every pin in pins { 0 <= pin.node < graph.node_count() and pin.part >= 0 }
-  claim result.weights == graph.node_weights
+  claim result.weights == graph.node_weights and result.edges == graph.edges
   claim every pin in pins { result.pins[pin.node] is not none }
   claim every node, pin in result.pins {
     if pin is some(part) { pins.has(Pin { node, part }) }
   }
 
-  count = graph.node_count()
-  var starts = List<Size>.filled(count + 1, 0)
-  for edge in graph.edges {
-    if not can_cost(edge) { continue }
-    starts[edge.a + 1] += 1
-    starts[edge.b + 1] += 1
-  }
-
-  for node in 0..count { starts[node + 1] += starts[node] }
-
-  var links = List.filled(starts[count], Link { neighbor: 0, weight: 0 }), next = copy starts
-  for edge in graph.edges {
-    if not can_cost(edge) { continue }
-    for (node, neighbor) in [(edge.a, edge.b), (edge.b, edge.a)] {
-      links[next[node]] = Link { neighbor, weight: edge.weight }
-      next[node] += 1
-    }
-  }
-
-  var pin_of = List<Size?>.filled(count, none)
+  starts = link_starts(graph)
+  links = list_links(graph, starts)
+  var pin_of = List<Size?>.filled(graph.node_count(), none)
   for at, pin in pins {
     invariant every done in pins[..at] { pin_of[done.node] is not none }
     invariant every node, held in pin_of {
@@ -54,14 +51,123 @@ pub fn Level.of(graph: Graph, pins: [Pin]) -> Level {
     pin_of[pin.node] = pin.part
   }
 
-  Level { weights: graph.node_weights, pins: pin_of, starts, links }
+  Level { weights: graph.node_weights, pins: pin_of, starts, links, edges: proof_only(graph.edges) }
+}
+
+// Counts each node's links, to find where they'll start.
+fn link_starts(graph: Graph) -> List<Size> {
+  claim result.size == graph.node_count() + 1 and leaves_room(result, graph.edges)
+
+  count = graph.node_count()
+  var starts = List<Size>.filled(count + 1, 0)
+  for at, edge in graph.edges {
+    invariant every node in 0..count { starts[node + 1] == degree(graph.edges[..at], node) }
+
+    if not can_cost(edge) { continue }
+    starts[edge.a + 1] += 1
+    starts[edge.b + 1] += 1
+  }
+
+  for node in 0..count {
+    invariant every done in 0..node { starts[done + 1] == starts[done] + degree(graph.edges, done) }
+    invariant every later in node..count { starts[later + 1] == degree(graph.edges, later) }
+
+    starts[node + 1] += starts[node]
+  }
+
+  starts
+}
+
+fn list_links(graph: Graph, starts: [Size]) -> List<Link> {
+  proved require starts.size == graph.node_count() + 1 and leaves_room(starts, graph.edges)
+  claim lists_edges(starts, result, graph.edges)
+
+  count = graph.node_count()
+  proof starts_rise(starts, graph.edges)
+  var links = List.filled(starts[count], Link { neighbor: 0, weight: 0 }), next = copy starts
+  for at, edge in graph.edges {
+    invariant every node in 0..count {
+      next[node] == starts[node] + degree(graph.edges[..at], node)
+    }
+
+    invariant every node in 0..count { starts[node] <= next[node] <= starts[node + 1] }
+    invariant every node in 0..count {
+      are_links_of(links[starts[node]..next[node]], graph.edges[..at], node)
+    }
+
+    prove every node in 0..count {
+      degree(graph.edges[..at + 1], node) <= degree(graph.edges, node)
+    }
+
+    spec links_before = links
+    spec ends = next
+    if can_cost(edge) {
+      links[next[edge.a]] = Link { neighbor: edge.b, weight: edge.weight }
+      links[next[edge.b]] = Link { neighbor: edge.a, weight: edge.weight }
+      next[edge.a] += 1
+      next[edge.b] += 1
+    }
+
+    prove every node in 0..count {
+      next[node] == starts[node] + degree(graph.edges[..at + 1], node)
+    }
+
+    prove every node in 0..count { starts[node] <= next[node] <= starts[node + 1] }
+    prove every node in 0..count {
+      are_links_of(links[starts[node]..next[node]], graph.edges[..at + 1], node)
+    } by {
+      prove links[starts[node]..ends[node]] == links_before[starts[node]..ends[node]]
+      prove links[starts[node]..next[node]]
+        == links_before[starts[node]..ends[node]] + links_for(edge, node)
+      one_more_edge(links_before[starts[node]..ends[node]], graph.edges, at, node)
+    }
+  }
+
+  links
+}
+
+spec fn degree(edges: [Edge], node: Int) -> Int {
+  edges.count(edge => can_cost(edge) and (edge.a == node or edge.b == node))
+}
+
+spec fn leaves_room(starts: [Size], edges: [Edge]) -> Bool {
+  every node in 0..starts.size - 1 { starts[node + 1] == starts[node] + degree(edges, node) }
+}
+
+proof fn starts_rise(starts: [Size], edges: [Edge]) {
+  require leaves_room(starts, edges)
+  claim every j in 0..starts.size {
+    every i in 0..j { starts[i] <= starts[j] }
+  }
+}
+
+// The link that an edge gives a node, if any.
+spec fn links_for(edge: Edge, node: Int) -> [Link] {
+  if not can_cost(edge) or (edge.a != node and edge.b != node) { return [] }
+  neighbor = Size.of(if edge.a == node { edge.b } else { edge.a }) else return []
+  [Link { neighbor, weight: edge.weight }]
+}
+
+proof fn one_more_edge(links: [Link], edges: [Edge], at: Int, node: Int) {
+  require 0 <= at < edges.size, are_links_of(links, edges[..at], node), edges[at].weight >= 0
+  claim are_links_of(links + links_for(edges[at], node), edges[..at + 1], node)
+
+  prove every other: Size {
+    link_tie(links + links_for(edges[at], node), other) == tie(edges[..at + 1], node, other)
+  } by {
+    prove link_tie(links, other) == tie(edges[..at], node, other)
+  }
 }
 
 fn can_cost(edge: Edge) -> Bool { edge.a != edge.b and edge.weight > 0 }
 
 pub fn Level.node_count(self) -> Size { @weights.size }
 
-pub fn Level.links_of(self, node: Int) -> [Link] { @links[@starts[node]..@starts[node + 1]] }
+pub fn Level.links_of(self, node: Int) -> [Link] {
+  claim are_links_of(result, @edges, node)
+
+  @links[@starts[node]..@starts[node + 1]]
+}
 
 pub fn Level.is_free(self, node: Int) -> Bool { @pins[node] is none }
 
@@ -108,6 +214,30 @@ pub data Draft {
   links: List<Link> = [],
 }
 
+// The nodes so far have all their links, and no more have been pushed.
+pub spec fn Draft.lists(self, edges: [Edge]) -> Bool {
+  @pins.size == @weights.size
+    and @starts.size == @weights.size + 1
+    and @starts.last() == @links.size
+    and lists_edges(@starts, @links, edges)
+}
+
+pub proof fn one_more_node(before: Draft, after: Draft, edges: [Edge]) {
+  require before.lists(edges), before.links.is_prefix_of(after.links)
+  require after.starts == before.starts + [after.links.size]
+  require are_links_of(after.links[before.links.size..], edges, before.weights.size)
+  claim lists_edges(after.starts, after.links, edges)
+
+  prove every node in 0..before.weights.size {
+    before.starts[node] <= before.starts[node + 1] <= before.links.size
+  }
+
+  prove every node in 0..before.weights.size {
+    after.links[after.starts[node]..after.starts[node + 1]]
+      == before.links[before.starts[node]..before.starts[node + 1]]
+  }
+}
+
 // Adds a node, whose links are those that were pushed since the node before it.
 pub fn Draft.finish_node(edit self, weight: Int, pin: Size?) {
   @weights.push(weight)
@@ -115,9 +245,9 @@ pub fn Draft.finish_node(edit self, weight: Int, pin: Size?) {
   @starts.push(@links.size)
 }
 
-pub fn Draft.finish(take self) -> Level {
-  proved require @pins.size == @weights.size
+pub fn Draft.finish(take self, edges: ProofOnly<List<Edge>>) -> Level {
+  proved require @lists(edges)
 
   Draft { weights, pins, starts, links } = take self
-  Level { weights, pins, starts, links }
+  Level { weights, pins, starts, links, edges }
 }

@@ -112,9 +112,7 @@ pub fn Rings.list(self, first: Int, edit ring: List<Int>) {
       if @first_of[other] == first and (other == first or other > node) { ring.has(other) }
     }
 
-    invariant every j in 0..ring.size {
-      every i in 0..j { ring[i] != ring[j] }
-    }
+    invariant are_distinct(ring)
 
     ring.push(node)
     node = @next[node]
@@ -127,7 +125,11 @@ pub spec fn are_members(nodes: [Int], labels: [Int], label: Int) -> Bool {
     and (every node in 0..labels.size {
       if labels[node] == label { nodes.has(node) }
     })
-    and every j in 0..nodes.size {
-      every i in 0..j { nodes[i] != nodes[j] }
-    }
+    and are_distinct(nodes)
+}
+
+pub spec fn are_distinct(nodes: [Int]) -> Bool {
+  every j in 0..nodes.size {
+    every i in 0..j { nodes[i] != nodes[j] }
+  }
 }

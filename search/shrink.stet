@@ -1,8 +1,9 @@
 // Makes a smaller graph by merging nodes that belong together.
 
 import random { Rng }
-import ./level { Draft, Level, Link }
+import ./level { Draft, Level, Link, one_more_node }
 import ./rings { Numbering, Rings }
+import ./sums { joint_pull, link_pull, link_tie, pull, relabeled, tie }
 
 // The order in which nodes choose their partners. A mesh is usually numbered row by row, and that
 // order merges it into neat blocks, with fewer edges and straighter borders. A shuffled order gives
@@ -187,32 +188,95 @@ fn Merger.contract(self) -> Shrunk {
   claim result.comes_from(@level) and stays_within(result.merged_into, @group_of)
 
   Numbering { number_of: merged_into, firsts } = @rings.number()
-
-  // Where the latest link to each merged node is, so that parallel links can be added to it.
+  spec edges = relabeled(@level.edges, merged_into)
   var latest = List.filled(firsts.size, -1), small = Draft {}, ring = List<Int>()
   for merged, first in firsts {
-    invariant small.weights.size == merged and small.pins.size == merged
+    invariant small.lists(edges)
+      and small.weights.size == merged
+      and are_places(latest, small.links)
     invariant every done in 0..merged { small.pins[done] == @level.pins[firsts[done]] }
 
+    spec before = small
     start = small.links.size
-    var weight = 0
     @rings.list(first, edit ring)
-    for node in ring {
-      weight += @level.weights[node]
-      for link in @level.links_of(node) {
-        neighbor = merged_into[link.neighbor]
-        if neighbor == merged { continue }
-        if latest[neighbor] >= start {
-          small.links[latest[neighbor]].weight += link.weight
-        } else {
-          latest[neighbor] = small.links.size
-          small.links.push(Link { neighbor, weight: link.weight })
-        }
+    for at, node in ring {
+      invariant before.links.is_prefix_of(small.links) and are_places(latest, small.links)
+      invariant every other: Size {
+        link_tie(small.links[start..], other)
+          == if other == merged {
+            0
+          } else {
+            joint_pull(@level.edges, ring[..at], merged_into, other)
+          }
+      }
+
+      links = @level.links_of(node)
+      merge_links(links, merged_into, merged, start, edit small.links, edit latest)
+      prove every other: Size {
+        link_pull(links, merged_into, other) == pull(@level.edges, node, merged_into, other)
+      } by {
+        sums.links_give_the_pull(links, @level.edges, node, merged_into, other)
       }
     }
 
-    small.finish_node(weight, @level.pins[first])
+    prove every other: Size {
+      link_tie(small.links[start..], other) == tie(edges, merged, other)
+    } by {
+      if other != merged {
+        sums.members_give_the_tie(@level.edges, ring, merged_into, merged, other)
+      }
+    }
+
+    small.finish_node(ring.sum(node => @level.weights[node]), @level.pins[first])
+    proof one_more_node(before, small, edges)
   }
 
-  Shrunk { level: small.finish(), merged_into }
+  Shrunk { level: small.finish(proof_only(edges)), merged_into }
+}
+
+// Adds a member's links to those of the merged node, which are small_links[start..]. latest says
+// where the latest link to each merged node is, so that parallel links can be added to it.
+fn merge_links(
+  links: [Link],
+  merged_into: [Int],
+  merged: Int,
+  start: Size,
+  edit small_links: List<Link>,
+  edit latest: List<Int>,
+) {
+  proved require start <= small_links.size and are_places(latest, small_links)
+  claim (old small_links)[..start].is_prefix_of(small_links) and are_places(latest, small_links)
+  claim every other: Size {
+    link_tie(small_links[start..], other)
+      == link_tie((old small_links)[start..], other)
+        + if other == merged { 0 } else { link_pull(links, merged_into, other) }
+  }
+
+  for at, link in links {
+    invariant (old small_links)[..start].is_prefix_of(small_links)
+      and are_places(latest, small_links)
+    invariant every other: Size {
+      link_tie(small_links[start..], other)
+        == link_tie((old small_links)[start..], other)
+          + if other == merged { 0 } else { link_pull(links[..at], merged_into, other) }
+    }
+
+    neighbor = merged_into[link.neighbor]
+    if neighbor == merged { continue }
+    spec before = small_links[start..]
+    if latest[neighbor] >= start {
+      small_links[latest[neighbor]].weight += link.weight
+      prove small_links[start..]
+        == before.with_item_at(latest[neighbor] - start, small_links[latest[neighbor]])
+    } else {
+      latest[neighbor] = small_links.size
+      small_links.push(Link { neighbor, weight: link.weight })
+    }
+  }
+}
+
+spec fn are_places(latest: [Int], links: [Link]) -> Bool {
+  every neighbor, at in latest {
+    at < 0 or (at < links.size and links[at].neighbor == neighbor)
+  }
 }

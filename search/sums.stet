@@ -6,7 +6,7 @@
 
 import ../graph { Edge }
 import ./level { Link }
-import ./rings { are_members }
+import ./rings { are_distinct, are_members }
 
 pub spec fn crossing(edges: [Edge], part_of: [Int]) -> Int {
   opaque
@@ -106,6 +106,18 @@ pub proof fn members_give_the_tie(
   prove every node: Int { members.has(node) == (labels.get(node) == label) }
 }
 
+pub proof fn a_lone_member_gives_the_tie(
+  edges: [Edge],
+  node: Int,
+  labels: [Int],
+  label: Int,
+  other: Int,
+) {
+  require labels.get(node) == label, label >= 0, other >= 0
+  require every member in 0..labels.size { labels[member] != label or member == node }
+  claim tie(relabeled(edges, labels), label, other) == pull(edges, node, labels, other)
+}
+
 spec fn pull_on_any(edges: [Edge], nodes: [Int], labels: [Int], label: Int) -> Int {
   edges.sum(edge => {
     joins = (nodes.has(edge.a) and labels.get(edge.b) == label)
@@ -116,9 +128,7 @@ spec fn pull_on_any(edges: [Edge], nodes: [Int], labels: [Int], label: Int) -> I
 
 proof fn joint_pull_by_edges(edges: [Edge], nodes: [Int], labels: [Int], label: Int) {
   require every node in nodes { labels.get(node) != label }
-  require every j in 0..nodes.size {
-    every i in 0..j { nodes[i] != nodes[j] }
-  }
+  require are_distinct(nodes)
 
   decreases nodes.size
   claim joint_pull(edges, nodes, labels, label) == pull_on_any(edges, nodes, labels, label)
