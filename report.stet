@@ -155,7 +155,7 @@ pub spec fn recount(graph: Graph, part_of: [Int]) -> Int {
   graph.edges.sum(edge => if part_of.get(edge.a) != part_of.get(edge.b) { edge.weight } else { 0 })
 }
 
-spec fn weight_in(part: Int, node_weights: [Int], part_of: [Int]) -> Int {
+pub spec fn weight_in(part: Int, node_weights: [Int], part_of: [Int]) -> Int {
   weight = node_weights.last() else return 0
   node = node_weights.size - 1
   weight_in(part, node_weights[..node], part_of)

@@ -1,6 +1,8 @@
 // A split of one level while it's being worked on.
 
+import ../report { weight_in }
 import ./level { Level }
+import ./loads
 
 pub type Layout {
   pub readonly part_of: List<Int>,
@@ -14,7 +16,17 @@ pub type Layout {
   claim @rooms.size == @limits.size and @sizes.size == @limits.size
   claim every part in @part_of { 0 <= part < @limits.size }
 
-pub spec fn Layout.is_split_of(self, level: Level) -> Bool { level.is_placed_by(@part_of) }
+// Every node has a part, the pins are kept, and the running totals are true.
+pub spec fn Layout.is_split_of(self, level: Level) -> Bool {
+  level.is_placed_by(@part_of) and are_rooms(@rooms, @limits, level.weights, @part_of)
+}
+
+spec fn are_rooms(rooms: [Int], limits: [Int], weights: [Int], part_of: [Int]) -> Bool {
+  opaque
+
+  rooms.size == limits.size
+    and every part, room in rooms { room == limits[part] - weight_in(part, weights, part_of) }
+}
 
 // Lower is better, and balance comes first.
 pub data Score { overload: Int, crossing_weight: Int }
@@ -27,6 +39,8 @@ pub fn Layout.new(level: Level, take part_of: List<Int>, take limits: List<Int>)
 
   var rooms = copy limits, sizes = List.filled(limits.size, 0)
   for node, part in part_of {
+    invariant are_rooms(rooms, limits, level.weights[..node], part_of)
+
     rooms[part] -= level.weights[node]
     sizes[part] += 1
   }
@@ -45,8 +59,12 @@ pub fn Layout.set_limit(edit self, part: Int, limit: Int) {
 
 pub fn Layout.excess(self, part: Int) -> Int { max(0, -@rooms[part]) }
 
+pub spec fn overload_of(rooms: [Int]) -> Int { rooms.sum(room => max(0, -room)) }
+
 // The total weight over the limits.
 pub fn Layout.overload(self) -> Int {
+  claim result == overload_of(@rooms)
+
   var total = 0
   for part in 0..@part_count() { total += @excess(part) }
   total
@@ -66,6 +84,15 @@ pub fn Layout.can_leave(self, level: Level, node: Int) -> Bool {
 pub fn Layout.move(edit self, level: Level, node: Int, to: Int) {
   proved require @is_split_of(level) and level.can_move(node) and 0 <= to < @limits.size
   claim @is_split_of(level) and @part_of == (old @part_of).with_item_at(node, to)
+
+  prove every part in 0..@rooms.size {
+    weight_in(part, level.weights, @part_of.with_item_at(node, to))
+      == weight_in(part, level.weights, @part_of)
+        + (if part == to { level.weights[node] } else { 0 })
+        - (if part == @part_of[node] { level.weights[node] } else { 0 })
+  } by {
+    loads.a_move_shifts_weight(level.weights, @part_of, node, to, part)
+  }
 
   from = replace(edit @part_of[node], to)
   @rooms[from] += level.weights[node]

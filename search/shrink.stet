@@ -1,9 +1,11 @@
 // Makes a smaller graph by merging nodes that belong together.
 
 import random { Rng }
+import ../report { weight_in }
 import ./level { Draft, Level, Link, one_more_node }
+import ./loads { are_merged_weights, are_unmerged }
 import ./rings { Numbering, Rings }
-import ./sums { joint_pull, link_pull, link_tie, pull, relabeled, tie }
+import ./sums { crossing, joint_pull, link_pull, link_tie, pull, relabeled, tie }
 
 // The order in which nodes choose their partners. A mesh is usually numbered row by row, and that
 // order merges it into neat blocks, with fewer edges and straighter borders. A shuffled order gives
@@ -20,13 +22,16 @@ pub data Shrunk {
   merged_into: List<Int>,
 }
 
-// Every node became part of one that has the same pin, and every node here came from some.
+// Every node became part of one that has the same pin, and every node here came from some. Its
+// edges and its weight went with it.
 pub spec fn Shrunk.comes_from(self, larger: Level) -> Bool {
   @merged_into.size == larger.weights.size
     and (every node, merged in @merged_into {
       0 <= merged < @level.weights.size and @level.pins[merged] == larger.pins[node]
     })
     and every merged in 0..@level.weights.size { @merged_into.has(merged) }
+    and @level.edges == relabeled(larger.edges, @merged_into)
+    and are_merged_weights(@level.weights, larger.weights, @merged_into)
 }
 
 // Nodes that have the same label are in the same group.
@@ -71,8 +76,7 @@ pub fn Shrunk.unmerge_parts(self, part_of: [Int]) -> List<Int> {
 // The reverse of unmerge_parts, for a graph that was shrunk with its parts as the groups.
 pub fn Shrunk.merge_parts(self, part_of: [Int]) -> List<Int> {
   proved require stays_within(@merged_into, part_of)
-  claim result.size == @level.weights.size
-  claim every node, merged in @merged_into { result.get(merged) == part_of[node] }
+  claim result.size == @level.weights.size and are_unmerged(part_of, @merged_into, result)
 
   var merged_parts = List.filled(@level.node_count(), 0)
   for node, merged in @merged_into { merged_parts[merged] = part_of[node] }
@@ -81,13 +85,48 @@ pub fn Shrunk.merge_parts(self, part_of: [Int]) -> List<Int> {
 
 // Makes one step of two, where the second shrank this one's graph.
 pub fn Shrunk.continue_to(edit self, take smaller: Shrunk) {
-  claim identical(@level, old smaller.level) and @merged_into.size == old @merged_into.size
-  claim every node, merged in old @merged_into {
-    (old smaller.merged_into).get(merged) == @merged_into[node]
+  proved require smaller.comes_from(@level)
+  claim are_unmerged(@merged_into, old @merged_into, old smaller.merged_into)
+  claim every larger: Level {
+    if (old self).comes_from(larger) { @comes_from(larger) }
+  } by {
+    two_steps_make_one(larger, old self, old smaller, self)
   }
 
   for edit merged in @merged_into { merged = smaller.merged_into[merged] }
   @level = take smaller.level
+}
+
+// A split of the smaller graph cuts and weighs just what it does when it's unmerged.
+pub proof fn unmerging_keeps_the_score(
+  shrunk: Shrunk,
+  larger: Level,
+  merged_parts: [Int],
+  part_of: [Int],
+) {
+  require shrunk.comes_from(larger), merged_parts.size == shrunk.level.weights.size
+  require are_unmerged(part_of, shrunk.merged_into, merged_parts)
+  claim crossing(shrunk.level.edges, merged_parts) == crossing(larger.edges, part_of)
+  claim every part: Int {
+    weight_in(part, shrunk.level.weights, merged_parts) == weight_in(part, larger.weights, part_of)
+  } by {
+    loads.merging_keeps_weight(
+      larger.weights, part_of, shrunk.merged_into, shrunk.level.weights, merged_parts, part,
+    )
+  }
+
+  sums.merging_keeps_edges(larger.edges, part_of, shrunk.merged_into, merged_parts)
+}
+
+proof fn two_steps_make_one(level: Level, first: Shrunk, second: Shrunk, both: Shrunk) {
+  require first.comes_from(level),
+    second.comes_from(first.level),
+    identical(both.level, second.level)
+  require are_unmerged(both.merged_into, first.merged_into, second.merged_into)
+  claim both.comes_from(level)
+
+  sums.merging_keeps_edges(level.edges, both.merged_into, first.merged_into, second.merged_into)
+  unmerging_keeps_the_score(first, level, second.merged_into, both.merged_into)
 }
 
 type Merger {
@@ -191,6 +230,7 @@ fn Merger.contract(self) -> Shrunk {
   spec edges = relabeled(@level.edges, merged_into)
   var latest = List.filled(firsts.size, -1), small = Draft {}, ring = List<Int>()
   for merged, first in firsts {
+    invariant are_merged_weights(small.weights, @level.weights, merged_into)
     invariant small.lists(edges)
       and small.weights.size == merged
       and are_places(latest, small.links)
@@ -227,6 +267,7 @@ fn Merger.contract(self) -> Shrunk {
       }
     }
 
+    proof loads.members_give_the_weight(@level.weights, ring, merged_into, merged)
     small.finish_node(ring.sum(node => @level.weights[node]), @level.pins[first])
     proof one_more_node(before, small, edges)
   }

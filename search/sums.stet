@@ -6,6 +6,7 @@
 
 import ../graph { Edge }
 import ./level { Link }
+import ./loads { are_unmerged }
 import ./rings { are_distinct, are_members }
 
 pub spec fn crossing(edges: [Edge], part_of: [Int]) -> Int {
@@ -84,6 +85,17 @@ pub spec fn relabeled(edges: [Edge], labels: [Int]) -> [Edge] {
     b: labels.get(edge.b) else -1,
     weight: edge.weight,
   })
+}
+
+pub proof fn merging_keeps_edges(
+  edges: [Edge],
+  labels: [Int],
+  merged_into: [Int],
+  merged_labels: [Int],
+) {
+  require are_unmerged(labels, merged_into, merged_labels)
+  claim crossing(relabeled(edges, merged_into), merged_labels) == crossing(edges, labels)
+  claim relabeled(relabeled(edges, merged_into), merged_labels) == relabeled(edges, labels)
 }
 
 // The pull on several nodes together.
