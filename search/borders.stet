@@ -7,8 +7,9 @@
 
 part relay
 
-import ./layout { Layout, Score, Ties }
+import ./layout { Layout, Score, Ties, overload_of }
 import ./level { Level }
+import ./sums { crossing, gain_of, link_pull, link_tie, tie }
 
 const max_rounds = 8
 
@@ -26,11 +27,13 @@ const max_visits = 6
 pub fn improve_borders(level: Level, edit layout: Layout) {
   proved require layout.is_split_of(level)
   claim layout.is_split_of(level) and layout.limits == old layout.limits
+  claim layout.is_no_worse_than(old layout, level)
 
   var search = Search { nodes: List.filled(level.node_count(), NodeState {}) }
   var changed_in = List.filled(layout.part_count(), 0)  // The last round that changed each part.
   var total_gain = 0.0
   for round in 1..=max_rounds {
+    invariant layout.is_no_worse_than(old layout, level)
     invariant layout.is_split_of(level) and search.is_idle()
 
     overload = layout.overload()
@@ -38,6 +41,7 @@ pub fn improve_borders(level: Level, edit layout: Layout) {
     var gain = sweep(level, edit layout, edit seeds, part => { changed_in[part] = round })
     seeds.sort_by_int(seed => seed.parts[0] * layout.part_count() + seed.parts[1])
     for border in seeds.chunks_by(seed => seed.parts) {
+      invariant layout.is_no_worse_than(old layout, level)
       invariant layout.is_split_of(level) and search.is_idle()
 
       parts = border[0].parts
@@ -67,9 +71,12 @@ fn sweep(level: Level, edit layout: Layout, edit seeds: List<Seed>, on_change: f
   claim every seed in seeds { are_two_parts(seed.parts, layout.limits.size) }
   proved require layout.is_split_of(level)
   claim layout.is_split_of(level) and layout.limits == old layout.limits
+  claim layout.is_no_worse_than(old layout, level)
 
   var ties = Ties(layout.part_count()), gain = 0
   for node in 0..level.node_count() {
+    invariant ties.weight_to.size == layout.limits.size
+    invariant layout.is_no_worse_than(old layout, level)
     invariant layout.is_split_of(level)
     invariant every seed in seeds { are_two_parts(seed.parts, layout.limits.size) }
 
@@ -80,6 +87,8 @@ fn sweep(level: Level, edit layout: Layout, edit seeds: List<Seed>, on_change: f
     ties.gather(level, layout, node)
     fitting = ties.best_move(part => level.weights[node] <= layout.rooms[part])
     if fitting is some(move) and move.gain > 0 and layout.can_leave(level, node) {
+      prove move.gain == gain_of(level.edges, layout.part_of, node, move.to)
+      prove level.weights[node] <= layout.rooms[move.to]
       layout.move(level, node, move.to)
       gain += move.gain
       on_change(home)
@@ -140,6 +149,32 @@ spec fn Search.follows(self, level: Level, part_of: [Int]) -> Bool {
   }) and @queues_only_joined()
 }
 
+// The gain that's stored for a node is just what moving it would take off the crossing weight.
+spec fn Search.knows_gains(self, level: Level, part_of: [Int]) -> Bool {
+  every node, part in part_of {
+    if @has_joined(node) and not @nodes[node].has_moved {
+      @nodes[node].gain == gain_of(level.edges, part_of, node, other_of(@parts, part))
+    }
+  }
+}
+
+spec fn other_of(parts: [Int; 2], part: Int) -> Int {
+  if part == parts[0] { parts[1] } else { parts[0] }
+}
+
+spec fn overload_outside(parts: [Int; 2], rooms: [Int]) -> Int {
+  overload_of(rooms) - max(0, -(rooms.get(parts[0]) else 0)) - max(0, -(rooms.get(parts[1]) else 0))
+}
+
+// Each node's part, once these moves are taken back.
+spec fn undone(part_of: [Int], moves: [Int], parts: [Int; 2]) -> [Int] {
+  decreases moves.size
+
+  node = moves.last() else return part_of
+  part = part_of.get(node) else return part_of
+  undone(part_of.with_item_at(node, other_of(parts, part)), moves[..moves.size - 1], parts)
+}
+
 fn Search.start_round(edit self) {
   claim if (old self).is_idle() { @is_idle() }
 
@@ -154,16 +189,29 @@ fn Search.run(edit self, level: Level, edit layout: Layout, border: [Seed]) -> I
   claim @is_idle()
   proved require layout.is_split_of(level)
   claim layout.is_split_of(level) and layout.limits == old layout.limits
+  claim layout.is_no_worse_than(old layout, level)
 
   @number += 1
   @parts = border[0].parts
   for edit queue in @queues { queue.clear() }
-  for seed in border { @admit(level, layout, seed.node) }
+  for seed in border {
+    invariant @follows(level, layout.part_of) and @knows_gains(level, layout.part_of)
+
+    @admit(level, layout, seed.node)
+  }
 
   patience = min(8 + border.size, max_patience)
   start = Score { overload: @overload(layout), crossing_weight: 0 }
   var best = start, gain = 0, losses = 0
+  spec var kept = layout
   while @on_trial.size < patience and losses < max_losses {
+    invariant @knows_gains(level, layout.part_of)
+    invariant gain
+      == crossing(level.edges, old layout.part_of) - crossing(level.edges, layout.part_of)
+    invariant overload_outside(@parts, layout.rooms) == overload_outside(@parts, old layout.rooms)
+    invariant best <= start and kept.is_no_worse_than(old layout, level)
+    invariant kept.is_split_of(level) and kept.limits == layout.limits
+    invariant undone(layout.part_of, @on_trial, @parts) == kept.part_of
     invariant layout.is_split_of(level) and @follows(level, layout.part_of)
     invariant every moved in @on_trial { level.can_move(moved) }
 
@@ -175,18 +223,21 @@ fn Search.run(edit self, level: Level, edit layout: Layout, border: [Seed]) -> I
     score = Score { overload: @overload(layout), crossing_weight: -gain }
     if score < best {
       best = score
+      spec kept = layout
       losses = 0
       @on_trial.clear()
     }
   }
 
   while @on_trial.pop() is some(node) {
+    invariant undone(layout.part_of, @on_trial, @parts) == kept.part_of
     invariant layout.is_split_of(level)
     invariant every moved in @on_trial { level.can_move(moved) }
 
     layout.move(level, node, @across(layout, node))
   }
 
+  prove layout.rooms == kept.rooms
   if best == start { none } else { -best.crossing_weight }
 }
 
@@ -199,8 +250,8 @@ fn Search.across(self, layout: Layout, node: Int) -> Int {
 
 // Works out a node's gain and queues it, if it may join this search and hasn't yet.
 fn Search.admit(edit self, level: Level, layout: Layout, node: Int) {
-  proved require @follows(level, layout.part_of)
-  claim @follows(level, layout.part_of)
+  proved require @follows(level, layout.part_of) and @knows_gains(level, layout.part_of)
+  claim @follows(level, layout.part_of) and @knows_gains(level, layout.part_of)
 
   home = layout.part_of[node]
   if home != @parts[0] and home != @parts[1] { return }
@@ -208,12 +259,18 @@ fn Search.admit(edit self, level: Level, layout: Layout, node: Int) {
   if state.search == @number or state.visits == max_visits or not level.is_free(node) { return }
 
   away = @across(layout, node)
+  links = level.links_of(node)
   var gain = 0
-  for link in level.links_of(node) {
+  for at, link in links {
+    invariant gain
+      == link_pull(links[..at], layout.part_of, away) - link_pull(links[..at], layout.part_of, home)
+
     part = layout.part_of[link.neighbor]
     gain += link.weight * (Int(part == away) - Int(part == home))
   }
 
+  proof sums.links_give_the_pull(links, level.edges, node, layout.part_of, away)
+  proof sums.links_give_the_pull(links, level.edges, node, layout.part_of, home)
   @nodes[node] = NodeState { gain, search: @number, visits: state.visits + 1 }
   @enqueue(node, home)
 }
@@ -263,12 +320,19 @@ fn Search.front(edit self, layout: Layout, side: Int) -> Int? {
 
 // Moves a node across the border, and updates its neighbors' gains.
 fn Search.cross(edit self, level: Level, edit layout: Layout, node: Int) {
-  proved require @has_joined(node) and are_two_parts(@parts, layout.limits.size)
-  proved require @follows(level, layout.part_of)
-  claim @follows(level, layout.part_of)
+  proved require @has_joined(node)
+    and not @nodes[node].has_moved
+    and are_two_parts(@parts, layout.limits.size)
+  proved require @follows(level, layout.part_of) and @knows_gains(level, layout.part_of)
+  claim @follows(level, layout.part_of) and @knows_gains(level, layout.part_of)
   claim @on_trial == old @on_trial + [node]
   proved require layout.is_split_of(level)
   claim layout.is_split_of(level) and layout.limits == old layout.limits
+  claim layout.part_of
+    == (old layout.part_of).with_item_at(node, other_of(@parts, (old layout.part_of)[node]))
+  claim crossing(level.edges, layout.part_of)
+    == crossing(level.edges, old layout.part_of) - (old @nodes)[node].gain
+  claim overload_outside(@parts, layout.rooms) == overload_outside(@parts, old layout.rooms)
 
   from = layout.part_of[node]
   to = @across(layout, node)
@@ -276,7 +340,24 @@ fn Search.cross(edit self, level: Level, edit layout: Layout, node: Int) {
   @nodes[node].has_moved = true
   @on_trial.push(node)
 
-  for link in level.links_of(node) {
+  links = level.links_of(node)
+  spec before = @nodes
+  for at, link in links {
+    invariant every other, was in before {
+      @nodes[other].search == was.search
+        and @nodes[other].has_moved == was.has_moved
+        and if was.search == @number and not was.has_moved {
+          @nodes[other].gain
+            == was.gain
+              + 2
+                * if layout.part_of.get(other) == from {
+                  link_tie(links[..at], other)
+                } else {
+                  -link_tie(links[..at], other)
+                }
+        }
+    }
+
     invariant @follows(level, layout.part_of)
 
     part = layout.part_of[link.neighbor]
@@ -290,6 +371,20 @@ fn Search.cross(edit self, level: Level, edit layout: Layout, node: Int) {
     @enqueue(link.neighbor, part)
   }
 
+  prove every other, part in layout.part_of {
+    if @has_joined(other) and not @nodes[other].has_moved {
+      @nodes[other].gain == gain_of(level.edges, layout.part_of, other, other_of(@parts, part))
+    }
+  } by {
+    prove link_tie(links, other) == tie(level.edges, node, other)
+    sums.a_move_shifts_pull(level.edges, old layout.part_of, node, to, other, from)
+    sums.a_move_shifts_pull(level.edges, old layout.part_of, node, to, other, to)
+  }
+
   // Newcomers join afterward, or one with two links to this node would count the second twice.
-  for link in level.links_of(node) { @admit(level, layout, link.neighbor) }
+  for link in links {
+    invariant @follows(level, layout.part_of) and @knows_gains(level, layout.part_of)
+
+    @admit(level, layout, link.neighbor)
+  }
 }

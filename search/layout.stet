@@ -3,6 +3,7 @@
 import ../report { weight_in }
 import ./level { Level }
 import ./loads
+import ./sums { crossing, gain_of, link_pull, pull }
 
 pub type Layout {
   pub readonly part_of: List<Int>,
@@ -59,7 +60,11 @@ pub fn Layout.set_limit(edit self, part: Int, limit: Int) {
 
 pub fn Layout.excess(self, part: Int) -> Int { max(0, -@rooms[part]) }
 
-pub spec fn overload_of(rooms: [Int]) -> Int { rooms.sum(room => max(0, -room)) }
+pub spec fn overload_of(rooms: [Int]) -> Int {
+  claim result >= 0
+
+  rooms.sum(room => max(0, -room))
+}
 
 // The total weight over the limits.
 pub fn Layout.overload(self) -> Int {
@@ -68,6 +73,13 @@ pub fn Layout.overload(self) -> Int {
   var total = 0
   for part in 0..@part_count() { total += @excess(part) }
   total
+}
+
+// It has no more weight over the limits, and if the earlier one had none, it cuts no more.
+pub spec fn Layout.is_no_worse_than(self, earlier: Layout, level: Level) -> Bool {
+  overload_of(@rooms) <= overload_of(earlier.rooms)
+    and (overload_of(earlier.rooms) > 0
+      or crossing(level.edges, @part_of) <= crossing(level.edges, earlier.part_of))
 }
 
 pub fn Layout.score(self, level: Level) -> Score {
@@ -84,6 +96,12 @@ pub fn Layout.can_leave(self, level: Level, node: Int) -> Bool {
 pub fn Layout.move(edit self, level: Level, node: Int, to: Int) {
   proved require @is_split_of(level) and level.can_move(node) and 0 <= to < @limits.size
   claim @is_split_of(level) and @part_of == (old @part_of).with_item_at(node, to)
+  claim if level.weights[node] <= (old @rooms)[to] {
+    overload_of(@rooms) <= overload_of(old @rooms)
+  }
+
+  claim crossing(level.edges, @part_of)
+    == crossing(level.edges, old @part_of) - gain_of(level.edges, old @part_of, node, to)
 
   prove every part in 0..@rooms.size {
     weight_in(part, level.weights, @part_of.with_item_at(node, to))
@@ -94,6 +112,7 @@ pub fn Layout.move(edit self, level: Level, node: Int, to: Int) {
     loads.a_move_shifts_weight(level.weights, @part_of, node, to, part)
   }
 
+  proof sums.a_move_gains(level.edges, @part_of, node, to)
   from = replace(edit @part_of[node], to)
   @rooms[from] += level.weights[node]
   @rooms[to] -= level.weights[node]
@@ -111,14 +130,33 @@ pub type Ties {
   pub readonly home: Int = 0,
 }
   claim every part in @touched { 0 <= part < @weight_to.size }
+  claim every part, weight in @weight_to { weight == 0 or @touched.has(part) }
 
 pub fn Ties.new(part_count: Size) -> Ties { Ties { weight_to: List.filled(part_count, 0) } }
 
 pub fn Ties.gather(edit self, level: Level, layout: Layout, node: Int) {
-  for part in @touched { @weight_to[part] = 0 }
+  claim layout.part_of.get(node) == @home and @weight_to.size == old @weight_to.size
+  claim every part, weight in @weight_to {
+    weight == pull(level.edges, node, layout.part_of, part)
+  } by {
+    sums.links_give_the_pull(level.links_of(node), level.edges, node, layout.part_of, part)
+  }
+
+  for at, part in @touched {
+    invariant every other, weight in @weight_to { weight == 0 or @touched[at..].has(other) }
+
+    @weight_to[part] = 0
+  }
+
   @touched.clear()
   @home = layout.part_of[node]
-  for link in level.links_of(node) {
+  links = level.links_of(node)
+  for at, link in links {
+    invariant every other, weight in @weight_to { weight == 0 or @touched.has(other) }
+    invariant every other, weight in @weight_to {
+      weight == link_pull(links[..at], layout.part_of, other)
+    }
+
     part = layout.part_of[link.neighbor]
     if @weight_to[part] == 0 { @touched.push(part) }
     @weight_to[part] += link.weight
@@ -134,6 +172,10 @@ pub fn Ties.move_to(self, part: Int) -> Move {
 
 // The best move to a part that the node has an edge to, among those that are allowed.
 pub fn Ties.best_move(self, is_allowed: fn(Int) -> Bool) -> Move? {
+  claim if result is some(move) {
+    move.to != @home and is_allowed(move.to) and move == @move_to(move.to)
+  }
+
   var best = @home, strongest = 0
   for part in @touched {
     if part != @home and @weight_to[part] > strongest and is_allowed(part) {

@@ -19,6 +19,7 @@ pub type Level {
   pub readonly edges: ProofOnly<List<Edge>>,
 }
   claim @pins.size == @weights.size and @starts.size == @weights.size + 1
+  claim every weight in @weights { weight >= 0 }
   claim lists_edges(@starts, @links, @edges)
 
 // Each node's links agree with the edges.
@@ -220,6 +221,7 @@ pub spec fn Draft.lists(self, edges: [Edge]) -> Bool {
     and @starts.size == @weights.size + 1
     and @starts.last() == @links.size
     and lists_edges(@starts, @links, edges)
+    and every weight in @weights { weight >= 0 }
 }
 
 pub proof fn one_more_node(before: Draft, after: Draft, edges: [Edge]) {
