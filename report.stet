@@ -61,7 +61,7 @@ pub fn describe(graph: Graph, goal: Goal, part_of: [Int]) -> Split {
   }
 }
 
-fn check_placement(graph: Graph, goal: Goal, part_of: [Int]) fails PlacementError {
+pub fn check_placement(graph: Graph, goal: Goal, part_of: [Int]) fails PlacementError {
   claim succeeds == is_placement(graph, goal, part_of)
 
   if part_of.size != graph.node_count() { fail :wrong_node_count }
@@ -149,6 +149,11 @@ pub spec fn meets_limits(graph: Graph, goal: Goal, part_of: [Int]) -> Bool {
   every part in 0..goal.parts {
     weight_in(part, graph.node_weights, part_of) <= limit_for(graph, goal)
   }
+}
+
+pub spec fn weight_over_limits(graph: Graph, goal: Goal, part_of: [Int]) -> Int {
+  range_list(0, goal.parts)
+    .sum(part => max(0, weight_in(part, graph.node_weights, part_of) - limit_for(graph, goal)))
 }
 
 pub spec fn recount(graph: Graph, part_of: [Int]) -> Int {

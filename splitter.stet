@@ -3,12 +3,16 @@
 pub module
 
 import random
-import ./goal as goals { check_goal, is_goal, part_limit }
+import ./goal as goals { check_goal, is_goal, limit_for, part_limit }
 import ./graph as graphs
-import ./report as reports { describe, is_placement, is_true_of, meets_limits, recount, report }
-import ./search/layout { Layout }
+import ./report as reports {
+  check_placement, describe, is_placement, is_true_of, meets_limits, recount, report, weight_in,
+  weight_over_limits,
+}
+import ./search/layout { Layout, overload_of }
 import ./search/level { Level }
 import ./search/multilevel { Quota }
+import ./search/sums { crossing }
 
 pub type Edge = graphs.Edge
 pub type Graph = graphs.Graph
@@ -37,7 +41,7 @@ pub fn split(graph: Graph, goal: Goal) -> Split fails GoalError {
 
 // Improves a split that you already have, given as each node's part. A balanced split stays
 // balanced, and its crossing weight never rises. In one that isn't, balance comes first, and may
-// cost crossing weight.
+// cost crossing weight, but the weight over the limits never rises.
 pub fn refine(graph: Graph, goal: Goal, part_of: [Int]) -> Split fails GoalError | PlacementError {
   claim succeeds == (is_goal(graph, goal) and is_placement(graph, goal, part_of))
   claim if succeeds {
@@ -48,19 +52,19 @@ pub fn refine(graph: Graph, goal: Goal, part_of: [Int]) -> Split fails GoalError
     result.is_balanced and result.crossing_weight <= recount(graph, part_of)
   }
 
-  before = report(graph, goal, part_of)
-  level = Level.of(graph, goal.pins)
-  var rng = random.new(goal.seed)
-  var layout = Layout(level, part_of, List.filled(goal.parts, before.limit))
-  multilevel.improve(level, edit layout, edit rng)
-
-  after = describe(graph, goal, layout.part_of)
-  if before.is_balanced
-      and (not after.is_balanced or after.crossing_weight > before.crossing_weight) {
-    panic("the search only keeps moves that improve a balanced split")
+  claim if succeeds {
+    weight_over_limits(graph, goal, result.part_of) <= weight_over_limits(graph, goal, part_of)
   }
 
-  after
+  check_goal(graph, goal)
+  check_placement(graph, goal, part_of)
+  level = Level.of(graph, goal.pins)
+  var rng = random.new(goal.seed)
+  var layout = Layout(level, part_of, List.filled(goal.parts, part_limit(graph, goal)))
+  proof the_search_counts_truly(graph, goal, level, layout)
+  multilevel.improve(level, edit layout, edit rng)
+  proof the_search_counts_truly(graph, goal, level, layout)
+  describe(graph, goal, layout.part_of)
 }
 
 // Describes a split that you already have, given as each node's part, and moves nothing.
@@ -71,4 +75,18 @@ pub fn measure(graph: Graph, goal: Goal, part_of: [Int]) -> Split fails GoalErro
   }
 
   report(graph, goal, part_of)
+}
+
+// What the search claims of a layout is also true in the caller's terms.
+proof fn the_search_counts_truly(graph: Graph, goal: Goal, level: Level, layout: Layout) {
+  require level.weights == graph.node_weights, level.edges == graph.edges, layout.is_split_of(level)
+  require layout.limits.size == goal.parts
+  require every limit in layout.limits { limit == limit_for(graph, goal) }
+  claim crossing(level.edges, layout.part_of) == recount(graph, layout.part_of)
+  claim overload_of(layout.rooms) == weight_over_limits(graph, goal, layout.part_of)
+  claim (overload_of(layout.rooms) == 0) == meets_limits(graph, goal, layout.part_of)
+
+  prove every part, room in layout.rooms {
+    room == limit_for(graph, goal) - weight_in(part, graph.node_weights, layout.part_of)
+  }
 }

@@ -4,11 +4,11 @@ import random { Rng }
 import ./borders { improve_borders, relay_overload }
 import ./grow { grow_parts }
 import ./halve { halve }
-import ./layout { Layout }
+import ./layout { Layout, overload_of }
 import ./level { Level }
 import ./pack { displace_lighter, pack_afresh, pack_exhaustively, trade_nodes }
 import ./shed { fill_empty_parts, shed_overload }
-import ./shrink { Order, Shrunk, shrink, stays_within }
+import ./shrink { Order, Shrunk, shrink, stays_within, unmerging_keeps_the_score }
 
 // Shrinking stops at about this many nodes for each part.
 const nodes_per_part = 30
@@ -44,6 +44,7 @@ pub fn search(level: Level, quotas: [Quota], edit rng: Rng) -> Layout {
 pub fn improve(level: Level, edit layout: Layout, edit rng: Rng) {
   proved require layout.is_split_of(level)
   claim layout.is_split_of(level) and layout.limits == old layout.limits
+  claim layout.is_no_worse_than(old layout, level)
 
   // Single nodes move first. On a ragged border, merged ones would cut steps that are hard to undo.
   settle(level, edit layout)
@@ -55,6 +56,7 @@ pub fn improve(level: Level, edit layout: Layout, edit rng: Rng) {
 fn repack(level: Level, edit layout: Layout) {
   proved require layout.is_split_of(level)
   claim layout.is_split_of(level) and layout.limits == old layout.limits
+  claim overload_of(layout.rooms) <= overload_of(old layout.rooms)
 
   trade_nodes(level, edit layout)
   if layout.overload() == 0 { return }
@@ -129,13 +131,18 @@ fn loosened(quotas: [Quota], small: Level) -> List<Quota> {
 fn polish(level: Level, edit layout: Layout, edit rng: Rng) {
   proved require layout.is_split_of(level)
   claim layout.is_split_of(level) and layout.limits == old layout.limits
+  claim layout.is_no_worse_than(old layout, level)
 
   if shrink_for(layout.part_count(), level, layout.part_of, :shuffled, edit rng) is some(shrunk) {
     var small = Layout(shrunk.level, shrunk.merge_parts(layout.part_of), layout.limits)
+    proof unmerging_keeps_the_score(shrunk, level, small.part_of, layout.part_of)
+    prove small.rooms == layout.rooms
 
     // allow(may-not-terminate): each level has at least a tenth fewer nodes.
     polish(shrunk.level, edit small, edit rng)
-    layout = Layout(level, shrunk.unmerge_parts(small.part_of), small.limits)
+    layout = Layout(level, shrunk.unmerge_parts(small.part_of), layout.limits)
+    proof unmerging_keeps_the_score(shrunk, level, small.part_of, layout.part_of)
+    prove small.rooms == layout.rooms
   }
 
   improve_borders(level, edit layout)
@@ -154,6 +161,7 @@ fn settled(level: Level, take part_of: List<Int>, quotas: [Quota]) -> Layout {
 fn settle(level: Level, edit layout: Layout) {
   proved require layout.is_split_of(level)
   claim layout.is_split_of(level) and layout.limits == old layout.limits
+  claim layout.is_no_worse_than(old layout, level)
 
   improve_borders(level, edit layout)
   if layout.overload() == 0 { return }

@@ -1,7 +1,7 @@
 // Balances parts whose nodes are too heavy for any single move to fit. That's bin packing, so these
 // go by weight, and leave it to the border search to mend the edges that they cut.
 
-import ./layout { Layout, Ties }
+import ./layout { Layout, Ties, overload_of }
 import ./level { Level }
 import ./roomiest { Roomiest }
 import ./shed { fill_empty_parts, shed_overload }
@@ -17,6 +17,7 @@ const max_exhaustive_steps = 200_000
 pub fn trade_nodes(level: Level, edit layout: Layout) {
   proved require layout.is_split_of(level)
   claim layout.is_split_of(level) and layout.limits == old layout.limits
+  claim overload_of(layout.rooms) <= overload_of(old layout.rooms)
 
   if layout.overload() == 0 { return }
 
@@ -30,11 +31,15 @@ pub fn trade_nodes(level: Level, edit layout: Layout) {
   var nodes = free_nodes(level), count = 2 * layout.part_count()
   nodes.sort_by_int(node => attachment[node])
   while count < nodes.size and layout.overload() > 0 {
+    invariant overload_of(layout.rooms) <= overload_of(old layout.rooms)
+
     trade_among(level, edit layout, nodes[..count])
     count *= 2
   }
 
   for _ in 0..max_passes {
+    invariant overload_of(layout.rooms) <= overload_of(old layout.rooms)
+
     overload = layout.overload()
     if overload > 0 { trade_among(level, edit layout, nodes) }
     if layout.overload() == overload { return }
@@ -47,10 +52,12 @@ fn trade_among(level: Level, edit layout: Layout, take nodes: List<Int>) {
   proved require every node in nodes { level.can_move(node) }
   proved require layout.is_split_of(level)
   claim layout.is_split_of(level) and layout.limits == old layout.limits
+  claim overload_of(layout.rooms) <= overload_of(old layout.rooms)
 
   nodes.sort_by_int(node => level.weights[node])
   var offers = Deque<Int>()
   for node in nodes {
+    invariant overload_of(layout.rooms) <= overload_of(old layout.rooms)
     invariant layout.is_split_of(level)
     invariant every offered in offers.items() { level.can_move(offered) }
 
@@ -59,6 +66,7 @@ fn trade_among(level: Level, edit layout: Layout, take nodes: List<Int>) {
     if layout.rooms[home] >= 0 { continue }
 
     while offers.first() is some(offer) and level.weights[offer] < level.weights[node] {
+      invariant overload_of(layout.rooms) <= overload_of(old layout.rooms)
       invariant layout.is_split_of(level)
       invariant every offered in offers.items() { level.can_move(offered) }
 
