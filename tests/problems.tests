@@ -29,6 +29,16 @@ pub fn problem_for(seed: Int, max_nodes: Int) -> Sample {
   Sample { graph, goal: Goal { parts, imbalance, pins, seed }, part_of }
 }
 
+// Makes one node and one edge so heavy that each kind of weight adds up to exactly the largest Int.
+pub fn topped_up(sample: Sample) -> Sample {
+  var rng = random.new(sample.goal.seed)
+  var weights = copy sample.graph.node_weights, edges = copy sample.graph.edges
+  spare = Int.max_value() - edges.sum(edge => edge.weight)
+  weights[rng.below(weights.size)] += Int.max_value() - sample.graph.total_weight
+  edges[rng.below(edges.size)].weight += spare
+  Sample { ..sample, graph: Graph(weights, edges) }
+}
+
 fn draw_edges(nodes: Int, edit rng: Rng) -> List<Edge> {
   shape = pick(Shape.all, edit rng)
   weights = pick(Weights.all, edit rng)

@@ -2,7 +2,7 @@
 
 import splitter { Split }
 import ../samples { Sample }
-import ./problems { problem_for }
+import ./problems { problem_for, topped_up }
 
 test "the rules hold on 3,000 tiny problems, where packing is tightest" {
   expect_rules(problem_for(each(0..3000), 12))
@@ -15,6 +15,12 @@ test "the rules hold on problems of up to 300 nodes" (seed: Int) {
 test "the rules hold on problems of up to 8,000 nodes, with thousands of parts or pins" {
   set_time_limit(120s)
   expect_rules(problem_for(each(0..24), 8000))
+}
+
+test "the rules hold, and nothing overflows, when the weights add up to the largest Int" (
+  seed: Int,
+) {
+  expect_rules(topped_up(problem_for(seed, 200)))
 }
 
 fn expect_rules(sample: Sample) {
