@@ -85,8 +85,4 @@ proof fn the_search_counts_truly(graph: Graph, goal: Goal, level: Level, layout:
   claim crossing(level.edges, layout.part_of) == recount(graph, layout.part_of)
   claim overload_of(layout.rooms) == weight_over_limits(graph, goal, layout.part_of)
   claim (overload_of(layout.rooms) == 0) == meets_limits(graph, goal, layout.part_of)
-
-  prove every part, room in layout.rooms {
-    room == limit_for(graph, goal) - weight_in(part, graph.node_weights, layout.part_of)
-  }
 }

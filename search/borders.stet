@@ -33,7 +33,6 @@ pub fn improve_borders(level: Level, edit layout: Layout) {
   var changed_in = List.filled(layout.part_count(), 0)  // The last round that changed each part.
   var total_gain = 0.0
   for round in 1..=max_rounds {
-    invariant layout.is_no_worse_than(old layout, level)
     invariant layout.is_split_of(level) and search.is_idle()
 
     overload = layout.overload()
@@ -76,9 +75,6 @@ fn sweep(level: Level, edit layout: Layout, edit seeds: List<Seed>, on_change: f
   var ties = Ties(layout.part_count()), gain = 0
   for node in 0..level.node_count() {
     invariant ties.weight_to.size == layout.limits.size
-    invariant layout.is_no_worse_than(old layout, level)
-    invariant layout.is_split_of(level)
-    invariant every seed in seeds { are_two_parts(seed.parts, layout.limits.size) }
 
     home = layout.part_of[node]
     if level.links_of(node).all(link => layout.part_of[link.neighbor] == home) { continue }
@@ -87,8 +83,6 @@ fn sweep(level: Level, edit layout: Layout, edit seeds: List<Seed>, on_change: f
     ties.gather(level, layout, node)
     fitting = ties.best_move(part => level.weights[node] <= layout.rooms[part])
     if fitting is some(move) and move.gain > 0 and layout.can_leave(level, node) {
-      prove move.gain == gain_of(level.edges, layout.part_of, node, move.to)
-      prove level.weights[node] <= layout.rooms[move.to]
       layout.move(level, node, move.to)
       gain += move.gain
       on_change(home)
@@ -194,26 +188,19 @@ fn Search.run(edit self, level: Level, edit layout: Layout, border: [Seed]) -> I
   @number += 1
   @parts = border[0].parts
   for edit queue in @queues { queue.clear() }
-  for seed in border {
-    invariant @follows(level, layout.part_of) and @knows_gains(level, layout.part_of)
-
-    @admit(level, layout, seed.node)
-  }
+  for seed in border { @admit(level, layout, seed.node) }
 
   patience = min(8 + border.size, max_patience)
   start = Score { overload: @overload(layout), crossing_weight: 0 }
   var best = start, gain = 0, losses = 0
   spec var kept = layout
   while @on_trial.size < patience and losses < max_losses {
-    invariant @knows_gains(level, layout.part_of)
     invariant gain
       == crossing(level.edges, old layout.part_of) - crossing(level.edges, layout.part_of)
     invariant overload_outside(@parts, layout.rooms) == overload_outside(@parts, old layout.rooms)
     invariant best <= start and kept.is_no_worse_than(old layout, level)
     invariant kept.is_split_of(level) and kept.limits == layout.limits
     invariant undone(layout.part_of, @on_trial, @parts) == kept.part_of
-    invariant layout.is_split_of(level) and @follows(level, layout.part_of)
-    invariant every moved in @on_trial { level.can_move(moved) }
 
     node = @choose(level, layout) else break
     gain += @nodes[node].gain
@@ -231,7 +218,6 @@ fn Search.run(edit self, level: Level, edit layout: Layout, border: [Seed]) -> I
 
   while @on_trial.pop() is some(node) {
     invariant undone(layout.part_of, @on_trial, @parts) == kept.part_of
-    invariant layout.is_split_of(level)
     invariant every moved in @on_trial { level.can_move(moved) }
 
     layout.move(level, node, @across(layout, node))
@@ -309,8 +295,6 @@ fn Search.front(edit self, layout: Layout, side: Int) -> Int? {
 
   if not layout.can_spare_a_node(@parts[side]) { return none }
   loop {
-    invariant @queues_only_joined()
-
     entry = try @queues[side].peek()
     state = @nodes[entry.node]
     if not state.has_moved and state.gain == entry.gain { return entry.node }
@@ -376,15 +360,10 @@ fn Search.cross(edit self, level: Level, edit layout: Layout, node: Int) {
       @nodes[other].gain == gain_of(level.edges, layout.part_of, other, other_of(@parts, part))
     }
   } by {
-    prove link_tie(links, other) == tie(level.edges, node, other)
     sums.a_move_shifts_pull(level.edges, old layout.part_of, node, to, other, from)
     sums.a_move_shifts_pull(level.edges, old layout.part_of, node, to, other, to)
   }
 
   // Newcomers join afterward, or one with two links to this node would count the second twice.
-  for link in links {
-    invariant @follows(level, layout.part_of) and @knows_gains(level, layout.part_of)
-
-    @admit(level, layout, link.neighbor)
-  }
+  for link in links { @admit(level, layout, link.neighbor) }
 }

@@ -22,9 +22,6 @@ pub fn grow_parts(level: Level, limits: [Int], edit rng: Rng) -> List<Int> {
   }
 
   for node, pin in level.pins {
-    invariant growth.part_of.size == count
-      and growth.rooms.size == limits.size
-      and every held in growth.part_of { unplaced <= held < limits.size }
     invariant every done in 0..node {
       if level.pins[done] is some(held) { growth.part_of[done] == held }
     }
@@ -38,14 +35,9 @@ pub fn grow_parts(level: Level, limits: [Int], edit rng: Rng) -> List<Int> {
     invariant growth.part_of.size == count
       and growth.rooms.size == limits.size
       and every held in growth.part_of { unplaced <= held < limits.size }
-    invariant level.is_placed_by(growth.part_of)
     invariant every done in jumps[..at] { growth.part_of[done] != unplaced }
 
     while growth.part_of[jump] == unplaced {
-      invariant growth.part_of.size == count
-        and growth.rooms.size == limits.size
-        and every held in growth.part_of { unplaced <= held < limits.size }
-      invariant level.is_placed_by(growth.part_of)
       invariant every done in jumps[..at] { growth.part_of[done] != unplaced }
 
       part = growth.roomiest.find(growth.rooms)

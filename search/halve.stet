@@ -33,7 +33,6 @@ fn halve_range(level: Level, first: Int, end: Int, limit: Int, edit rng: Rng) ->
   side_of = divide(level.with_pins(side_pins), quotas, :numbered, edit rng).part_of
 
   for side, (from, to) in halves {
-    invariant part_of.size == level.pins.size and every part in part_of { first <= part < end }
     invariant every done, pin in level.pins {
       if pin is some(part) and side_of[done] < side { part_of[done] == part }
     }
@@ -41,7 +40,6 @@ fn halve_range(level: Level, first: Int, end: Int, limit: Int, edit rng: Rng) ->
     nodes = nodes_on(side, side_of)
     inner = halve_range(only(level, nodes), from, to, limit, edit rng)
     for at, node in nodes {
-      invariant part_of.size == level.pins.size and every part in part_of { first <= part < end }
       invariant every done, pin in level.pins {
         if pin is some(part) and (side_of[done] < side or nodes[..at].has(done)) {
           part_of[done] == part
@@ -100,7 +98,6 @@ fn only(level: Level, nodes: [Int]) -> Level {
     }
 
     inner.finish_node(level.weights[node], level.pins[node])
-    proof one_more_node(before, inner, edges)
   }
 
   inner.finish(proof_only(edges))
@@ -113,12 +110,7 @@ fn copy_links(links: [Link], numbers: [Int], edit copies: List<Link>) {
     link_tie(copies[old copies.size..], other) == link_pull(links, numbers, other)
   }
 
-  for at, link in links {
-    invariant (old copies).is_prefix_of(copies)
-    invariant every other: Size {
-      link_tie(copies[old copies.size..], other) == link_pull(links[..at], numbers, other)
-    }
-
+  for link in links {
     neighbor = numbers[link.neighbor]
     if neighbor != left_out { copies.push(Link { ..link, neighbor }) }
   }

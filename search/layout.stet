@@ -40,8 +40,6 @@ pub fn Layout.new(level: Level, take part_of: List<Int>, take limits: List<Int>)
 
   var rooms = copy limits, sizes = List.filled(limits.size, 0)
   for node, part in part_of {
-    invariant are_rooms(rooms, limits, level.weights[..node], part_of)
-
     rooms[part] -= level.weights[node]
     sizes[part] += 1
   }
@@ -152,7 +150,6 @@ pub fn Ties.gather(edit self, level: Level, layout: Layout, node: Int) {
   @home = layout.part_of[node]
   links = level.links_of(node)
   for at, link in links {
-    invariant every other, weight in @weight_to { weight == 0 or @touched.has(other) }
     invariant every other, weight in @weight_to {
       weight == link_pull(links[..at], layout.part_of, other)
     }

@@ -43,14 +43,7 @@ pub fn Level.of(graph: Graph, pins: [Pin]) -> Level {
   starts = link_starts(graph)
   links = list_links(graph, starts)
   var pin_of = List<Size?>.filled(graph.node_count(), none)
-  for at, pin in pins {
-    invariant every done in pins[..at] { pin_of[done.node] is not none }
-    invariant every node, held in pin_of {
-      if held is some(part) { pins.has(Pin { node, part }) }
-    }
-
-    pin_of[pin.node] = pin.part
-  }
+  for pin in pins { pin_of[pin.node] = pin.part }
 
   Level { weights: graph.node_weights, pins: pin_of, starts, links, edges: proof_only(graph.edges) }
 }
@@ -61,9 +54,7 @@ fn link_starts(graph: Graph) -> List<Size> {
 
   count = graph.node_count()
   var starts = List<Size>.filled(count + 1, 0)
-  for at, edge in graph.edges {
-    invariant every node in 0..count { starts[node + 1] == degree(graph.edges[..at], node) }
-
+  for edge in graph.edges {
     if not can_cost(edge) { continue }
     starts[edge.a + 1] += 1
     starts[edge.b + 1] += 1
@@ -91,13 +82,8 @@ fn list_links(graph: Graph, starts: [Size]) -> List<Link> {
       next[node] == starts[node] + degree(graph.edges[..at], node)
     }
 
-    invariant every node in 0..count { starts[node] <= next[node] <= starts[node + 1] }
     invariant every node in 0..count {
       are_links_of(links[starts[node]..next[node]], graph.edges[..at], node)
-    }
-
-    prove every node in 0..count {
-      degree(graph.edges[..at + 1], node) <= degree(graph.edges, node)
     }
 
     spec links_before = links
@@ -109,17 +95,10 @@ fn list_links(graph: Graph, starts: [Size]) -> List<Link> {
       next[edge.b] += 1
     }
 
-    prove every node in 0..count {
-      next[node] == starts[node] + degree(graph.edges[..at + 1], node)
-    }
-
     prove every node in 0..count { starts[node] <= next[node] <= starts[node + 1] }
     prove every node in 0..count {
       are_links_of(links[starts[node]..next[node]], graph.edges[..at + 1], node)
     } by {
-      prove links[starts[node]..ends[node]] == links_before[starts[node]..ends[node]]
-      prove links[starts[node]..next[node]]
-        == links_before[starts[node]..ends[node]] + links_for(edge, node)
       one_more_edge(links_before[starts[node]..ends[node]], graph.edges, at, node)
     }
   }
@@ -152,12 +131,6 @@ spec fn links_for(edge: Edge, node: Int) -> [Link] {
 proof fn one_more_edge(links: [Link], edges: [Edge], at: Int, node: Int) {
   require 0 <= at < edges.size, are_links_of(links, edges[..at], node), edges[at].weight >= 0
   claim are_links_of(links + links_for(edges[at], node), edges[..at + 1], node)
-
-  prove every other: Size {
-    link_tie(links + links_for(edges[at], node), other) == tie(edges[..at + 1], node, other)
-  } by {
-    prove link_tie(links, other) == tie(edges[..at], node, other)
-  }
 }
 
 fn can_cost(edge: Edge) -> Bool { edge.a != edge.b and edge.weight > 0 }
@@ -229,15 +202,6 @@ pub proof fn one_more_node(before: Draft, after: Draft, edges: [Edge]) {
   require after.starts == before.starts + [after.links.size]
   require are_links_of(after.links[before.links.size..], edges, before.weights.size)
   claim lists_edges(after.starts, after.links, edges)
-
-  prove every node in 0..before.weights.size {
-    before.starts[node] <= before.starts[node + 1] <= before.links.size
-  }
-
-  prove every node in 0..before.weights.size {
-    after.links[after.starts[node]..after.starts[node + 1]]
-      == before.links[before.starts[node]..before.starts[node + 1]]
-  }
 }
 
 // Adds a node, whose links are those that were pushed since the node before it.

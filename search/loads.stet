@@ -25,7 +25,6 @@ pub proof fn members_give_the_weight(weights: [Int], members: [Int], labels: [In
       labels.with_item_at(last, label + 1),
       label,
     )
-    a_move_shifts_weight(weights, labels, last, label + 1, label)
   }
 }
 
@@ -68,13 +67,5 @@ pub proof fn merging_keeps_weight(
       merged_labels,
       label,
     )
-    one_weight_changes(merged_weights, merged_labels, merged, rest, label)
   }
-}
-
-proof fn one_weight_changes(weights: [Int], labels: [Int], node: Int, weight: Int, label: Int) {
-  require 0 <= node < weights.size
-  claim weight_in(label, weights.with_item_at(node, weight), labels)
-    == weight_in(label, weights, labels)
-      + if labels.get(node) == label { weight - weights[node] } else { 0 }
 }

@@ -188,8 +188,6 @@ fn shrink_for(parts: Int, level: Level, group_of: [Int], order: Order, edit rng:
   // A tangled graph keeps most of its edges as it shrinks. Such a level would cost as much time and
   // memory as this one, so it's passed over.
   while shrunk.level.node_count() > enough and shrunk.level.links.size * 4 > level.links.size * 3 {
-    invariant shrunk.comes_from(level) and stays_within(shrunk.merged_into, group_of)
-
     groups = shrunk.merge_parts(group_of)
     smaller = shrink(shrunk.level, groups, max_weight, order, edit rng) else break
     shrunk.continue_to(smaller)

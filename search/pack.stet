@@ -38,8 +38,6 @@ pub fn trade_nodes(level: Level, edit layout: Layout) {
   }
 
   for _ in 0..max_passes {
-    invariant overload_of(layout.rooms) <= overload_of(old layout.rooms)
-
     overload = layout.overload()
     if overload > 0 { trade_among(level, edit layout, nodes) }
     if layout.overload() == overload { return }
@@ -57,8 +55,6 @@ fn trade_among(level: Level, edit layout: Layout, take nodes: List<Int>) {
   nodes.sort_by_int(node => level.weights[node])
   var offers = Deque<Int>()
   for node in nodes {
-    invariant overload_of(layout.rooms) <= overload_of(old layout.rooms)
-    invariant layout.is_split_of(level)
     invariant every offered in offers.items() { level.can_move(offered) }
 
     home = layout.part_of[node]
@@ -66,10 +62,6 @@ fn trade_among(level: Level, edit layout: Layout, take nodes: List<Int>) {
     if layout.rooms[home] >= 0 { continue }
 
     while offers.first() is some(offer) and level.weights[offer] < level.weights[node] {
-      invariant overload_of(layout.rooms) <= overload_of(old layout.rooms)
-      invariant layout.is_split_of(level)
-      invariant every offered in offers.items() { level.can_move(offered) }
-
       _ = offers.pop_front()
       away = layout.part_of[offer]
       if level.weights[node] - level.weights[offer] <= layout.rooms[away] {

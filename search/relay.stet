@@ -18,10 +18,6 @@ pub fn relay_overload(level: Level, edit layout: Layout) {
     overload = layout.overload()
     borders = all_borders(level, layout)
     for hop in reverse hops_toward_room(layout, borders) {
-      invariant layout.is_split_of(level)
-        and layout.limits == old layout.limits
-        and search.is_idle()
-
       excess = layout.excess(hop.from)
       if excess == 0 { continue }
 
@@ -47,8 +43,6 @@ fn all_borders(level: Level, layout: Layout) -> List<Map<Int, List<Seed>>> {
     invariant every touched in borders { are_borders(touched, layout.limits.size) }
 
     for link in level.links_of(node) {
-      invariant every touched in borders { are_borders(touched, layout.limits.size) }
-
       away = layout.part_of[link.neighbor]
       if away == home { continue }
       edit seeds = borders[home].get_or_insert(away, [])

@@ -75,8 +75,6 @@ pub fn Rings.number(self) -> Numbering {
       }
     }
 
-    invariant every number, done in firsts { number_of.get(done) == number }
-
     if number_of[first] != unnumbered { continue }
     @list(first, edit ring)
     spec before = number_of
@@ -111,8 +109,6 @@ pub fn Rings.list(self, first: Int, edit ring: List<Int>) {
     invariant every other in 0..@next.size {
       if @first_of[other] == first and (other == first or other > node) { ring.has(other) }
     }
-
-    invariant are_distinct(ring)
 
     ring.push(node)
     node = @next[node]

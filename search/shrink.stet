@@ -114,8 +114,6 @@ pub proof fn unmerging_keeps_the_score(
       larger.weights, part_of, shrunk.merged_into, shrunk.level.weights, merged_parts, part,
     )
   }
-
-  sums.merging_keeps_edges(larger.edges, part_of, shrunk.merged_into, merged_parts)
 }
 
 proof fn two_steps_make_one(level: Level, first: Shrunk, second: Shrunk, both: Shrunk) {
@@ -125,7 +123,6 @@ proof fn two_steps_make_one(level: Level, first: Shrunk, second: Shrunk, both: S
   require are_unmerged(both.merged_into, first.merged_into, second.merged_into)
   claim both.comes_from(level)
 
-  sums.merging_keeps_edges(level.edges, both.merged_into, first.merged_into, second.merged_into)
   unmerging_keeps_the_score(first, level, second.merged_into, both.merged_into)
 }
 
@@ -234,13 +231,11 @@ fn Merger.contract(self) -> Shrunk {
     invariant small.lists(edges)
       and small.weights.size == merged
       and are_places(latest, small.links)
-    invariant every done in 0..merged { small.pins[done] == @level.pins[firsts[done]] }
 
     spec before = small
     start = small.links.size
     @rings.list(first, edit ring)
     for at, node in ring {
-      invariant before.links.is_prefix_of(small.links) and are_places(latest, small.links)
       invariant every other: Size {
         link_tie(small.links[start..], other)
           == if other == merged {
@@ -304,11 +299,8 @@ fn merge_links(
 
     neighbor = merged_into[link.neighbor]
     if neighbor == merged { continue }
-    spec before = small_links[start..]
     if latest[neighbor] >= start {
       small_links[latest[neighbor]].weight += link.weight
-      prove small_links[start..]
-        == before.with_item_at(latest[neighbor] - start, small_links[latest[neighbor]])
     } else {
       latest[neighbor] = small_links.size
       small_links.push(Link { neighbor, weight: link.weight })

@@ -66,13 +66,9 @@ pub proof fn links_give_the_pull(
   if labels.size > 0 {
     last = labels.size - 1
     links_give_the_pull(links, edges, node, labels[..last], label)
-    prove link_tie(links, last) == tie(edges, node, last)
     prove link_pull(links, labels, label)
       == link_pull(links, labels[..last], label)
         + if labels[last] == label { link_tie(links, last) } else { 0 }
-    prove pull(edges, node, labels, label)
-      == pull(edges, node, labels[..last], label)
-        + if labels[last] == label { tie(edges, node, last) } else { 0 }
   }
 }
 
@@ -115,7 +111,6 @@ pub proof fn members_give_the_tie(
   claim tie(relabeled(edges, labels), label, other) == joint_pull(edges, members, labels, other)
 
   joint_pull_by_edges(edges, members, labels, other)
-  prove every node: Int { members.has(node) == (labels.get(node) == label) }
 }
 
 pub proof fn a_lone_member_gives_the_tie(
@@ -148,9 +143,6 @@ proof fn joint_pull_by_edges(edges: [Edge], nodes: [Int], labels: [Int], label: 
   if nodes.last() is some(last) {
     rest = nodes[..nodes.size - 1]
     joint_pull_by_edges(edges, rest, labels, label)
-    prove not rest.has(last)
-    prove pull_on_any(edges, nodes, labels, label)
-      == pull_on_any(edges, rest, labels, label) + pull(edges, last, labels, label)
   }
 }
 
