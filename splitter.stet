@@ -12,7 +12,7 @@ import ./report as reports {
 import ./search/layout { Layout, overload_of }
 import ./search/level { Level }
 import ./search/multilevel { Quota }
-import ./search/sums { crossing }
+import ./search/proofs/sums { crossing }
 
 pub type Edge = graphs.Edge
 pub type Graph = graphs.Graph

@@ -5,11 +5,11 @@
 // the moves after the best point. So it can climb out of a dip and swap nodes between full parts,
 // and the score never ends up worse.
 
-part relay
+part relay, proofs/borders
 
 import ./layout { Layout, Score, Ties, overload_of }
 import ./level { Level }
-import ./sums { crossing, gain_of, link_pull, link_tie, tie }
+import ./proofs/sums { crossing, gain_of, link_pull, link_tie, tie }
 
 const max_rounds = 8
 
@@ -59,16 +59,12 @@ pub fn improve_borders(level: Level, edit layout: Layout) {
 // A node on the border between two parts.
 data Seed { parts: [Int; 2], node: Int }
 
-spec fn are_two_parts(parts: [Int; 2], count: Int) -> Bool {
-  parts[0] != parts[1] and 0 <= parts[0] < count and 0 <= parts[1] < count
-}
-
 // Makes every move that fits and helps at once, and returns their gain. Each border node that stays
 // becomes a seed for the part that pulls it hardest.
 fn sweep(level: Level, edit layout: Layout, edit seeds: List<Seed>, on_change: fn(Int)) -> Int {
   proved require seeds.size == 0
-  claim every seed in seeds { are_two_parts(seed.parts, layout.limits.size) }
   proved require layout.is_split_of(level)
+  claim every seed in seeds { are_two_parts(seed.parts, layout.limits.size) }
   claim layout.is_split_of(level) and layout.limits == old layout.limits
   claim layout.is_no_worse_than(old layout, level)
 
@@ -118,57 +114,6 @@ type Search {
   on_trial: List<Int> = [],
 }
 
-// What holds between searches.
-spec fn Search.is_idle(self) -> Bool {
-  @on_trial.size == 0 and every state in @nodes { state.search <= @number }
-}
-
-spec fn Search.has_joined(self, node: Int) -> Bool {
-  0 <= node < @nodes.size and @nodes[node].search == @number
-}
-
-spec fn Search.queues_only_joined(self) -> Bool {
-  every queue in @queues {
-    every entry in queue.items() { @has_joined(entry.node) }
-  }
-}
-
-// What holds during a search. Only free nodes of its two parts join it, and only they're queued.
-spec fn Search.follows(self, level: Level, part_of: [Int]) -> Bool {
-  (every node, state in @nodes {
-    state.search < @number
-      or (state.search == @number
-        and level.can_move(node)
-        and (part_of.get(node) == @parts[0] or part_of.get(node) == @parts[1]))
-  }) and @queues_only_joined()
-}
-
-// The gain that's stored for a node is just what moving it would take off the crossing weight.
-spec fn Search.knows_gains(self, level: Level, part_of: [Int]) -> Bool {
-  every node, part in part_of {
-    if @has_joined(node) and not @nodes[node].has_moved {
-      @nodes[node].gain == gain_of(level.edges, part_of, node, other_of(@parts, part))
-    }
-  }
-}
-
-spec fn other_of(parts: [Int; 2], part: Int) -> Int {
-  if part == parts[0] { parts[1] } else { parts[0] }
-}
-
-spec fn overload_outside(parts: [Int; 2], rooms: [Int]) -> Int {
-  overload_of(rooms) - max(0, -(rooms.get(parts[0]) else 0)) - max(0, -(rooms.get(parts[1]) else 0))
-}
-
-// Each node's part, once these moves are taken back.
-spec fn undone(part_of: [Int], moves: [Int], parts: [Int; 2]) -> [Int] {
-  decreases moves.size
-
-  node = moves.last() else return part_of
-  part = part_of.get(node) else return part_of
-  undone(part_of.with_item_at(node, other_of(parts, part)), moves[..moves.size - 1], parts)
-}
-
 fn Search.start_round(edit self) {
   claim if (old self).is_idle() { @is_idle() }
 
@@ -180,8 +125,8 @@ fn Search.start_round(edit self) {
 fn Search.run(edit self, level: Level, edit layout: Layout, border: [Seed]) -> Int? {
   proved require @is_idle()
     and every seed in border { are_two_parts(seed.parts, layout.limits.size) }
-  claim @is_idle()
   proved require layout.is_split_of(level)
+  claim @is_idle()
   claim layout.is_split_of(level) and layout.limits == old layout.limits
   claim layout.is_no_worse_than(old layout, level)
 
@@ -308,9 +253,9 @@ fn Search.cross(edit self, level: Level, edit layout: Layout, node: Int) {
     and not @nodes[node].has_moved
     and are_two_parts(@parts, layout.limits.size)
   proved require @follows(level, layout.part_of) and @knows_gains(level, layout.part_of)
+  proved require layout.is_split_of(level)
   claim @follows(level, layout.part_of) and @knows_gains(level, layout.part_of)
   claim @on_trial == old @on_trial + [node]
-  proved require layout.is_split_of(level)
   claim layout.is_split_of(level) and layout.limits == old layout.limits
   claim layout.part_of
     == (old layout.part_of).with_item_at(node, other_of(@parts, (old layout.part_of)[node]))

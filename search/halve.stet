@@ -1,10 +1,10 @@
 // Splits a graph into many parts by cutting it in two, and then cutting each half.
 
 import random { Rng }
-import ./level { Draft, Level, Link, one_more_node }
+import ./level { Draft, Level, Link }
 import ./multilevel { Quota, divide }
 import ./rings { are_distinct, are_members }
-import ./sums { link_pull, link_tie, relabeled, tie }
+import ./proofs/sums { link_pull, link_tie, relabeled, tie }
 
 const left_out = -1
 

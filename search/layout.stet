@@ -2,8 +2,8 @@
 
 import ../report { weight_in }
 import ./level { Level }
-import ./loads
-import ./sums { crossing, gain_of, link_pull, pull }
+import ./proofs/loads
+import ./proofs/sums { crossing, gain_of, link_pull, pull }
 
 pub type Layout {
   pub readonly part_of: List<Int>,

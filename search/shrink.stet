@@ -1,11 +1,13 @@
 // Makes a smaller graph by merging nodes that belong together.
 
+part proofs/shrink
+
 import random { Rng }
 import ../report { weight_in }
 import ./level { Draft, Level, Link, one_more_node }
-import ./loads { are_merged_weights, are_unmerged }
+import ./proofs/loads { are_merged_weights, are_unmerged }
 import ./rings { Numbering, Rings }
-import ./sums { crossing, joint_pull, link_pull, link_tie, pull, relabeled, tie }
+import ./proofs/sums { crossing, joint_pull, link_pull, link_tie, pull, relabeled, tie }
 
 // The order in which nodes choose their partners. A mesh is usually numbered row by row, and that
 // order merges it into neat blocks, with fewer edges and straighter borders. A shuffled order gives
@@ -29,7 +31,7 @@ pub spec fn Shrunk.comes_from(self, larger: Level) -> Bool {
     and (every node, merged in @merged_into {
       0 <= merged < @level.weights.size and @level.pins[merged] == larger.pins[node]
     })
-    and every merged in 0..@level.weights.size { @merged_into.has(merged) }
+    and (every merged in 0..@level.weights.size { @merged_into.has(merged) })
     and @level.edges == relabeled(larger.edges, @merged_into)
     and are_merged_weights(@level.weights, larger.weights, @merged_into)
 }
@@ -95,35 +97,6 @@ pub fn Shrunk.continue_to(edit self, take smaller: Shrunk) {
 
   for edit merged in @merged_into { merged = smaller.merged_into[merged] }
   @level = take smaller.level
-}
-
-// A split of the smaller graph cuts and weighs just what it does when it's unmerged.
-pub proof fn unmerging_keeps_the_score(
-  shrunk: Shrunk,
-  larger: Level,
-  merged_parts: [Int],
-  part_of: [Int],
-) {
-  require shrunk.comes_from(larger), merged_parts.size == shrunk.level.weights.size
-  require are_unmerged(part_of, shrunk.merged_into, merged_parts)
-  claim crossing(shrunk.level.edges, merged_parts) == crossing(larger.edges, part_of)
-  claim every part: Int {
-    weight_in(part, shrunk.level.weights, merged_parts) == weight_in(part, larger.weights, part_of)
-  } by {
-    loads.merging_keeps_weight(
-      larger.weights, part_of, shrunk.merged_into, shrunk.level.weights, merged_parts, part,
-    )
-  }
-}
-
-proof fn two_steps_make_one(level: Level, first: Shrunk, second: Shrunk, both: Shrunk) {
-  require first.comes_from(level),
-    second.comes_from(first.level),
-    identical(both.level, second.level)
-  require are_unmerged(both.merged_into, first.merged_into, second.merged_into)
-  claim both.comes_from(level)
-
-  unmerging_keeps_the_score(first, level, second.merged_into, both.merged_into)
 }
 
 type Merger {

@@ -1,7 +1,7 @@
 // Facts about what a part, or a merged node, weighs. None of this runs.
 
-import ../report { weight_in }
-import ./rings { are_members }
+import ../../report { weight_in }
+import ../rings { are_members }
 
 pub proof fn a_move_shifts_weight(weights: [Int], labels: [Int], node: Int, to: Int, label: Int) {
   require 0 <= node < labels.size

@@ -4,10 +4,10 @@
 // The search adds up the links at one node, while a crossing weight is a sum over the edges. A list
 // of labels gives each node a number, which may be its part or the node that it's merged into.
 
-import ../graph { Edge }
-import ./level { Link }
+import ../../graph { Edge }
+import ../level { Link }
 import ./loads { are_unmerged }
-import ./rings { are_distinct, are_members }
+import ../rings { are_distinct, are_members }
 
 pub spec fn crossing(edges: [Edge], part_of: [Int]) -> Int {
   opaque
