@@ -17,6 +17,11 @@ test "the rules hold on problems of up to 8,000 nodes, with thousands of parts o
   expect_rules(problem_for(each(0..24), 8000))
 }
 
+test "those large problems do reach thousands of parts and pins" {
+  goals = List.filled_by(24, seed => problem_for(seed, 8000).goal)
+  expect goals.any(goal => goal.parts >= 2000) and goals.any(goal => goal.pins.size >= 2000)
+}
+
 test "the rules hold, and nothing overflows, when the weights add up to the largest Int" (
   seed: Int,
 ) {
