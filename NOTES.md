@@ -4,6 +4,7 @@
 - **What is a part's limit?** The spec gives an "allowed imbalance" and no formula. Every part has the same limit here: the total weight divided by the number of parts and rounded up, times 1 + imbalance, rounded down. Rounding up first lets 10 equal nodes go into 3 parts with no imbalance. There is no lower limit, so with many parts or a large imbalance, a part can be much lighter than the rest.
 - **What if no balanced split is found?** There may be none, and deciding that is bin packing. The call doesn't fail. It returns a split with little weight over the limits, and doesn't mark it balanced.
 - **Does an edge of weight 0 make two nodes neighbors?** Here it does. It costs nothing to cut, but each side still hears from the other, since a missing neighbor does more harm than a spare one.
+- **Is there a largest number of parts?** The spec gives none, so none is refused. Every part takes memory, even an empty one, so a count in the billions runs out of memory and doesn't fail with a `GoalError`.
 
 ## Rules that must always hold
 1. Every node lands in exactly one of the parts that I asked for.
@@ -15,7 +16,7 @@
 
 ## Other rules
 - Edges between the same two nodes add up, and an edge from a node to itself never crosses.
-- A graph may have no nodes, and there may be more parts than nodes. The spare parts are empty, but still take memory.
+- A graph may have no nodes, and there may be more parts than nodes. The spare parts are empty.
 - Refining never leaves fewer parts in use, even if that would cut less. It leaves a balanced split's empty parts empty.
 - Refining a split that isn't balanced never adds to the total weight over the limits.
 - A balanced split is preferred to any that isn't, however much more it cuts.

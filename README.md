@@ -67,16 +67,28 @@ The search is a heuristic, so the crossing weight is low but not always the lowe
 
 ## What's proved
 These hold for every call that returns:
+- Every node is in exactly one of the parts, and pinned nodes are where they were pinned.
+- Refining a balanced split leaves it balanced, and never raises its crossing weight.
+- Refining any split never adds to the total weight over the limits.
 - The crossing weight equals a recount of your edges, and each part's weight a recount of its nodes.
 - A split is marked balanced exactly when every part is within the limit given above.
 - Each part's outside neighbors are exactly the nodes elsewhere that it has an edge to, once each and in order.
 - Input is refused exactly when it's invalid.
 
-These are checked on every call, which panics if the search broke one. It's proved that no result gets past the checks, and only tested that the search passes them.
-- Every node is in exactly one of the parts, and pinned nodes are where they were pinned.
-- Refining a balanced split leaves it balanced, and never raises its crossing weight.
+The first three are proved of the search itself, through every merge and move, and not by checking its answer.
 
-These are only tested, on generated graphs, against brute force on tiny ones, and on a million nodes:
-- Calls end, and don't panic.
+**Where the proofs stop.** They don't say that a call returns. Many indexes and sums are still checked at run time, and would panic if they were out of range. Nor do they say that a split is good, since a `refine` that moved nothing would satisfy them.
+
+These are only tested:
+- Calls end, and don't panic, even when the weights add up to the largest Int.
 - Balance is found when the nodes are light, and the crossing weight is low.
-- A seed repeats its split, and `split` leaves no part empty while there are nodes to fill it.
+- A seed repeats its split, and other seeds can give other splits.
+- `split` leaves no part empty while there are nodes to fill it. `refine` never leaves fewer parts in use, and leaves a balanced split's empty parts empty.
+- Refining a split that isn't balanced only raises its crossing weight to lower the weight over the limits.
+
+| Tests | What they try |
+|-|-|
+| tests/rules.tests | The rules, against counts of their own, on generated problems of up to 8,000 nodes, with up to thousands of parts and pins |
+| tests/brute_force.tests | Tiny graphs, against every possible split |
+| tests/stages.tests | The seed, and problems that are solved well only if one stage of the search runs |
+| test/large.stet, test/pinned.stet | A million nodes, with and without weights and pins |
