@@ -103,6 +103,11 @@ test "a node that's over the limit by itself gets a part of its own" {
   expect found.part_weights.sorted() == [2, 2, 50] and not found.is_balanced
 }
 
+test "refining separates two nodes that are each over the limit, if a part is empty" {
+  refined = refine(Graph([10, 10, 10], []), Goal { parts: 4 }, each([0, 2, 0], [1, 0, 0]))
+  expect refined.part_weights.sorted() == [0, 10, 10, 10]
+}
+
 test "a star's hub keeps as many leaves as fit" {
   found = split(star(999), Goal { parts: 10 })
   expect found.is_balanced and found.crossing_weight == 1000 - found.limit
