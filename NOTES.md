@@ -19,6 +19,7 @@
 - A graph may have no nodes, and there may be more parts than nodes. The spare parts are empty.
 - Refining never leaves fewer parts in use, even if that would cut less. It leaves a balanced split's empty parts empty.
 - Refining a split that isn't balanced never adds to the total weight over the limits.
+- If `split` or `refine` leaves weight over the limits, moving any one unpinned node wouldn't lower it.
 - A balanced split is preferred to any that isn't, however much more it cuts.
 - A pin may be repeated, but pinning a node to two parts is refused.
 - `refine` and `measure` refuse a split that breaks a pin, and don't mend it.

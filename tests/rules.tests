@@ -52,6 +52,7 @@ fn expect_sound(sample: Sample, found: Split) {
   expect found.limit == limit(sample) and found.part_weights == loads(sample, found.part_of)
   expect found.is_balanced == (overload(sample, found.part_of) == 0)
   expect found.is_balanced or not is_balance_promised(sample)
+  expect nodes_that_should_move(sample, found.part_of) == []
   expect found.crossing_weight == crossing(sample, found.part_of)
 
   var heard = List.filled(goal.parts, Set<Int>())
@@ -69,6 +70,22 @@ fn expect_no_worse(sample: Sample, before: [Int], after: [Int]) {
     <= (overload(sample, before), crossing(sample, before))
   expect Set.of(after).size >= Set.of(before).size
   if overload(sample, before) == 0 { expect Set.of(after) == Set.of(before) }
+}
+
+// The unpinned nodes that would lower the weight over the limits by moving to the lightest part.
+// No other part could do better.
+fn nodes_that_should_move(sample: Sample, part_of: [Int]) -> List<Int> {
+  most = limit(sample)
+  totals = loads(sample, part_of)
+  lightest = totals.min() else panic("there's a part")
+  pinned = Set.of(sample.goal.pins.map(pin => pin.node))
+  List.filled_by(part_of.size, node => node).filter(node => {
+    weight = i128(sample.graph.node_weights[node])
+    home = totals[part_of[node]]
+    before = max(0, home - most) + max(0, i128(lightest) - most)
+    after = max(0, home - weight - most) + max(0, lightest + weight - most)
+    after < before and not pinned.has(node)
+  })
 }
 
 // Each part's pinned nodes fit, and the nodes are light.
