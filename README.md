@@ -82,6 +82,7 @@ The first three are proved of the search itself, through every merge and move, a
 These are only tested:
 - Calls end, and don't panic, even when the weights add up to the largest Int.
 - Balance is found when the nodes are light, and the crossing weight is low.
+- If `split` or `refine` leaves weight over the limits, moving any one unpinned node wouldn't lower it.
 - A seed repeats its split, and other seeds can give other splits.
 - `split` leaves no part empty while there are nodes to fill it. `refine` never leaves fewer parts in use, and leaves a balanced split's empty parts empty.
 - Refining a split that isn't balanced only raises its crossing weight to lower the weight over the limits.

@@ -7,7 +7,7 @@ import ./halve { halve }
 import ./layout { Layout, overload_of }
 import ./level { Level }
 import ./pack { displace_lighter, pack_afresh, pack_exhaustively, trade_nodes }
-import ./shed { fill_empty_parts, shed_overload }
+import ./shed { fill_empty_parts, shed_overload, spread_overload }
 import ./shrink { Order, Shrunk, shrink, stays_within, unmerging_keeps_the_score }
 
 // Shrinking stops at about this many nodes for each part.
@@ -50,6 +50,9 @@ pub fn improve(level: Level, edit layout: Layout, edit rng: Rng) {
   settle(level, edit layout)
   if layout.overload() > 0 { repack(level, edit layout) }
   polish(level, edit layout, edit rng)
+
+  // This comes last, since any other move can make room for one more.
+  spread_overload(level, edit layout)
 }
 
 // Tries ever rougher ways of fitting heavy nodes.

@@ -1,6 +1,6 @@
 // Brings parts under their limits by moving their cheapest nodes to parts that have room.
 
-import ./layout { Layout, Move, Ties }
+import ./layout { Layout, Move, Ties, overload_of }
 import ./level { Level, Link }
 import ./roomiest { Roomiest }
 
@@ -18,6 +18,7 @@ fn entry_for(level: Level, node: Int, gain: F64) -> Entry {
 pub fn shed_overload(level: Level, edit layout: Layout) {
   proved require layout.is_split_of(level)
   claim layout.is_split_of(level) and layout.limits == old layout.limits
+  claim overload_of(layout.rooms) <= overload_of(old layout.rooms)
 
   if layout.overload() == 0 { return }
 
@@ -53,6 +54,40 @@ pub fn shed_overload(level: Level, edit layout: Layout) {
         gains[neighbor] += 2.0 * F64(weight)
         queue.push(entry_for(level, neighbor, gains[neighbor]), comes_first)
       }
+    }
+  }
+}
+
+// Moves nodes until no single move would lower the overload.
+pub fn spread_overload(level: Level, edit layout: Layout) {
+  proved require layout.is_split_of(level)
+  claim layout.is_split_of(level) and layout.limits == old layout.limits
+  claim layout.is_no_worse_than(old layout, level)
+
+  while layout.overload() > 0 {
+    decreases overload_of(layout.rooms)
+
+    overload = layout.overload()
+    shed_overload(level, edit layout)
+    shed_misfits(level, edit layout)
+    if layout.overload() == overload { return }
+  }
+}
+
+// Moves the nodes that fit nowhere, if they'd overfill another part by less than they do their own.
+fn shed_misfits(level: Level, edit layout: Layout) {
+  proved require layout.is_split_of(level)
+  claim layout.is_split_of(level) and layout.limits == old layout.limits
+  claim overload_of(layout.rooms) <= overload_of(old layout.rooms)
+
+  var roomiest = Roomiest(layout.rooms)
+  for node, weight in level.weights {
+    if not should_leave(level, layout, node) { continue }
+    from = layout.part_of[node]
+    to = roomiest.find(layout.rooms)
+    if layout.rooms[to] > 0 and layout.rooms[from] < layout.rooms[to] - weight < 0 {
+      layout.move(level, node, to)
+      for part in [from, to] { roomiest.update(layout.rooms, part) }
     }
   }
 }

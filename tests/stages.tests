@@ -65,7 +65,7 @@ test "the ways of repacking together balance more tight problems than they would
     splitter.refine(graph, Goal { parts: 16, imbalance: 0.02 }, List.filled_by(40, at => at % 16))
   })
 
-  // It's 80 now, and at most 66 without packing afresh or either of the later rounds of trades.
+  // It's 83 now, and at most 66 without packing afresh or either of the later rounds of trades.
   expect found.count(split => split.is_balanced) >= 74
 }
 
