@@ -71,6 +71,12 @@ test "a ring of tight clusters is cut between the clusters" {
   expect found.is_balanced and found.crossing_weight == count
 }
 
+test "a chain is cut at its weak links, when they divide it evenly" {
+  edges = List.filled_by(39_999, at => edge(at, at + 1, if at % 2500 == 2499 { 1 } else { 1000 }))
+  found = split(Graph(List.filled(40_000, 1), edges), Goal { parts: 16 })
+  expect found.is_balanced and found.crossing_weight == 15
+}
+
 test "a grid is cut within 15% of straight lines" {
   (parts, straight) = each((2, 32), (4, 64), (16, 192))
   found = split(grid(32, 32), Goal { parts, imbalance: each(0, 0.03) })
