@@ -59,11 +59,11 @@ The search is a heuristic, so the crossing weight is low but not always the lowe
 | Graph | Parts | Crossing weight | With straight cuts | Time |
 |-|-:|-:|-:|-:|
 | 1000 × 1000 mesh | 2 | 1,000 | 1,000 | 0.8 s |
-| The same | 64 | 14,383 | 14,000 | 0.8 s |
-| The same | 10,000 | 214,690 | 198,000 | 4 s |
-| The same, numbered at random | 64 | 16,204 | 14,000 | 3 s |
-| 100 × 100 × 100 mesh | 64 | 97,184 | 90,000 | 2 s |
-| 3 million random edges, with hubs | 64 | 1,814,622 | | 27 s |
+| The same | 64 | 14,593 | 14,000 | 0.8 s |
+| The same | 10,000 | 214,557 | 198,000 | 4 s |
+| The same, numbered at random | 64 | 15,912 | 14,000 | 3 s |
+| 100 × 100 × 100 mesh | 64 | 97,881 | 90,000 | 2 s |
+| 3 million random edges, with hubs | 64 | 1,815,539 | | 27 s |
 
 ## What's proved
 These hold for every call that returns:
@@ -91,5 +91,6 @@ These are only tested:
 |-|-|
 | tests/rules.tests | The rules, against counts of their own, on generated problems of up to 8,000 nodes, with up to thousands of parts and pins |
 | tests/brute_force.tests | Tiny graphs, against every possible split |
+| tests/planted.tests | Clusters with light edges between them, against the split that they were built from |
 | tests/stages.tests | The seed, and problems that are solved well only if one stage of the search runs |
 | test/large.stet, test/pinned.stet | A million nodes, with and without weights and pins |

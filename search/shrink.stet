@@ -166,15 +166,22 @@ fn Merger.pair_neighbors(edit self, order: Order, edit rng: Rng) {
 }
 
 // Prefers a heavy edge, which then can't be cut, and a light neighbor, which keeps weights even.
+// An edge of under half the node's heaviest won't do, even if the closer neighbors are all taken.
+// That's where a border belongs, and no smaller graph could put one there.
 fn Merger.closest_single(self, node: Int) -> Int? {
+  heaviest = try @heaviest_link(node)
   var closest: Int? = none, best = 0.0
   for link in @level.links_of(node) {
-    if not @can_pair(node, link.neighbor) { continue }
+    if link.weight < heaviest.weight / 2 or not @can_pair(node, link.neighbor) { continue }
     closeness = F64(link.weight) * F64(link.weight) / (F64(@level.weights[link.neighbor]) + 1.0)
     if closeness > best { (closest, best) = (link.neighbor, closeness) }
   }
 
   closest
+}
+
+fn Merger.heaviest_link(self, node: Int) -> Link? {
+  @level.links_of(node).max_by(link => link.weight)
 }
 
 // Pairs nodes whose heaviest edges lead to the same neighbor, or that have no edges. Without this,
@@ -183,7 +190,7 @@ fn Merger.pair_siblings(edit self) {
   var waiting = Map<(Int, Size?), Int>()
   for node in 0..@level.node_count() {
     if not @is_single(node) { continue }
-    family = (@group_of[node], @level.links_of(node).max_by(link => link.weight)?.neighbor)
+    family = (@group_of[node], @heaviest_link(node)?.neighbor)
     if waiting.get(family) is some(other) and @can_pair(node, other) {
       @join(node, other)
     } else {
