@@ -58,6 +58,15 @@ test "parts of four heavy nodes are balanced by trades, which keep many neighbor
   expect found.is_balanced and found.crossing_weight <= 620
 }
 
+test "a mesh of uneven nodes keeps tidy borders, even with no imbalance allowed" {
+  graph = Graph(List.filled_by(4096, node => 100 + node * 37 % 100), grid(64, 64).edges)
+  found = List.filled_by(8, seed => splitter.split(graph, Goal { parts: 16, imbalance: 0, seed }))
+
+  // Straight lines cut 384. The mean is 550 with the slack in `loosened`, and 843 without.
+  expect found.all(split => split.is_balanced)
+  expect found.sum(split => split.crossing_weight) <= 680 * found.size
+}
+
 test "the ways of repacking together balance more tight problems than they would with one fewer" {
   found = List.filled_by(200, seed => {
     var rng = random.new(seed)
