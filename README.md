@@ -38,7 +38,7 @@ Bad input fails with a `GraphError`, a `GoalError` or a `PlacementError` that sa
 
 | A `Goal` has | Default | Meaning |
 |-|-|-|
-| `parts` | | How many parts to make. They're numbered from 0. |
+| `parts` | | How many parts to make. They're numbered from 0. Each takes memory, even if it's empty, so limit a count that comes from outside. |
 | `imbalance` | `0.03` | How far a part may go over an even share. Its limit is ⌊⌈total weight / parts⌉ × (1 + imbalance)⌋, or the total weight if that's less. |
 | `pins` | none | Nodes that have to be in given parts. |
 | `seed` | `0` | The same input and seed give the same split. Another seed may do better. |
@@ -65,6 +65,10 @@ The search is a heuristic, so the crossing weight is low but not always the lowe
 | 100 × 100 × 100 mesh | 64 | 97,881 | 90,000 | 2 s |
 | 3 million random edges, with hubs | 64 | 1,815,539 | | 27 s |
 
+The search has two weak cases that you can work around:
+- With many parts, a large imbalance can cut through clusters that a small one keeps whole. Split with a small one too, and `refine` that with the large one.
+- With uneven nodes and almost no imbalance, `refine` may barely improve a poor split, or miss a balance that `split` finds. Try `split` too.
+
 ## What's proved
 These hold for every call that returns:
 - Every node is in exactly one of the parts, and pinned nodes are where they were pinned.
@@ -77,7 +81,7 @@ These hold for every call that returns:
 
 The first three are proved of the search itself, through every merge and move, and not by checking its answer.
 
-**Where the proofs stop.** They don't say that a call returns. Many indexes and sums are still checked at run time, and would panic if they were out of range. Nor do they say that a split is good, since a `refine` that moved nothing would satisfy them.
+**Where the proofs stop.** They don't say that a call returns. Many indexes and sums are still checked at run time, and would panic if they were out of range, and billions of parts run out of memory. Nor do they say that a split is good, since a `refine` that moved nothing would satisfy them.
 
 These are only tested:
 - Calls end, and don't panic, even when the weights add up to the largest Int.
