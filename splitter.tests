@@ -126,6 +126,19 @@ test "no nodes, one part, no weight and more parts than nodes all work" {
   expect split(grid(3, 1), Goal { parts: 5 }).part_weights.sorted() == [0, 0, 1, 1, 1]
 }
 
+test "a million parts are allowed" {
+  expect split(Graph([1, 1, 1], []), Goal { parts: 1_000_000 }).is_balanced
+}
+
+test "every call refuses more than a million parts" {
+  graph = Graph([1, 1, 1], [])
+  for parts in [1_000_001, 1_000_000_000_000, Int.max_value()] {
+    expect measure(graph, Goal { parts }, [0, 1, 2]) fails GoalError
+    expect refine(graph, Goal { parts }, [0, 1, 2]) fails GoalError
+    expect split(graph, Goal { parts }) fails GoalError
+  }
+}
+
 test "a split repeats, and leaves a part empty only for want of nodes" (recipe: Recipe) {
   Sample { graph, goal, .. } = recipe.sample()
   found = split(graph, goal)
