@@ -56,7 +56,7 @@ pub fn check_goal(graph: Graph, goal: Goal) fails GoalError {
 }
 
 pub spec fn is_goal(graph: Graph, goal: Goal) -> Bool {
-  goal.parts >= 1 and goal.imbalance >= 0 and every pin in goal.pins {
+  1 <= goal.parts <= 1_000_000 and goal.imbalance >= 0 and every pin in goal.pins {
     0 <= pin.node < graph.node_count()
       and 0 <= pin.part < goal.parts
       and every other in goal.pins { other.node != pin.node or other.part == pin.part }
