@@ -6,7 +6,6 @@
 - **How much crossing weight is a lower overload worth, if balance is out of reach?** Packing by weight alone cuts nearly every edge, so here it's used only if it balances the split. With two or three heavy nodes to a part, it can leave several times less weight over the limits than the split that's returned.
 - **Should the search spend more time on its weak cases?** Here it doesn't. A large imbalance with many parts can cut far more than a small one, and `refine` can cut far more, and balance less often, than `split`. README.md tells callers what to try. The alternative is to search both ways and keep the better, which takes up to twice as long.
 - **Does an edge of weight 0 make two nodes neighbors?** Here it does. It costs nothing to cut, but each side still hears from the other, since a missing neighbor does more harm than a spare one.
-- **Is there a largest number of parts?** The spec gives none, so none is refused. Every part takes memory, even an empty one, so a count in the billions runs out of memory and doesn't fail with a `GoalError`.
 
 ## Rules that must always hold
 1. Every node lands in exactly one of the parts that I asked for.

@@ -38,7 +38,7 @@ Bad input fails with a `GraphError`, a `GoalError` or a `PlacementError` that sa
 
 | A `Goal` has | Default | Meaning |
 |-|-|-|
-| `parts` | | How many parts to make. They're numbered from 0. Each takes memory, even if it's empty, so limit a count that comes from outside. |
+| `parts` | | How many parts to make, from 1 to 1,000,000. They're numbered from 0. |
 | `imbalance` | `0.03` | How far a part may go over an even share. Its limit is ⌊⌈total weight / parts⌉ × (1 + imbalance)⌋, or the total weight if that's less. |
 | `pins` | none | Nodes that have to be in given parts. |
 | `seed` | `0` | The same input and seed give the same split. Another seed may do better. |
@@ -77,11 +77,11 @@ These hold for every call that returns:
 - The crossing weight equals a recount of your edges, and each part's weight a recount of its nodes.
 - A split is marked balanced exactly when every part is within the limit given above.
 - Each part's outside neighbors are exactly the nodes elsewhere that it has an edge to, once each and in order.
-- Input is refused exactly when it's invalid.
+- Input is refused exactly when it's invalid, which includes asking for more than 1,000,000 parts.
 
 The first three are proved of the search itself, through every merge and move, and not by checking its answer.
 
-**Where the proofs stop.** They don't say that a call returns. Many indexes and sums are still checked at run time, and would panic if they were out of range, and billions of parts run out of memory. Nor do they say that a split is good, since a `refine` that moved nothing would satisfy them.
+**Where the proofs stop.** They don't say that a call returns. Many indexes and sums are still checked at run time, and would panic if they were out of range. Nor do they say that a split is good, since a `refine` that moved nothing would satisfy them.
 
 These are only tested:
 - Calls end, and don't panic, even when the weights add up to the largest Int.

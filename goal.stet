@@ -6,10 +6,13 @@ import ./graph { Graph }
 // so that 15% over 100 is 115 and not 114.
 pub type Imbalance = Decimal(6)
 
+// Every part takes memory, even an empty one.
+const max_parts = 1_000_000
+
 pub data Pin { node: Int, part: Int }
 
 pub data Goal {
-  // Parts are numbered from 0.
+  // Parts are numbered from 0. There can be up to 1,000,000.
   parts: Int,
   imbalance: Imbalance = 0.03,
   pins: List<Pin> = [],
@@ -19,6 +22,7 @@ pub data Goal {
 
 pub type GoalError =
   | no_parts
+  | too_many_parts
   | negative_imbalance
   | pin_of_unknown_node(Pin)
   | pin_to_unknown_part(Pin)
@@ -28,6 +32,7 @@ GoalError is Shown {
   fn text(self) -> Text {
     match self {
       :no_parts => "there has to be at least one part"
+      :too_many_parts => "there can be at most {max_parts.with_commas()} parts"
       :negative_imbalance => "the imbalance can't be negative"
       :pin_of_unknown_node(pin) => "node {pin.node} is pinned, but isn't in the graph"
       :pin_to_unknown_part(pin) => "node {pin.node} is pinned to unknown part {pin.part}"
@@ -36,11 +41,12 @@ GoalError is Shown {
   }
 }
 
-// Fails unless some split of the graph, balanced or not, would meet the goal.
+// Fails if there are too many parts, or if no split, balanced or not, would meet the goal.
 pub fn check_goal(graph: Graph, goal: Goal) fails GoalError {
   claim succeeds == is_goal(graph, goal)
 
   if goal.parts < 1 { fail :no_parts }
+  if goal.parts > max_parts { fail :too_many_parts }
   if goal.imbalance < 0 { fail :negative_imbalance }
 
   var pinned = Map<Int, Int>()

@@ -133,10 +133,12 @@ test "a million parts are allowed" {
 test "every call refuses more than a million parts" {
   graph = Graph([1, 1, 1], [])
   for parts in [1_000_001, 1_000_000_000_000, Int.max_value()] {
-    expect measure(graph, Goal { parts }, [0, 1, 2]) fails GoalError
-    expect refine(graph, Goal { parts }, [0, 1, 2]) fails GoalError
-    expect split(graph, Goal { parts }) fails GoalError
+    expect measure(graph, Goal { parts }, [0, 1, 2]) fails GoalError.too_many_parts
+    expect refine(graph, Goal { parts }, [0, 1, 2]) fails GoalError.too_many_parts
+    expect split(graph, Goal { parts }) fails GoalError.too_many_parts
   }
+
+  expect "{GoalError.too_many_parts}" == "there can be at most 1,000,000 parts"
 }
 
 test "a split repeats, and leaves a part empty only for want of nodes" (recipe: Recipe) {
