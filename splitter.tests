@@ -114,6 +114,33 @@ test "refining separates two nodes that are each over the limit, if a part is em
   expect refined.part_weights.sorted() == [0, 10, 10, 10]
 }
 
+test "when balance is out of reach, no machine gets far more than it has to" {
+  jobs = Graph([20, 45, 50, 5, 95, 95, 85], grid(7, 1).edges)
+  refined = refine(jobs, Goal { parts: 3 }, [0, 0, 0, 1, 1, 2, 2])
+  expect refined.limit == 135 and not refined.is_balanced
+  expect overload(refined) == 5 and refined.part_weights.max() == 140
+}
+
+test "a mesh keeps tidy borders around a node that's over the limit by itself" {
+  weights = List.filled_by(10_000, node => if node == 0 { 5000 } else { 1 })
+  found = split(Graph(weights, grid(100, 100).edges), Goal { parts: 4 })
+  expect found.limit == 3862 and not found.is_balanced
+  expect overload(found) == 1138 and found.crossing_weight <= 250
+}
+
+test "borders aren't given up for an overload that's only slightly lower" {
+  // No two halves of these nodes weigh the same, and trading them only shaves off a billionth.
+  var rng = random.new(each(0..4))
+  mesh = Graph(List.filled_by(4096, _ => rng.below(1 << 50)), grid(64, 64).edges)
+  goal = Goal { parts: 2, imbalance: 0 }
+  halves = List.filled_by(4096, node => node / 2048)
+
+  // A straight line cuts 64.
+  for found in [split(mesh, goal), refine(mesh, goal, halves)] {
+    expect not found.is_balanced and found.crossing_weight <= 80
+  }
+}
+
 test "a star's hub keeps as many leaves as fit" {
   found = split(star(999), Goal { parts: 10 })
   expect found.is_balanced and found.crossing_weight == 1000 - found.limit
