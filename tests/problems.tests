@@ -29,6 +29,18 @@ pub fn problem_for(seed: Int, max_nodes: Int) -> Sample {
   Sample { graph, goal: Goal { parts, imbalance, pins, seed }, part_of }
 }
 
+// Gives each part two or three heavy nodes, which is where balance is most often just out of reach.
+pub fn lumpy_problem_for(seed: Int, max_parts: Int) -> Sample {
+  var rng = random.new(seed)
+  parts = 2 + rng.below(max_parts - 1)
+  nodes = 2 * parts + rng.below(parts)
+  graph = Graph(List.filled_by(nodes, _ => 1 + rng.below(100)), draw_edges(nodes, edit rng))
+  part_of = draw_start(nodes, parts, edit rng)
+  pins = List.filled_by(rng.below(3), node => Pin { node, part: part_of[node] })
+  imbalance = Imbalance.units(pick([0, 3, 5], edit rng) * 10_000)
+  Sample { graph, goal: Goal { parts, imbalance, pins, seed }, part_of }
+}
+
 // Makes one node and one edge so heavy that each kind of weight adds up to exactly the largest Int.
 pub fn topped_up(sample: Sample) -> Sample {
   var rng = random.new(sample.goal.seed)

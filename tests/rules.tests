@@ -2,10 +2,14 @@
 
 import splitter { Split }
 import ../samples { Sample }
-import ./problems { problem_for, topped_up }
+import ./problems { lumpy_problem_for, problem_for, topped_up }
 
 test "the rules hold on 3,000 tiny problems, where packing is tightest" {
   expect_rules(problem_for(each(0..3000), 12))
+}
+
+test "the rules hold on 300 problems with two or three heavy nodes to a part" {
+  expect_rules(lumpy_problem_for(each(0..300), 12))
 }
 
 test "the rules hold on problems of up to 300 nodes" (seed: Int) {
@@ -53,6 +57,7 @@ fn expect_sound(sample: Sample, found: Split) {
   expect found.is_balanced == (overload(sample, found.part_of) == 0)
   expect found.is_balanced or not is_balance_promised(sample)
   expect nodes_that_should_move(sample, found.part_of) == []
+  expect overload(sample, found.part_of) - overload_of_dealing(sample) <= graph.total_weight / 100
   expect found.crossing_weight == crossing(sample, found.part_of)
 
   var heard = List.filled(goal.parts, Set<Int>())
@@ -86,6 +91,19 @@ fn nodes_that_should_move(sample: Sample, part_of: [Int]) -> List<Int> {
     after = max(0, home - weight - most) + max(0, lightest + weight - most)
     after < before and not pinned.has(node)
   })
+}
+
+// Places the pinned nodes, and gives the others, heaviest first, each to the lightest part.
+fn overload_of_dealing(sample: Sample) -> Int {
+  var totals = List.filled(sample.goal.parts, 0), weights = copy sample.graph.node_weights
+  for pin in sample.goal.pins { totals[pin.part] += replace(edit weights[pin.node], 0) }
+  for weight in weights.sorted().reversed() {
+    lightest = totals.find_min_by(total => total) else panic("there's a part")
+    totals[lightest] += weight
+  }
+
+  most = limit(sample)
+  totals.sum(total => max(0, total - most))
 }
 
 // Each part's pinned nodes fit, and the nodes are light.
