@@ -53,6 +53,8 @@ Bad input fails with a `GraphError`, a `GoalError` or a `PlacementError` that sa
 
 **Look at `is_balanced`.** Heavy nodes or pins can make balance impossible, or too hard to find, and you still get a split. You can expect a balanced one if each part's pinned nodes fit, and no node weighs more than 1 + limit − ⌈total weight / parts⌉. Nodes that all weigh 1 always meet the second condition.
 
+An unbalanced split is held to the standard of dealing: place the pinned nodes, and give the others, heaviest first, each to the part that's lightest so far. Its total weight over the limits is at most dealing's, plus a hundredth of the graph's weight, whatever that cuts. Within that margin, tidy borders come first.
+
 ## Speed and quality
 The search is a heuristic, so the crossing weight is low but not always the lowest. These are from bench/main.stet, with a million nodes, on one core and in about 500 MB.
 
@@ -86,6 +88,7 @@ The first three are proved of the search itself, through every merge and move, a
 These are only tested:
 - Calls end, and don't panic, even when the weights add up to the largest Int.
 - Balance is found when the nodes are light, and the crossing weight is low.
+- No result of `split` or `refine` is further over the limits than dealing and its margin allow.
 - If `split` or `refine` leaves weight over the limits, moving any one unpinned node wouldn't lower it.
 - A seed repeats its split, and other seeds can give other splits.
 - `split` leaves no part empty while there are nodes to fill it. `refine` never leaves fewer parts in use, and leaves a balanced split's empty parts empty.

@@ -129,15 +129,15 @@ test "a mesh keeps tidy borders around a node that's over the limit by itself" {
 }
 
 test "borders aren't given up for an overload that's only slightly lower" {
-  // No two halves of these nodes weigh the same, and trading them only shaves off a billionth.
+  // No two halves of these nodes weigh the same, and trading them hardly lowers the overload.
   var rng = random.new(each(0..4))
   mesh = Graph(List.filled_by(4096, _ => rng.below(1 << 50)), grid(64, 64).edges)
   goal = Goal { parts: 2, imbalance: 0 }
   halves = List.filled_by(4096, node => node / 2048)
 
-  // A straight line cuts 64.
+  // A straight line cuts 64, and seeking balance along it up to 88. The trades would cut up to 149.
   for found in [split(mesh, goal), refine(mesh, goal, halves)] {
-    expect not found.is_balanced and found.crossing_weight <= 80
+    expect not found.is_balanced and found.crossing_weight <= 95
   }
 }
 

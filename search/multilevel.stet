@@ -24,20 +24,26 @@ const max_searches = 6
 // What a part would weigh in a perfectly even split, and the most that it may weigh.
 pub data Quota { share: Int, limit: Int }
 
+fn limits_of(quotas: [Quota]) -> List<Int> { quotas.map(quota => quota.limit) }
+
 // Splits a graph from scratch, into a part for each quota.
 pub fn search(level: Level, quotas: [Quota], edit rng: Rng) -> Layout {
   proved require quotas.size > 0 and level.is_pinned_within(0, quotas.size)
-  claim result.is_split_of(level) and result.limits.size == quotas.size
+  claim result.is_split_of(level) and result.limits == limits_of(quotas)
 
   size = level.node_count() + level.links.size + quotas.size
-  tries = List.filled_by((small_graph_size / size).clamp(1, max_searches), at => {
+  var tries = List<Layout>()
+  for at in 0..(small_graph_size / size).clamp(1, max_searches) {
+    invariant every found in tries {
+      found.is_split_of(level) and found.limits == limits_of(quotas)
+    }
+
     var layout = divide(level, quotas, if at == 0 { :numbered } else { :shuffled }, edit rng)
     fill_empty_parts(level, edit layout)
-    improve(level, edit layout, edit rng)
-    layout
-  })
+    tries.append(improvements(level, layout, edit rng))
+  }
 
-  best_of(level, tries)
+  choose(level, tries, edit rng)
 }
 
 // Balances a layout if it needs that, and lowers its crossing weight. Its score never gets worse.
@@ -46,13 +52,73 @@ pub fn improve(level: Level, edit layout: Layout, edit rng: Rng) {
   claim layout.is_split_of(level) and layout.limits == old layout.limits
   claim layout.is_no_worse_than(old layout, level)
 
+  layout = choose(level, improvements(level, layout, edit rng), edit rng)
+}
+
+// Returns one layout, and a tidier one too if repacking did little good.
+fn improvements(level: Level, take layout: Layout, edit rng: Rng) -> List<Layout> {
+  proved require layout.is_split_of(level)
+  claim result.size > 0
+  claim every found in result {
+    found.is_split_of(level)
+      and found.limits == old layout.limits
+      and found.is_no_worse_than(old layout, level)
+  }
+
   // Single nodes move first. On a ragged border, merged ones would cut steps that are hard to undo.
   settle(level, edit layout)
-  if layout.overload() > 0 { repack(level, edit layout) }
+  if layout.overload() == 0 { return [finished(level, layout, edit rng)] }
+
+  var packed = copy layout
+  repack(level, edit packed)
+  if packed.part_of == layout.part_of { return [finished(level, layout, edit rng)] }
+
+  packed = finished(level, packed, edit rng)
+  if packed.overload() == 0 or layout.overload() - packed.overload() > overload_margin(level) {
+    return [packed]
+  }
+
+  var spare_rng = copy rng  // Later tries don't depend on whether this one was made.
+  [packed, finished(level, layout, edit spare_rng)]
+}
+
+fn finished(level: Level, take layout: Layout, edit rng: Rng) -> Layout {
+  proved require layout.is_split_of(level)
+  claim result.is_split_of(level) and result.limits == old layout.limits
+  claim result.is_no_worse_than(old layout, level)
+
   polish(level, edit layout, edit rng)
 
   // This comes last, since any other move can make room for one more.
   spread_overload(level, edit layout)
+  layout
+}
+
+// If balance is out of reach, this much more overload is a fair price for tidier borders.
+fn overload_margin(level: Level) -> Int { level.weights.sum() / 100 }
+
+// Takes the try that cuts least, among the balanced ones if there are any. Otherwise it's among
+// those within the margin of the lowest overload, counting that of dealing out the nodes by weight.
+// If none is, the nodes are dealt out, whatever that cuts.
+fn choose(level: Level, take tries: List<Layout>, edit rng: Rng) -> Layout {
+  proved require tries.size > 0
+    and every found in tries { found.is_split_of(level) and found.limits == tries[0].limits }
+  claim result.is_split_of(level) and result.limits == (old tries)[0].limits
+  claim (old tries).has(result)
+    or every found in old tries { overload_of(result.rooms) < overload_of(found.rooms) }
+
+  least = tries.map(found => found.overload()).min() else panic("something was tried")
+  if least == 0 { return best_of(level, tries) }
+
+  var dealt = copy tries[0]
+  pack_afresh(level, edit dealt)
+  lowest = min(least, dealt.overload())
+  margin = overload_margin(level)
+  tries.retain(found => found.overload() - lowest <= margin)
+  tidiest = tries.find_min_by(found => (level.crossing_weight(found.part_of), found.overload()))
+    else return finished(level, dealt, edit rng)
+
+  tries.swap_remove(tidiest)
 }
 
 // Tries ever rougher ways of fitting heavy nodes.
@@ -70,7 +136,7 @@ fn repack(level: Level, edit layout: Layout) {
   if displaced.overload() < layout.overload() { layout = displaced }
   if layout.overload() == 0 { return }
 
-  // Starting afresh cuts most edges, which is only worth it for a balanced split.
+  // Starting afresh cuts most edges, so here it's only kept if it balances the split.
   var fresh = copy layout
   pack_afresh(level, edit fresh)
   trade_nodes(level, edit fresh)
@@ -81,7 +147,7 @@ fn repack(level: Level, edit layout: Layout) {
 // One trip down to the smallest version of the graph and back.
 pub fn divide(level: Level, quotas: [Quota], order: Order, edit rng: Rng) -> Layout {
   proved require quotas.size > 0 and level.is_pinned_within(0, quotas.size)
-  claim result.is_split_of(level) and result.limits.size == quotas.size
+  claim result.is_split_of(level) and result.limits == limits_of(quotas)
 
   one_group = List.filled(level.node_count(), 0)
   shrunk = shrink_for(quotas.size, level, one_group, order, edit rng)
@@ -93,7 +159,7 @@ pub fn divide(level: Level, quotas: [Quota], order: Order, edit rng: Rng) -> Lay
 
 fn divide_smallest(level: Level, quotas: [Quota], edit rng: Rng) -> Layout {
   proved require quotas.size > 0 and level.is_pinned_within(0, quotas.size)
-  claim result.is_split_of(level) and result.limits.size == quotas.size
+  claim result.is_split_of(level) and result.limits == limits_of(quotas)
 
   var tries = List<Layout>()
   if quotas.size > 2 {
@@ -103,7 +169,7 @@ fn divide_smallest(level: Level, quotas: [Quota], edit rng: Rng) -> Layout {
   // Halving usually beats growing many parts at once. But it keeps parts with close numbers side by
   // side, and pins may want them far apart.
   if quotas.size <= 2 or level.pins.any(pin => pin is not none) {
-    limits = quotas.map(quota => quota.limit)
+    limits = limits_of(quotas)
     for _ in 0..growth_tries {
       tries.push(settled(level, grow_parts(level, limits, edit rng), quotas))
     }
@@ -153,9 +219,9 @@ fn polish(level: Level, edit layout: Layout, edit rng: Rng) {
 
 fn settled(level: Level, take part_of: List<Int>, quotas: [Quota]) -> Layout {
   proved require level.is_placed_by(part_of) and every part in part_of { 0 <= part < quotas.size }
-  claim result.is_split_of(level) and result.limits.size == quotas.size
+  claim result.is_split_of(level) and result.limits == limits_of(quotas)
 
-  var layout = Layout(level, part_of, quotas.map(quota => quota.limit))
+  var layout = Layout(level, part_of, limits_of(quotas))
   settle(level, edit layout)
   layout
 }
