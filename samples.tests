@@ -17,6 +17,21 @@ pub fn grid(width: Int, height: Int) -> Graph {
   Graph(List.filled(width * height, 1), edges)
 }
 
+// Within a cluster, every two nodes have an edge of 1,000. Edges of 1 join the clusters in a row.
+pub fn clusters(sizes: [Int]) -> Graph {
+  var edges = List<Edge>(), first = 0
+  for size in sizes {
+    if first > 0 { edges.push(edge(first - 1, first)) }
+    for a in first..first + size {
+      for b in a + 1..first + size { edges.push(edge(a, b, 1000)) }
+    }
+
+    first += size
+  }
+
+  Graph(List.filled(first, 1), edges)
+}
+
 // Node 0 is the hub.
 pub fn star(leaves: Int) -> Graph {
   Graph(List.filled(leaves + 1, 1), List.filled_by(leaves, leaf => edge(0, leaf + 1)))

@@ -1,4 +1,4 @@
-import ./samples { Recipe, Sample, edge, grid, star }
+import ./samples { Recipe, Sample, clusters, edge, grid, star }
 
 test "a measured split has its weights, its crossing weight and its outside neighbors" {
   graph = Graph([1, 2, 3, 4], [edge(0, 1, 5), edge(3, 1, 2), edge(1, 2, 7), edge(0, 2, 1)])
@@ -75,6 +75,22 @@ test "a chain is cut at its weak links, when they divide it evenly" {
   edges = List.filled_by(39_999, at => edge(at, at + 1, if at % 2500 == 2499 { 1 } else { 1000 }))
   found = split(Graph(List.filled(40_000, 1), edges), Goal { parts: 16 })
   expect found.is_balanced and found.crossing_weight == 15
+}
+
+test "tight clusters stay whole when more imbalance is allowed" {
+  goal = Goal { parts: 64, imbalance: each(0.03, 0.2, 0.3, 0.5) }
+  found = split(clusters(List.filled(64, 20)), goal)
+  expect found.is_balanced and found.crossing_weight == 63
+}
+
+test "more imbalance is used to reach a weak link" {
+  edges = List.filled_by(99, at => edge(at, at + 1, if at == 59 { 1 } else { 1000 }))
+  chain = Graph(List.filled(100, 1), edges)
+  expect split(chain, Goal { parts: 2 }).crossing_weight == 1000
+
+  found = split(chain, Goal { parts: 2, imbalance: 0.2 })
+  expect found.limit == 60 and found.part_weights.sorted() == [40, 60]
+  expect found.crossing_weight == 1
 }
 
 test "a grid is cut within 15% of straight lines" {
