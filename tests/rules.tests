@@ -1,6 +1,6 @@
 // Checks the rules in NOTES.md and README.md on whole problems, using none of the package's counts.
 
-import splitter { Split }
+import splitter { Goal, Imbalance, Split }
 import ../samples { Sample }
 import ./problems { lumpy_problem_for, problem_for, topped_up }
 
@@ -30,6 +30,18 @@ test "the rules hold, and nothing overflows, when the weights add up to the larg
   seed: Int,
 ) {
   expect_rules(topped_up(problem_for(seed, 200)))
+}
+
+test "more imbalance than the default never unbalances a split, or makes it cut more" {
+  Sample { graph, goal, .. } = problem_for(each(0..150), 200)
+  usual = splitter.split(graph, Goal { ..goal, imbalance: 0.03 })
+  if not usual.is_balanced { return }
+
+  imbalances: List<Imbalance> = [0.030001, 0.05, 0.2, 3]
+  for imbalance in imbalances {
+    found = splitter.split(graph, Goal { ..goal, imbalance })
+    expect found.is_balanced and found.crossing_weight <= usual.crossing_weight
+  }
 }
 
 fn expect_rules(sample: Sample) {
