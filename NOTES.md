@@ -13,6 +13,7 @@
 5. Refining a balanced split leaves it balanced, and never raises its crossing weight.
 6. Each part is told of every outside node that it has an edge to, and of no other.
 7. No result of `split` or `refine` has more weight over the limits than dealing has, plus a hundredth of the total weight, rounded down. Dealing places the pinned nodes, and then gives the others, heaviest first, each to the part that's lightest at that moment.
+8. If `split` is balanced at the default imbalance, then at any larger one, with the same graph, parts, pins and seed, it's balanced and cuts no more.
 
 ## Other rules
 - Edges between the same two nodes add up, and an edge from a node to itself never crosses.

@@ -67,27 +67,28 @@ The search is a heuristic, so the crossing weight is low but not always the lowe
 | 100 × 100 × 100 mesh | 64 | 97,881 | 90,000 | 2 s |
 | 3 million random edges, with hubs | 64 | 1,815,539 | | 27 s |
 
-The search has two weak cases that you can work around:
-- With many parts, a large imbalance can cut through clusters that a small one keeps whole. Split with a small one too, and `refine` that with the large one.
-- With uneven nodes and almost no imbalance, `refine` may barely improve a poor split, or miss a balance that `split` finds. Try `split` too.
+Above the default imbalance, `split` first searches at the default, and then has to beat that, so it takes about twice as long. The promise is only against the default: 0.3 may cut more than 0.2.
+
+With uneven nodes and almost no imbalance, `refine` may barely improve a poor split, or miss a balance that `split` finds. Try `split` too.
 
 ## What's proved
 These hold for every call that returns:
 - Every node is in exactly one of the parts, and pinned nodes are where they were pinned.
 - Refining a balanced split leaves it balanced, and never raises its crossing weight.
 - Refining any split never adds to the total weight over the limits.
+- If `split` is balanced at the default imbalance, then at any larger one, with the same graph, parts, pins and seed, it's balanced and cuts no more.
 - The crossing weight equals a recount of your edges, and each part's weight a recount of its nodes.
 - A split is marked balanced exactly when every part is within the limit given above.
 - Each part's outside neighbors are exactly the nodes elsewhere that it has an edge to, once each and in order.
 - Input is refused exactly when it's invalid, which includes asking for more than 1,000,000 parts.
 
-The first three are proved of the search itself, through every merge and move, and not by checking its answer.
+The first four are proved of the search itself, through every merge and move, and not by checking its answer.
 
 **Where the proofs stop.** They don't say that a call returns. Many indexes and sums are still checked at run time, and would panic if they were out of range. Nor do they say that a split is good, since a `refine` that moved nothing would satisfy them.
 
 These are only tested:
 - Calls end, and don't panic, even when the weights add up to the largest Int.
-- Balance is found when the nodes are light, and the crossing weight is low.
+- Balance is found when the nodes are light, the crossing weight is low, and extra room is used to lower it.
 - No result of `split` or `refine` is further over the limits than dealing and its margin allow.
 - If `split` or `refine` leaves weight over the limits, moving any one unpinned node wouldn't lower it.
 - A seed repeats its split, and other seeds can give other splits.

@@ -6,6 +6,8 @@ import ./graph { Graph }
 // so that 15% over 100 is 115 and not 114.
 pub type Imbalance = Decimal(6)
 
+pub const default_imbalance: Imbalance = 0.03
+
 // Every part takes memory, even an empty one.
 const max_parts = 1_000_000
 
@@ -14,7 +16,7 @@ pub data Pin { node: Int, part: Int }
 pub data Goal {
   // Parts are numbered from 0. There can be up to 1,000,000.
   parts: Int,
-  imbalance: Imbalance = 0.03,
+  imbalance: Imbalance = default_imbalance,
   pins: List<Pin> = [],
   // The same seed gives the same split, and another seed may give a better or a worse one.
   seed: Int = 0,

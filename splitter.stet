@@ -11,7 +11,7 @@ import ./report as reports {
 }
 import ./search/layout { Layout, overload_of }
 import ./search/level { Level }
-import ./search/multilevel { Quota }
+import ./search/multilevel { Quota, limits_of }
 import ./search/proofs/sums { crossing }
 
 pub type Edge = graphs.Edge
@@ -25,17 +25,49 @@ pub type PlacementError = reports.PlacementError
 pub type Split = reports.Split
 
 // Splits the graph as the goal asks. There may be no balanced split, or the search may miss one if
-// some nodes are heavy, so look at the result's is_balanced.
+// some nodes are heavy, so look at the result's is_balanced. If it's balanced at the default
+// imbalance, then at any larger one it's balanced too, and cuts no more.
 pub fn split(graph: Graph, goal: Goal) -> Split fails GoalError {
   claim succeeds == is_goal(graph, goal)
   claim if succeeds {
     is_placement(graph, goal, result.part_of) and is_true_of(result, graph, goal)
   }
 
+  // proved.stet puts this in terms of two calls.
+  claim if succeeds and goal.imbalance >= goals.default_imbalance {
+    usual_goal = with_default_imbalance(goal)
+    usual = multilevel.search(
+      Level.of(graph, goal.pins),
+      quotas_for(graph, usual_goal),
+      goal.seed,
+      none,
+    ).part_of
+
+    (goal.imbalance > goals.default_imbalance or result.part_of == usual)
+      and if meets_limits(graph, usual_goal, usual) {
+        result.is_balanced and result.crossing_weight <= recount(graph, usual)
+      }
+  }
+
   check_goal(graph, goal)
-  quota = Quota { share: graph.total_weight.ceil_div(goal.parts), limit: part_limit(graph, goal) }
-  var rng = random.new(goal.seed)
-  layout = multilevel.search(Level.of(graph, goal.pins), List.filled(goal.parts, quota), edit rng)
+  level = Level.of(graph, goal.pins)
+  quotas = quotas_for(graph, goal)
+
+  // Extra room can lure the search into a poor first cut, so it has to beat what it finds without.
+  usual_quotas = quotas_for(graph, with_default_imbalance(goal))
+  var rival: Layout? = none
+  if usual_quotas[0].limit < quotas[0].limit {
+    usual = multilevel.search(level, usual_quotas, goal.seed, none)
+    proof the_search_counts_truly(graph, with_default_imbalance(goal), level, usual)
+    if usual.overload() == 0 {
+      roomier = Layout(level, usual.part_of, limits_of(quotas))
+      proof the_search_counts_truly(graph, goal, level, roomier)
+      rival = roomier
+    }
+  }
+
+  layout = multilevel.search(level, quotas, goal.seed, rival)
+  proof the_search_counts_truly(graph, goal, level, layout)
   describe(graph, goal, layout.part_of)
 }
 
@@ -75,6 +107,15 @@ pub fn measure(graph: Graph, goal: Goal, part_of: [Int]) -> Split fails GoalErro
   }
 
   report(graph, goal, part_of)
+}
+
+fn quotas_for(graph: Graph, goal: Goal) -> List<Quota> {
+  share = graph.total_weight.ceil_div(goal.parts)
+  List.filled(goal.parts, Quota { share, limit: part_limit(graph, goal) })
+}
+
+fn with_default_imbalance(goal: Goal) -> Goal {
+  Goal { ..goal, imbalance: goals.default_imbalance }
 }
 
 // What the search claims of a layout is also true in the caller's terms.

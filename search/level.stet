@@ -4,7 +4,7 @@ part proofs/level
 
 import ../goal { Pin }
 import ../graph { Edge, Graph }
-import ./proofs/sums { are_links_of }
+import ./proofs/sums { are_links_of, crossing, link_pull, rising }
 
 // One end's view of an edge.
 pub data Link { neighbor: Size, weight: Int }
@@ -144,12 +144,29 @@ pub fn Level.with_pins(self, take pins: List<Size?>) -> Level {
   Level { ..self, pins }
 }
 
+// No edge leads out of the level, as some do from one side of a graph that's been halved.
+pub spec fn Level.is_whole(self) -> Bool {
+  every edge in @edges { 0 <= edge.a < @weights.size and 0 <= edge.b < @weights.size }
+}
+
 pub fn Level.crossing_weight(self, part_of: [Int]) -> Int {
+  claim if @is_whole() and part_of.size == @weights.size { result == crossing(@edges, part_of) }
+
   var total = 0
   for node, part in part_of {
-    for link in @links_of(node) {
+    invariant total == rising(@edges, part_of, node)
+
+    links = @links_of(node)
+    spec higher = part_of.map(other => Int(part < other))
+    spec before = total
+    for at, link in links {
+      invariant total == before + link_pull(links[..at], higher, 1)
+
       if part < part_of[link.neighbor] { total += link.weight }
     }
+
+    proof sums.links_give_the_pull(links, @edges, node, higher, 1)
+    proof sums.one_more_rises(@edges, part_of, node, higher)
   }
 
   total

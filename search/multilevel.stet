@@ -24,22 +24,41 @@ const max_searches = 6
 // What a part would weigh in a perfectly even split, and the most that it may weigh.
 pub data Quota { share: Int, limit: Int }
 
-fn limits_of(quotas: [Quota]) -> List<Int> { quotas.map(quota => quota.limit) }
+pub fn limits_of(quotas: [Quota]) -> List<Int> { quotas.map(quota => quota.limit) }
 
-// Splits a graph from scratch, into a part for each quota.
-pub fn search(level: Level, quotas: [Quota], edit rng: Rng) -> Layout {
-  proved require quotas.size > 0 and level.is_pinned_within(0, quotas.size)
+// Splits a graph from scratch, into a part for each quota. If there's a balanced rival, the result
+// is balanced too, and cuts no more.
+pub fn search(level: Level, quotas: [Quota], seed: Int, rival: Layout?) -> Layout {
+  proved require quotas.size > 0 and level.is_pinned_within(0, quotas.size) and level.is_whole()
+  proved require if rival is some(known) {
+    known.is_split_of(level) and known.limits == limits_of(quotas)
+  }
+
   claim result.is_split_of(level) and result.limits == limits_of(quotas)
+  claim if rival is some(known) and overload_of(known.rooms) == 0 {
+    result.is_no_worse_than(known, level)
+  }
 
   size = level.node_count() + level.links.size + quotas.size
-  var tries = List<Layout>()
+  var rng = random.new(seed), tries = List<Layout>()
   for at in 0..(small_graph_size / size).clamp(1, max_searches) {
     invariant every found in tries {
       found.is_split_of(level) and found.limits == limits_of(quotas)
     }
 
+    invariant if at > 0 {
+      tries.size > 0 and if rival is some(known) { tries[0].is_no_worse_than(known, level) }
+    }
+
     var layout = divide(level, quotas, if at == 0 { :numbered } else { :shuffled }, edit rng)
     fill_empty_parts(level, edit layout)
+    if at == 0 and rival is some(known) {
+      // Improving both would take too long, so the rival gets one border search to show its worth.
+      var eased = copy known
+      improve_borders(level, edit eased)
+      if eased.score(level) < layout.score(level) { layout = eased }
+    }
+
     tries.append(improvements(level, layout, edit rng))
   }
 
@@ -106,6 +125,9 @@ fn choose(level: Level, take tries: List<Layout>, edit rng: Rng) -> Layout {
   claim result.is_split_of(level) and result.limits == (old tries)[0].limits
   claim (old tries).has(result)
     or every found in old tries { overload_of(result.rooms) < overload_of(found.rooms) }
+  claim every found in old tries {
+    if level.is_whole() and overload_of(found.rooms) == 0 { result.is_no_worse_than(found, level) }
+  }
 
   least = tries.map(found => found.overload()).min() else panic("something was tried")
   if least == 0 { return best_of(level, tries) }

@@ -3,7 +3,7 @@
 
 import random
 import splitter { Goal, Graph }
-import ../samples { edge, grid }
+import ../samples { clusters, edge, grid }
 
 fn scattered(nodes: Int, parts: Int, seed: Int) -> List<Int> {
   var rng = random.new(seed), part_of = List.filled_by(nodes, node => node % parts)
@@ -76,6 +76,19 @@ test "the ways of repacking together balance more tight problems than they would
 
   // It's 83 now, and at most 66 without packing afresh or either of the later rounds of trades.
   expect found.count(split => split.is_balanced) >= 74
+}
+
+test "extra room mends the clusters that the default imbalance has to cut" {
+  var rng = random.new(each(0..4))
+  graph = clusters(List.filled_by(64, _ => 17 + rng.below(7)))
+
+  // It's 63, or once 70,063. The default cuts over 750,000, and a fresh search over 120,000.
+  expect splitter.split(graph, Goal { parts: 64, imbalance: 0.5 }).crossing_weight < 100_000
+}
+
+test "extra room is used for splits that are nothing like the one at the default imbalance" {
+  // The best split cuts off a corner, and no border search gets there from a cut down the middle.
+  expect splitter.split(grid(120, 120), Goal { parts: 2, imbalance: 1 }).crossing_weight == 2
 }
 
 test "each seed gives a split of its own, and gives it again" {

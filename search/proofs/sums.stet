@@ -172,3 +172,21 @@ pub proof fn a_move_shifts_pull(
       + (if part == to { tie(edges, node, other) } else { 0 })
       - (if part == part_of[node] { tie(edges, node, other) } else { 0 })
 }
+
+// The weight of the edges that lead from one of the first nodes to a part with a higher number.
+// With all the nodes, that counts each crossing edge once.
+pub spec fn rising(edges: [Edge], part_of: [Int], count: Int) -> Int {
+  edges.sum(edge => {
+    rises = part_of.get(edge.a) is some(a)
+      and part_of.get(edge.b) is some(b)
+      and ((edge.a < count and a < b) or (edge.b < count and b < a))
+    if rises { edge.weight } else { 0 }
+  })
+}
+
+pub proof fn one_more_rises(edges: [Edge], part_of: [Int], node: Int, higher: [Int]) {
+  require 0 <= node < part_of.size, higher.size == part_of.size
+  require every other, part in part_of { higher[other] == Int(part_of[node] < part) }
+  claim rising(edges, part_of, node + 1)
+    == rising(edges, part_of, node) + pull(edges, node, higher, 1)
+}
