@@ -37,6 +37,11 @@ pub fn star(leaves: Int) -> Graph {
   Graph(List.filled(leaves + 1, 1), List.filled_by(leaves, leaf => edge(0, leaf + 1)))
 }
 
+// How many nodes have changed part.
+pub fn count_moved(before: [Int], after: [Int]) -> Int {
+  List.filled_by(before.size, node => Int(before[node] != after[node])).sum()
+}
+
 // With :huge, the weights add up to nearly the largest Int.
 pub type Weights = ones | small | skewed | huge
 

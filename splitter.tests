@@ -1,4 +1,4 @@
-import ./samples { Recipe, Sample, clusters, edge, grid, star }
+import ./samples { Recipe, Sample, clusters, count_moved, edge, grid, star }
 
 test "a measured split has its weights, its crossing weight and its outside neighbors" {
   graph = Graph([1, 2, 3, 4], [edge(0, 1, 5), edge(3, 1, 2), edge(1, 2, 7), edge(0, 2, 1)])
@@ -43,6 +43,24 @@ test "refining after a change of load moves only what it has to" {
   graph = Graph([3, 1, 1, 1, 1, 1, 1, 1], grid(8, 1).edges)
   refined = refine(graph, Goal { parts: 2 }, [0, 0, 0, 0, 1, 1, 1, 1])
   expect refined.part_of == [0, 0, 0, 1, 1, 1, 1, 1]
+}
+
+test "refining mends a scattered split of uneven nodes, with no imbalance allowed" {
+  // With runs of 2 equal nodes, the start is already balanced.
+  run = each(1, 2)
+  weights = List.filled_by(90_000, node => 1000 + 37 * (node / run) % 100)
+  goal = Goal { parts: 2, imbalance: 0 }
+  scattered = List.filled_by(90_000, node => node % 2)
+  refined = refine(Graph(weights, grid(300, 300).edges), goal, scattered)
+  expect refined.is_balanced and refined.limit == 47_227_500 and refined.crossing_weight <= 3000
+}
+
+test "refining a mesh whose corner got heavier moves few nodes" {
+  weights = List.filled_by(10_000, node => if node / 100 < 20 and node % 100 < 20 { 2 } else { 1 })
+  quarters = List.filled_by(10_000, node => node / 5000 * 2 + node % 100 / 50)
+  refined = refine(Graph(weights, grid(100, 100).edges), Goal { parts: 4 }, quarters)
+  expect refined.is_balanced and refined.limit == 2678 and refined.crossing_weight <= 220
+  expect count_moved(quarters, refined.part_of) <= 400
 }
 
 fn overload(found: Split) -> Int {
