@@ -1,9 +1,7 @@
 # Notes
 
 ## Open questions about the spec
-- **What is a part's limit?** The spec gives an "allowed imbalance" and no formula. Every part has the same limit here: the total weight divided by the number of parts and rounded up, times 1 + imbalance, rounded down. Rounding up first lets 10 equal nodes go into 3 parts with no imbalance. There is no lower limit, so with many parts or a large imbalance, a part can be much lighter than the rest.
-- **Should the search spend more time on its weak cases?** Here it doesn't. A large imbalance with many parts can cut far more than a small one, and `refine` can cut far more, and balance less often, than `split`. README.md tells callers what to try. The alternative is to search both ways and keep the better, which takes up to twice as long.
-- **Does an edge of weight 0 make two nodes neighbors?** Here it does. It costs nothing to cut, but each side still hears from the other, since a missing neighbor does more harm than a spare one.
+None.
 
 ## Rules that must always hold
 1. Every node lands in exactly one of the parts that I asked for.
@@ -16,8 +14,11 @@
 8. If `split` is balanced at the default imbalance, then at any larger one, with the same graph, parts, pins and seed, it's balanced and cuts no more.
 
 ## Other rules
+- Every part has the same limit, and there is no lower one, so a part can be much lighter than the rest.
+- An edge of weight 0 costs nothing to cut, but still makes its two nodes neighbors.
 - Edges between the same two nodes add up, and an edge from a node to itself never crosses.
 - A graph may have no nodes, and there may be more parts than nodes. The spare parts are empty.
+- Refining works from the split that I gave, and mends a plainly bad one even if the limits leave no room.
 - Refining never leaves fewer parts in use, even if that would cut less. It leaves a balanced split's empty parts empty.
 - Refining a split that isn't balanced never adds to the total weight over the limits.
 - If `split` or `refine` leaves weight over the limits, moving any one unpinned node wouldn't lower it.

@@ -69,7 +69,7 @@ The search is a heuristic, so the crossing weight is low but not always the lowe
 
 Above the default imbalance, `split` first searches at the default, and then has to beat that, so it takes about twice as long. The promise is only against the default: 0.3 may cut more than 0.2.
 
-With uneven nodes and almost no imbalance, `refine` may barely improve a poor split, or miss a balance that `split` finds. Try `split` too.
+Below the default imbalance, if the nodes are uneven and a part has room for fewer than two average ones, `refine` first works with looser limits and then takes the excess back. That takes up to about twice as long.
 
 ## What's proved
 These hold for every call that returns:
@@ -99,6 +99,6 @@ These are only tested:
 |-|-|
 | tests/rules.tests | The rules, against counts of their own, on generated problems of up to 8,000 nodes, with up to thousands of parts and pins |
 | tests/brute_force.tests | Tiny graphs, against every possible split |
-| tests/planted.tests | Clusters with light edges between them, against the split that they were built from |
+| tests/planted.tests | Clusters with light edges between them, against the split that they were built from, and how many nodes `refine` moves to get back to it |
 | tests/stages.tests | The seed, and problems that are solved well only if one stage of the search runs |
 | test/large.stet, test/pinned.stet | A million nodes, with and without weights and pins |

@@ -11,7 +11,7 @@ import ./report as reports {
 }
 import ./search/layout { Layout, overload_of }
 import ./search/level { Level }
-import ./search/multilevel { Quota, limits_of }
+import ./search/multilevel { Quota, limit_with_slack, limits_of }
 import ./search/proofs/sums { crossing }
 
 pub type Edge = graphs.Edge
@@ -94,7 +94,11 @@ pub fn refine(graph: Graph, goal: Goal, part_of: [Int]) -> Split fails GoalError
   var rng = random.new(goal.seed)
   var layout = Layout(level, part_of, List.filled(goal.parts, part_limit(graph, goal)))
   proof the_search_counts_truly(graph, goal, level, layout)
-  multilevel.improve(level, edit layout, edit rng)
+
+  // Slack takes time, so it's only lent up to what the default imbalance would allow.
+  usual = quotas_for(graph, with_default_imbalance(goal))[0]
+  loose_limit = min(limit_with_slack(level, usual.share), usual.limit)
+  multilevel.improve(level, edit layout, loose_limit, edit rng)
   proof the_search_counts_truly(graph, goal, level, layout)
   describe(graph, goal, layout.part_of)
 }

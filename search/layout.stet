@@ -49,6 +49,10 @@ pub fn Layout.new(level: Level, take part_of: List<Int>, take limits: List<Int>)
 
 pub fn Layout.part_count(self) -> Size { @limits.size }
 
+pub fn Layout.empty_parts(self) -> List<Int> {
+  List.filled_by(@part_count(), part => part).filter(part => @sizes[part] == 0)
+}
+
 pub fn Layout.load(self, part: Int) -> Int { @limits[part] - @rooms[part] }
 
 pub fn Layout.set_limit(edit self, part: Int, limit: Int) {

@@ -1,5 +1,7 @@
 // The whole search: shrink the graph, work on the small version, and refine on the way back.
 
+part slack
+
 import random { Rng }
 import ./borders { improve_borders, relay_overload }
 import ./grow { grow_parts }
@@ -66,12 +68,19 @@ pub fn search(level: Level, quotas: [Quota], seed: Int, rival: Layout?) -> Layou
 }
 
 // Balances a layout if it needs that, and lowers its crossing weight. Its score never gets worse.
-pub fn improve(level: Level, edit layout: Layout, edit rng: Rng) {
-  proved require layout.is_split_of(level)
+// If loose_limit is above the layout's own, it also tries passing through splits within that.
+pub fn improve(level: Level, edit layout: Layout, loose_limit: Int, edit rng: Rng) {
+  proved require layout.is_split_of(level) and level.is_whole()
   claim layout.is_split_of(level) and layout.limits == old layout.limits
   claim layout.is_no_worse_than(old layout, level)
 
-  layout = choose(level, improvements(level, layout, edit rng), edit rng)
+  tries = if layout.limits.all(limit => limit < loose_limit) {
+    improvements_with_slack(level, layout, loose_limit, edit rng)
+  } else {
+    improvements(level, layout, edit rng)
+  }
+
+  layout = choose(level, tries, edit rng)
 }
 
 // Returns one layout, and a tidier one too if repacking did little good.

@@ -98,8 +98,7 @@ pub fn fill_empty_parts(level: Level, edit layout: Layout) {
   proved require layout.is_split_of(level)
   claim layout.is_split_of(level) and layout.limits == old layout.limits
 
-  var empty = List.filled_by(layout.part_count(), part => part)
-  empty.retain(part => layout.sizes[part] == 0)
+  var empty = layout.empty_parts()
   if empty.is_empty() { return }
 
   var ties = Ties(layout.part_count())

@@ -1,0 +1,71 @@
+// Mends a poor split whose limits leave almost no room.
+//
+// The border search only keeps moves that end within the limits. Uneven nodes seldom add up that
+// exactly, so it can be stuck however bad the split is. Here it works with looser limits, and the
+// little that ends up over the real ones is taken back afterward.
+
+part of multilevel
+
+// The border search needs each part to have room for this many average nodes over its share.
+const nodes_of_slack = 2
+
+// The limit that gives the border search the room that it needs, which is none for equal nodes.
+pub fn limit_with_slack(level: Level, share: Int) -> Int {
+  if level.weights.all(weight => weight == level.weights[0]) { return share }
+
+  total = level.weights.sum()
+  Int(min(share + nodes_of_slack * i128(total.ceil_div(level.node_count())), total))
+}
+
+// Like improvements, which it falls back on unless slack leads to a better, balanced split.
+fn improvements_with_slack(
+  level: Level,
+  start: Layout,
+  loose_limit: Int,
+  edit rng: Rng,
+) -> List<Layout> {
+  proved require start.is_split_of(level) and level.is_whole()
+  claim result.size > 0
+  claim every found in result {
+    found.is_split_of(level)
+      and found.limits == start.limits
+      and found.is_no_worse_than(start, level)
+  }
+
+  var loose = Layout(level, start.part_of, List.filled(start.part_count(), loose_limit))
+  var spare_rng = copy rng  // The fallback doesn't depend on this try.
+  settle(level, edit loose)
+  polish(level, edit loose, edit spare_rng)
+
+  // If slack gains under a tenth, the split wasn't stuck, and taking it back could cost as much.
+  cut = level.crossing_weight(start.part_of)
+  if cut - level.crossing_weight(loose.part_of) <= cut / 10 {
+    return improvements(level, start, edit rng)
+  }
+
+  var tidy = Layout(level, loose.part_of, start.limits)
+  settle(level, edit tidy)
+  var traded = copy tidy
+  if traded.overload() > 0 {
+    trade_nodes(level, edit traded)
+    improve_borders(level, edit traded)
+  }
+
+  if traded.overload() == 0 and can_replace(level, traded, start) { return [traded] }
+
+  var tries = improvements(level, start, edit rng)
+  spread_overload(level, edit tidy)
+  spread_overload(level, edit traded)
+  if can_replace(level, tidy, start) { tries.push(tidy) }
+  if can_replace(level, traded, start) { tries.push(traded) }
+  tries
+}
+
+// Whether it scores better, and leaves a balanced split's empty parts empty.
+fn can_replace(level: Level, found: Layout, start: Layout) -> Bool {
+  proved require found.is_split_of(level) and start.is_split_of(level) and level.is_whole()
+  claim if result { found.is_no_worse_than(start, level) }
+
+  found.score(level) < start.score(level)
+    and (start.overload() > 0 or found.empty_parts() == start.empty_parts())
+}
