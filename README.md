@@ -69,7 +69,7 @@ The search is a heuristic, so the crossing weight is low but not always the lowe
 
 Above the default imbalance, `split` first searches at the default, and then has to beat that, so it takes about twice as long. The promise is only against the default: 0.3 may cut more than 0.2.
 
-Below the default imbalance, if the nodes are uneven and a part has room for fewer than two average ones, `refine` first works with looser limits and then takes the excess back. That takes up to about twice as long.
+Below the default imbalance, if the nodes are uneven and a part has room for fewer than two average ones, `refine` first works with looser limits and then takes the excess back. That takes up to about twice as long. It can still leave a balanced split as it is, if the weights are so large and varied that it finds no other exact fit.
 
 ## What's proved
 These hold for every call that returns:

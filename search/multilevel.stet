@@ -8,7 +8,7 @@ import ./grow { grow_parts }
 import ./halve { halve }
 import ./layout { Layout, overload_of }
 import ./level { Level }
-import ./pack { displace_lighter, pack_afresh, pack_exhaustively, trade_nodes }
+import ./pack { displace_lighter, match_weights, pack_afresh, pack_exhaustively, trade_nodes }
 import ./shed { fill_empty_parts, shed_overload, spread_overload }
 import ./shrink { Order, Shrunk, shrink, stays_within, unmerging_keeps_the_score }
 

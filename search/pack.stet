@@ -21,15 +21,9 @@ pub fn trade_nodes(level: Level, edit layout: Layout) {
 
   if layout.overload() == 0 { return }
 
-  var ties = Ties(layout.part_count())
-  attachment = List.filled_by(level.node_count(), node => {
-    ties.gather(level, layout, node)
-    ties.at_home()
-  })
-
   // The most loosely attached nodes are offered first, and more of them only if that isn't enough.
-  var nodes = free_nodes(level), count = 2 * layout.part_count()
-  nodes.sort_by_int(node => attachment[node])
+  nodes = loosest_first(level, layout)
+  var count = 2 * layout.part_count()
   while count < nodes.size and layout.overload() > 0 {
     invariant overload_of(layout.rooms) <= overload_of(old layout.rooms)
 
@@ -89,6 +83,37 @@ pub fn displace_lighter(level: Level, edit layout: Layout) {
 
     shed_overload(level, edit layout)
     if not 0 < layout.overload() < overload { return }
+  }
+}
+
+// Gives each part as many nodes of each weight as it has in the model, so that it weighs the same.
+// The fewer different weights there are, the fewer nodes have to move.
+pub fn match_weights(level: Level, edit layout: Layout, model: Layout) {
+  proved require layout.is_split_of(level) and model.limits.size == layout.limits.size
+  claim layout.is_split_of(level) and layout.limits == old layout.limits
+
+  nodes = loosest_first(level, layout)
+  var surplus = Map<(Int, Int), Int>()  // By weight and part.
+  for node in nodes {
+    surplus.get_or_insert((level.weights[node], layout.part_of[node]), 0) += 1
+    surplus.get_or_insert((level.weights[node], model.part_of[node]), 0) -= 1
+  }
+
+  // For each weight, the nodes whose places in the model have yet to be filled.
+  var openings = Map<Int, List<Int>>()
+  for node in nodes {
+    edit count = surplus.get_or_insert((level.weights[node], model.part_of[node]), 0)
+    if count >= 0 { continue }
+    count += 1
+    openings.get_or_insert(level.weights[node], []).push(node)
+  }
+
+  for node in nodes {
+    edit count = surplus.get_or_insert((level.weights[node], layout.part_of[node]), 0)
+    if count == 0 { continue }
+    count -= 1
+    other = openings.get_or_insert(level.weights[node], []).pop() else panic("a place is open")
+    layout.move(level, node, model.part_of[other])
   }
 }
 
@@ -172,6 +197,21 @@ fn rooms_after_pins(level: Level, layout: Layout) -> List<Int> {
   }
 
   rooms
+}
+
+// The free nodes, starting with those that are least tied to their own parts.
+fn loosest_first(level: Level, layout: Layout) -> List<Int> {
+  claim every node in result { level.can_move(node) }
+
+  var ties = Ties(layout.part_count())
+  attachment = List.filled_by(level.node_count(), node => {
+    ties.gather(level, layout, node)
+    ties.at_home()
+  })
+
+  var nodes = free_nodes(level)
+  nodes.sort_by_int(node => attachment[node])
+  nodes
 }
 
 fn free_nodes(level: Level) -> List<Int> {

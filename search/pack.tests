@@ -23,6 +23,20 @@ test "packing afresh deals out the heaviest nodes first" {
   expect layout.part_of == [0, 0, 1, 1]
 }
 
+test "matching another split's weights gives each part its load, and keeps the pins" (
+  recipe: Recipe,
+) {
+  Sample { graph, goal, part_of } = recipe.sample()
+  level = Level.of(graph, goal.pins)
+  limits = List.filled(goal.parts, part_limit(graph, goal))
+  model = Layout(level, part_of, limits)
+  var layout = copy model
+  pack_afresh(level, edit layout)
+  match_weights(level, edit layout, model)
+  expect layout.rooms == model.rooms and layout.sizes == model.sizes
+  expect goal.pins.all(pin => layout.part_of[pin.node] == pin.part)
+}
+
 test "trading adds to no part's excess" (recipe: Recipe) {
   Sample { graph, goal, part_of } = recipe.sample()
   level = Level.of(graph, goal.pins)

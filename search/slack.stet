@@ -17,7 +17,7 @@ pub fn limit_with_slack(level: Level, share: Int) -> Int {
   Int(min(share + nodes_of_slack * i128(total.ceil_div(level.node_count())), total))
 }
 
-// Like improvements, which it falls back on unless slack leads to a better, balanced split.
+// Like improvements, which it tries as well unless slack leads to a much better, balanced split.
 fn improvements_with_slack(
   level: Level,
   start: Layout,
@@ -33,14 +33,18 @@ fn improvements_with_slack(
   }
 
   var loose = Layout(level, start.part_of, List.filled(start.part_count(), loose_limit))
-  var spare_rng = copy rng  // The fallback doesn't depend on this try.
+  var spare_rng = copy rng  // The usual way doesn't depend on this try.
   settle(level, edit loose)
   polish(level, edit loose, edit spare_rng)
 
   // If slack gains under a tenth, the split wasn't stuck, and taking it back could cost as much.
+  // Then it's only of use if balancing the usual way more than doubles the crossing weight.
   cut = level.crossing_weight(start.part_of)
-  if cut - level.crossing_weight(loose.part_of) <= cut / 10 {
-    return improvements(level, start, edit rng)
+  loose_cut = level.crossing_weight(loose.part_of)
+  var tries = List<Layout>()
+  if cut - loose_cut <= cut / 10 {
+    tries = improvements(level, start, edit rng)
+    if level.crossing_weight(tries[0].part_of) - loose_cut <= loose_cut { return tries }
   }
 
   var tidy = Layout(level, loose.part_of, start.limits)
@@ -51,9 +55,17 @@ fn improvements_with_slack(
     improve_borders(level, edit traded)
   }
 
-  if traded.overload() == 0 and can_replace(level, traded, start) { return [traded] }
+  if tries.is_empty() {
+    if traded.overload() == 0 and can_replace(level, traded, start) { return [traded] }
+    tries = improvements(level, start, edit rng)
+  }
 
-  var tries = improvements(level, start, edit rng)
+  if tries[0].overload() == 0 {
+    // Trades can't find a balance among nodes of just a few weights, but it can be copied.
+    match_weights(level, edit tidy, tries[0])
+    improve_borders(level, edit tidy)
+  }
+
   spread_overload(level, edit tidy)
   spread_overload(level, edit traded)
   if can_replace(level, tidy, start) { tries.push(tidy) }

@@ -3,7 +3,7 @@
 
 import random
 import splitter { Goal, Graph }
-import ../samples { clusters, edge, grid }
+import ../samples { clusters, count_moved, edge, grid }
 
 fn scattered(nodes: Int, parts: Int, seed: Int) -> List<Int> {
   var rng = random.new(seed), part_of = List.filled_by(nodes, node => node % parts)
@@ -76,6 +76,22 @@ test "the ways of repacking together balance more tight problems than they would
 
   // It's 83 now, and at most 66 without packing afresh or either of the later rounds of trades.
   expect found.count(split => split.is_balanced) >= 74
+}
+
+test "refining finds a tidy balance among nodes of three sizes, where trades often can't" {
+  var rng = random.new(each(2, 4, 5, 7))
+  sizes = List.filled_by(5000, _ => [1009, 1511, 2003][rng.below(3)])
+  graph = Graph(List.filled_by(10_000, node => sizes[node / 2]), grid(100, 100).edges)
+  goal = Goal { parts: 2, imbalance: 0 }
+
+  // Without `match_weights`, this cuts from 700 to 9,900.
+  mended = splitter.refine(graph, goal, List.filled_by(10_000, node => node % 2))
+  expect mended.is_balanced and mended.crossing_weight <= 400
+
+  // And here the nodes would mostly be packed afresh, so that half of them moved.
+  halves = List.filled_by(10_000, node => node / 5000)
+  shifted = splitter.refine(graph, goal, halves)
+  expect shifted.is_balanced and count_moved(halves, shifted.part_of) <= 500
 }
 
 test "extra room mends the clusters that the default imbalance has to cut" {
