@@ -243,3 +243,18 @@ test "refining never leaves fewer parts in use" (recipe: Recipe) {
   Sample { graph, goal, part_of } = recipe.sample()
   expect Set.of(refine(graph, goal, part_of).part_of).size >= Set.of(part_of).size
 }
+
+test "refining with almost no room leaves a balanced split's empty part empty" {
+  // The first 50 parts weigh the same, and are within 20 of the limit.
+  var rng = random.new(each(0..3))
+  weights = List.filled_by(50, _ => 1000 + rng.below(100))
+  graph = Graph(List.filled_by(2500, node => weights[node / 50]), grid(50, 50).edges)
+  goal = Goal { parts: 51, imbalance: 0.0203 }
+  var start = List.filled_by(2500, node => node % 50)
+  for row in 0..50 { rng.shuffle(edit start[row * 50..(row + 1) * 50]) }
+
+  before = measure(graph, goal, start)
+  refined = refine(graph, goal, start)
+  expect before.is_balanced and refined.crossing_weight < before.crossing_weight
+  expect refined.is_balanced and refined.part_weights[50] == 0
+}
