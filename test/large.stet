@@ -1,5 +1,5 @@
 // Splits and refines a mesh of a million nodes, and splits a star whose hub touches every part.
-// It also refines a smaller mesh from a random split.
+// It also refines a smaller mesh from a random split, and tries the calls that search twice.
 
 import random
 import splitter { Edge, Goal, Graph }
@@ -16,6 +16,17 @@ fn main() {
 
   exact = splitter.refine(mesh, Goal { parts: 64, imbalance: 0 }, found.part_of)
   if exact.part_weights.any(weight => weight != nodes / 64) { panic("the mesh's parts differ") }
+
+  roomy = splitter.split(mesh, Goal { parts: 64, imbalance: 0.2 })
+  if not roomy.is_balanced or roomy.crossing_weight >= found.crossing_weight {
+    panic("the extra room isn't used")
+  }
+
+  // Alternate columns cut 999,000, and a straight line cuts 1,000.
+  uneven = Graph(List.filled_by(nodes, node => 1000 + 37 * node % 100), mesh.edges)
+  columns = List.filled_by(nodes, node => node % 2)
+  mended = splitter.refine(uneven, Goal { parts: 2, imbalance: 0 }, columns)
+  if not mended.is_balanced or mended.crossing_weight > 10_000 { panic("refining is stuck") }
 
   star = Graph(List.filled(nodes, 1), List.filled_by(nodes - 1, leaf => Edge { a: 0, b: leaf + 1 }))
   spread = splitter.split(star, Goal { parts: 1000 })
