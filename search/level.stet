@@ -166,7 +166,6 @@ pub fn Level.crossing_weight(self, part_of: [Int]) -> Int {
     }
 
     proof sums.links_give_the_pull(links, @edges, node, higher, 1)
-    proof sums.one_more_rises(@edges, part_of, node, higher)
   }
 
   total

@@ -183,10 +183,3 @@ pub spec fn rising(edges: [Edge], part_of: [Int], count: Int) -> Int {
     if rises { edge.weight } else { 0 }
   })
 }
-
-pub proof fn one_more_rises(edges: [Edge], part_of: [Int], node: Int, higher: [Int]) {
-  require 0 <= node < part_of.size, higher.size == part_of.size
-  require every other, part in part_of { higher[other] == Int(part_of[node] < part) }
-  claim rising(edges, part_of, node + 1)
-    == rising(edges, part_of, node) + pull(edges, node, higher, 1)
-}
