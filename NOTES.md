@@ -1,7 +1,7 @@
 # Notes
 
 ## Open questions about the spec
-None.
+- **Should tidy borders also outrank single moves?** Within the margin of rule 7, a tidier split is preferred to a repacked one. But a single move that lowers the overload is still made, whatever it cuts, so with no imbalance a border can be a third longer than it need be.
 
 ## Rules that must always hold
 1. Every node lands in exactly one of the parts that I asked for.
@@ -18,7 +18,7 @@ None.
 - An edge of weight 0 costs nothing to cut, but still makes its two nodes neighbors.
 - Edges between the same two nodes add up, and an edge from a node to itself never crosses.
 - A graph may have no nodes, and there may be more parts than nodes. The spare parts are empty.
-- Refining works from the split that I gave, and mends a plainly bad one even if the limits leave no room.
+- Refining works from the split that I gave, and mends a plainly bad one even if the limits leave no room, unless it can find no other split that's balanced.
 - Refining never leaves fewer parts in use, even if that would cut less. It leaves a balanced split's empty parts empty.
 - Refining a split that isn't balanced never adds to the total weight over the limits.
 - If `split` or `refine` leaves weight over the limits, moving any one unpinned node wouldn't lower it.

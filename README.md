@@ -53,7 +53,7 @@ Bad input fails with a `GraphError`, a `GoalError` or a `PlacementError` that sa
 
 **Look at `is_balanced`.** Heavy nodes or pins can make balance impossible, or too hard to find, and you still get a split. You can expect a balanced one if each part's pinned nodes fit, and no node weighs more than 1 + limit − ⌈total weight / parts⌉. Nodes that all weigh 1 always meet the second condition.
 
-An unbalanced split is held to the standard of dealing: place the pinned nodes, and give the others, heaviest first, each to the part that's lightest so far. Its total weight over the limits is at most dealing's, plus a hundredth of the graph's weight, whatever that cuts. Within that margin, tidy borders come first.
+An unbalanced split is held to the standard of dealing: place the pinned nodes, and give the others, heaviest first, each to the part that's lightest so far. Its total weight over the limits is at most dealing's, plus a hundredth of the graph's weight, whatever that cuts. Within that margin, tidy borders are kept, though a single move that lowers the overload is always made.
 
 ## Speed and quality
 The search is a heuristic, so the crossing weight is low but not always the lowest. These are from bench/main.stet, with a million nodes, on one core and in about 500 MB.
@@ -67,9 +67,9 @@ The search is a heuristic, so the crossing weight is low but not always the lowe
 | 100 × 100 × 100 mesh | 64 | 97,881 | 90,000 | 2 s |
 | 3 million random edges, with hubs | 64 | 1,815,539 | | 27 s |
 
-Above the default imbalance, `split` first searches at the default, and then has to beat that, so it takes about twice as long. The promise is only against the default: 0.3 may cut more than 0.2.
+Above the default imbalance, `split` first searches at the default, and then has to beat that, so it takes about twice as long as a call at the default. The promise is only against the default: 0.3 may cut more than 0.2.
 
-Below the default imbalance, if the nodes are uneven and a part has room for fewer than two average ones, `refine` first works with looser limits and then takes the excess back. That takes up to about twice as long. It can still leave a balanced split as it is, if the weights are so large and varied that it finds no other exact fit.
+Below the default imbalance, if the nodes are uneven and a part has room for fewer than two average ones, `refine` first works with looser limits and then takes the excess back. That takes up to about twice as long, or longer if an exact fit is hard to find. It can still leave a balanced split as it is, if the weights are so large and varied that it finds no other exact fit.
 
 ## What's proved
 These hold for every call that returns:
@@ -89,6 +89,7 @@ The first four are proved of the search itself, through every merge and move, an
 These are only tested:
 - Calls end, and don't panic, even when the weights add up to the largest Int.
 - Balance is found when the nodes are light, the crossing weight is low, and extra room is used to lower it.
+- `refine` mends a poor split even with no room to spare, and moves few nodes to mend a nearly good one.
 - No result of `split` or `refine` is further over the limits than dealing and its margin allow.
 - If `split` or `refine` leaves weight over the limits, moving any one unpinned node wouldn't lower it.
 - A seed repeats its split, and other seeds can give other splits.
