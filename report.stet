@@ -156,6 +156,12 @@ pub spec fn weight_over_limits(graph: Graph, goal: Goal, part_of: [Int]) -> Int 
     .sum(part => max(0, weight_in(part, graph.node_weights, part_of) - limit_for(graph, goal)))
 }
 
+// It has less weight over the limits than the other, or as much and a lower crossing weight.
+pub spec fn is_better(graph: Graph, goal: Goal, part_of: [Int], other: [Int]) -> Bool {
+  saved = weight_over_limits(graph, goal, other) - weight_over_limits(graph, goal, part_of)
+  saved > 0 or (saved == 0 and recount(graph, part_of) < recount(graph, other))
+}
+
 pub spec fn recount(graph: Graph, part_of: [Int]) -> Int {
   graph.edges.sum(edge => if part_of.get(edge.a) != part_of.get(edge.b) { edge.weight } else { 0 })
 }

@@ -5,23 +5,27 @@ pub module
 import random
 import ./goal as goals { check_goal, is_goal, limit_for, part_limit }
 import ./graph as graphs
+import ./moves { are_moves, check_budget, cost_between, is_budget, list_moves }
 import ./report as reports {
-  check_placement, describe, is_placement, is_true_of, meets_limits, recount, report, weight_in,
-  weight_over_limits,
+  check_placement, describe, is_better, is_placement, is_true_of, meets_limits, recount, report,
+  weight_in, weight_over_limits,
 }
 import ./search/layout { Layout, overload_of }
 import ./search/level { Level }
 import ./search/multilevel { Quota, limit_with_slack, limits_of }
 import ./search/proofs/sums { crossing }
 
+pub type BudgetError = moves.BudgetError
 pub type Edge = graphs.Edge
 pub type Graph = graphs.Graph
 pub type GraphError = graphs.GraphError
 pub type Goal = goals.Goal
 pub type GoalError = goals.GoalError
 pub type Imbalance = goals.Imbalance
+pub type Move = moves.Move
 pub type Pin = goals.Pin
 pub type PlacementError = reports.PlacementError
+pub type Rebalanced = moves.Rebalanced
 pub type Split = reports.Split
 
 // Splits the graph as the goal asks. There may be no balanced split, or the search may miss one if
@@ -91,16 +95,63 @@ pub fn refine(graph: Graph, goal: Goal, part_of: [Int]) -> Split fails GoalError
   check_goal(graph, goal)
   check_placement(graph, goal, part_of)
   level = Level.of(graph, goal.pins)
-  var rng = random.new(goal.seed)
-  var layout = Layout(level, part_of, List.filled(goal.parts, part_limit(graph, goal)))
-  proof the_search_counts_truly(graph, goal, level, layout)
-
-  // Slack takes time, so it's only lent up to what the default imbalance would allow.
-  usual = quotas_for(graph, with_default_imbalance(goal))[0]
-  loose_limit = min(limit_with_slack(level, usual.share), usual.limit)
-  multilevel.improve(level, edit layout, loose_limit, edit rng)
+  start = Layout(level, part_of, List.filled(goal.parts, part_limit(graph, goal)))
+  proof the_search_counts_truly(graph, goal, level, start)
+  layout = refined(graph, goal, level, start)
   proof the_search_counts_truly(graph, goal, level, layout)
   describe(graph, goal, layout.part_of)
+}
+
+// Like refine, but the nodes that change part cost no more than the budget in all. A node costs its
+// weight, unless you give costs. The result is better than your split, or else nothing moves. If
+// balance costs too much you still get a split, so look at its is_balanced.
+pub fn rebalance(
+  graph: Graph,
+  goal: Goal,
+  part_of: [Int],
+  budget: Int,
+  costs: [Int]? = none,
+) -> Rebalanced fails GoalError | PlacementError | BudgetError {
+  spec charged = costs else graph.node_weights[..]
+
+  claim succeeds
+    == (is_goal(graph, goal)
+      and is_placement(graph, goal, part_of)
+      and is_budget(graph.node_weights.size, budget, charged))
+  claim if succeeds {
+    is_placement(graph, goal, result.split.part_of) and is_true_of(result.split, graph, goal)
+  }
+
+  claim if succeeds { are_moves(result.moves, part_of, result.split.part_of) }
+  claim if succeeds {
+    result.cost == cost_between(part_of, result.split.part_of, charged)
+      and result.cost == result.moves.sum(move => charged.get(move.node) else 0)
+      and result.cost <= budget
+  }
+
+  claim if succeeds {
+    result.moves.is_empty() or is_better(graph, goal, result.split.part_of, part_of)
+  }
+
+  claim if succeeds and meets_limits(graph, goal, part_of) {
+    result.split.is_balanced and result.split.crossing_weight <= recount(graph, part_of)
+  }
+
+  claim if succeeds {
+    weight_over_limits(graph, goal, result.split.part_of)
+      <= weight_over_limits(graph, goal, part_of)
+  }
+
+  check_goal(graph, goal)
+  check_placement(graph, goal, part_of)
+  node_costs = costs else graph.node_weights[..]
+  check_budget(graph.node_count(), budget, node_costs)
+
+  level = Level.of(graph, goal.pins)
+  start = Layout(level, part_of, List.filled(goal.parts, part_limit(graph, goal)))
+  rival = refined(graph, goal, level, start)
+  layout = multilevel.improve_within(level, start, rival, node_costs, budget)
+  list_moves(part_of, describe(graph, goal, layout.part_of), node_costs)
 }
 
 // Describes a split that you already have, given as each node's part, and moves nothing.
@@ -111,6 +162,15 @@ pub fn measure(graph: Graph, goal: Goal, part_of: [Int]) -> Split fails GoalErro
   }
 
   report(graph, goal, part_of)
+}
+
+fn refined(graph: Graph, goal: Goal, level: Level, take layout: Layout) -> Layout {
+  // Slack takes time, so it's only lent up to what the default imbalance would allow.
+  usual = quotas_for(graph, with_default_imbalance(goal))[0]
+  loose_limit = min(limit_with_slack(level, usual.share), usual.limit)
+  var rng = random.new(goal.seed)
+  multilevel.improve(level, edit layout, loose_limit, edit rng)
+  layout
 }
 
 fn quotas_for(graph: Graph, goal: Goal) -> List<Quota> {

@@ -1,12 +1,13 @@
 // The whole search: shrink the graph, work on the small version, and refine on the way back.
 
-part slack
+part budgeted, slack
 
 import random { Rng }
 import ./borders { improve_borders, relay_overload }
 import ./grow { grow_parts }
 import ./halve { halve }
 import ./layout { Layout, overload_of }
+import ./ledger { moving_cost }
 import ./level { Level }
 import ./pack { displace_lighter, match_weights, pack_afresh, pack_exhaustively, trade_nodes }
 import ./shed { fill_empty_parts, shed_overload, spread_overload }
