@@ -13,6 +13,11 @@ pub fn improve_within(
 ) -> Layout {
   var best = copy start
   keep_better(level, edit best, rival, start.part_of, costs, budget)
+
+  var direct = copy start
+  direct.set_ledger(Ledger { homes: start.part_of, costs, left: budget })
+  shed_within_budget(level, edit direct)
+  keep_better(level, edit best, direct, start.part_of, costs, budget)
   best
 }
 

@@ -1,6 +1,7 @@
 // A split of one level while it's being worked on.
 
 import ../report { weight_in }
+import ./ledger { Ledger }
 import ./level { Level }
 import ./proofs/loads
 import ./proofs/sums { crossing, gain_of, link_pull, pull }
@@ -13,6 +14,8 @@ pub type Layout {
   pub readonly rooms: List<Int>,
   // How many nodes each part has.
   pub readonly sizes: List<Int>,
+  // Without one, every move is free.
+  pub readonly ledger: Ledger? = none,
 }
   claim @rooms.size == @limits.size and @sizes.size == @limits.size
   claim every part in @part_of { 0 <= part < @limits.size }
@@ -95,6 +98,16 @@ pub fn Layout.can_leave(self, level: Level, node: Int) -> Bool {
   level.is_free(node) and @can_spare_a_node(@part_of[node])
 }
 
+pub fn Layout.set_ledger(edit self, take ledger: Ledger) { @ledger = ledger }
+
+pub fn Layout.budget_left(self) -> Int { @ledger?.left else Int.max_value() }
+
+pub fn Layout.charge(self, node: Int, to: Int) -> Int {
+  if @ledger is some(ledger) { ledger.charge(node, @part_of[node], to) } else { 0 }
+}
+
+pub fn Layout.can_afford(self, node: Int, to: Int) -> Bool { @charge(node, to) <= @budget_left() }
+
 pub fn Layout.move(edit self, level: Level, node: Int, to: Int) {
   proved require @is_split_of(level) and level.can_move(node) and 0 <= to < @limits.size
   claim @is_split_of(level) and @part_of == (old @part_of).with_item_at(node, to)
@@ -120,6 +133,7 @@ pub fn Layout.move(edit self, level: Level, node: Int, to: Int) {
   @rooms[to] -= level.weights[node]
   @sizes[from] -= 1
   @sizes[to] += 1
+  if edit @ledger is some(ledger) { ledger.left -= ledger.charge(node, from, to) }
 }
 
 // A move of a node to another part. Its gain is how much it lowers the crossing weight.

@@ -7,9 +7,10 @@ import ./borders { improve_borders, relay_overload }
 import ./grow { grow_parts }
 import ./halve { halve }
 import ./layout { Layout, overload_of }
-import ./ledger { moving_cost }
+import ./ledger { Ledger, moving_cost }
 import ./level { Level }
 import ./pack { displace_lighter, match_weights, pack_afresh, pack_exhaustively, trade_nodes }
+import ./patches { shed_within_budget }
 import ./shed { fill_empty_parts, shed_overload, spread_overload }
 import ./shrink { Order, Shrunk, shrink, stays_within, unmerging_keeps_the_score }
 

@@ -11,6 +11,12 @@ fn chain(edge_weights: [Int]) -> Graph {
   Graph(List.filled(edges.size + 1, 1), edges)
 }
 
+// Cuts a square mesh into square blocks, which are numbered row by row.
+fn blocks(side: Int, per_row: Int) -> List<Int> {
+  width = side / per_row
+  List.filled_by(side * side, node => node / side / width * per_row + node % side / width)
+}
+
 fn to_part_1(nodes: [Int]) -> List<Move> { nodes.map(node => Move { node, from: 0, to: 1 }) }
 
 fn overload(split: Split) -> Int {
@@ -27,6 +33,55 @@ test "a budget that covers balance is spent only as far as it helps" {
   found = rebalance(grid(8, 1), halves, [0, 0, 0, 0, 0, 0, 0, 1], each(3, Int.max_value()))
   expect found.moves == to_part_1([4, 5, 6]) and found.cost == 3
   expect found.split.is_balanced and found.split.crossing_weight == 1
+}
+
+test "a budget that falls short of balance goes as far as it can" {
+  found = rebalance(grid(8, 1), halves, [0, 0, 0, 0, 0, 0, 0, 1], 2)
+  expect found.moves == to_part_1([5, 6]) and found.cost == 2
+  expect not found.split.is_balanced and found.split.crossing_weight == 1
+}
+
+test "among nodes that cost the same, the one that cuts least moves" {
+  found = rebalance(chain([1, 2, 3]), halves, [0, 0, 0, 1], 1)
+  expect found.moves == to_part_1([2])
+  expect found.split.is_balanced and found.split.crossing_weight == 2
+}
+
+test "a cheap node moves in place of a dear one, and a free one even on a budget of 0" {
+  (cost, budget) = each((1, 4), (0, 0))
+  found = rebalance(chain([1, 2, 3]), halves, [0, 0, 0, 1], budget, [cost, 3, 5, 1])
+  expect found.moves == to_part_1([0]) and found.cost == cost
+  expect found.split.is_balanced and found.split.crossing_weight == 4
+}
+
+test "a pinned node stays, however cheap it is" {
+  goal = Goal { parts: 2, pins: [Pin { node: 0, part: 0 }] }
+  found = rebalance(chain([1, 2, 3]), goal, [0, 0, 0, 1], 4, [1, 3, 5, 1])
+  expect found.moves == to_part_1([1]) and found.cost == 3
+  expect found.split.is_balanced and found.split.crossing_weight == 6
+  expect rebalance(chain([1, 2, 3]), goal, [0, 0, 0, 1], 2, [1, 3, 5, 1]).moves == []
+}
+
+test "a hot spot is sent to distant parts in patches" {
+  weights = List.filled_by(300 * 300, node => {
+    if 30 <= node / 300 <= 109 and 30 <= node % 300 <= 109 { 4 } else { 1 }
+  })
+
+  mesh = Graph(weights, grid(300, 300).edges)
+  found = rebalance(mesh, Goal { parts: 16 }, blocks(300, 4), 15_000)
+  expect found.split.limit == 7029 and 13_584 <= found.cost <= 15_000
+  expect found.split.is_balanced and found.split.crossing_weight <= 2700
+}
+
+test "a new machine is filled evenly from the others, at once or in two steps" {
+  mesh = grid(100, 100)
+  goal = Goal { parts: 5 }
+  whole = rebalance(mesh, goal, blocks(100, 2), 1760)
+  first = rebalance(mesh, goal, blocks(100, 2), 1000)
+  second = rebalance(mesh, goal, first.split.part_of, 760)
+  expect whole.split.is_balanced and whole.cost == 1760
+  expect first.split.part_weights == [2250, 2250, 2250, 2250, 1000] and second.split.is_balanced
+  expect [whole, first, second].all(found => found.split.crossing_weight <= 450)
 }
 
 test "the budget outranks the standard of dealing" {

@@ -61,15 +61,21 @@ fn expect_rules(sample: Sample) {
 }
 
 fn expect_sound(sample: Sample, found: Split) {
+  expect_true(sample, found)
+  expect found.is_balanced or not is_balance_promised(sample)
+  expect nodes_that_should_move(sample, found.part_of) == []
+  expect overload(sample, found.part_of) - overload_of_dealing(sample)
+    <= sample.graph.total_weight / 100
+}
+
+// It's a split of the sample, and all that it reports equals a recount.
+pub fn expect_true(sample: Sample, found: Split) {
   Sample { graph, goal, .. } = sample
   expect found.part_of.size == graph.node_count()
   expect found.part_of.all(part => 0 <= part < goal.parts)
   expect goal.pins.all(pin => found.part_of[pin.node] == pin.part)
   expect found.limit == limit(sample) and found.part_weights == loads(sample, found.part_of)
   expect found.is_balanced == (overload(sample, found.part_of) == 0)
-  expect found.is_balanced or not is_balance_promised(sample)
-  expect nodes_that_should_move(sample, found.part_of) == []
-  expect overload(sample, found.part_of) - overload_of_dealing(sample) <= graph.total_weight / 100
   expect found.crossing_weight == crossing(sample, found.part_of)
 
   var heard = List.filled(goal.parts, Set<Int>())
@@ -82,7 +88,7 @@ fn expect_sound(sample: Sample, found: Split) {
   expect found.outside_neighbors == heard.map(nodes => nodes.keys().sorted())
 }
 
-fn expect_no_worse(sample: Sample, before: [Int], after: [Int]) {
+pub fn expect_no_worse(sample: Sample, before: [Int], after: [Int]) {
   expect (overload(sample, after), crossing(sample, after))
     <= (overload(sample, before), crossing(sample, before))
   expect Set.of(after).size >= Set.of(before).size
@@ -91,7 +97,7 @@ fn expect_no_worse(sample: Sample, before: [Int], after: [Int]) {
 
 // The unpinned nodes that would lower the weight over the limits by moving to the lightest part.
 // No other part could do better.
-fn nodes_that_should_move(sample: Sample, part_of: [Int]) -> List<Int> {
+pub fn nodes_that_should_move(sample: Sample, part_of: [Int]) -> List<Int> {
   most = limit(sample)
   totals = loads(sample, part_of)
   lightest = totals.min() else panic("there's a part")
@@ -134,17 +140,17 @@ fn limit(sample: Sample) -> Int {
   Int(min(even * (1_000_000 + sample.goal.imbalance.units) / 1_000_000, total))
 }
 
-fn loads(sample: Sample, part_of: [Int]) -> List<Int> {
+pub fn loads(sample: Sample, part_of: [Int]) -> List<Int> {
   var totals = List.filled(sample.goal.parts, 0)
   for node, part in part_of { totals[part] += sample.graph.node_weights[node] }
   totals
 }
 
-fn overload(sample: Sample, part_of: [Int]) -> Int {
+pub fn overload(sample: Sample, part_of: [Int]) -> Int {
   most = limit(sample)
   loads(sample, part_of).sum(load => max(0, load - most))
 }
 
-fn crossing(sample: Sample, part_of: [Int]) -> Int {
+pub fn crossing(sample: Sample, part_of: [Int]) -> Int {
   sample.graph.edges.filter(edge => part_of[edge.a] != part_of[edge.b]).sum(edge => edge.weight)
 }

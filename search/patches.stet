@@ -1,0 +1,155 @@
+// Lowers the overload within a budget. Each node goes straight to a part with room, since passing
+// weight from part to part would pay for it again at every step. Nodes cross a border if there's
+// room beyond it, and otherwise leave for a distant part in one patch after another.
+
+import ./layout { Layout, Ties }
+import ./level { Level, Link }
+import ./ration { Offer, Ration, list_offers, offer_of, ration }
+import ./roomiest { Roomiest }
+
+// A part draws a node if the node's own part holds it at most this many times as strongly. That's
+// true all along a border, but not of a hub that has lost one of its leaves.
+const max_hold = 8
+
+// A node's edges are read at most this many times to find it a new exit, since a hub has many.
+const max_looks = 4
+
+// Goes on until no single move that's within the budget would lower the overload.
+pub fn shed_within_budget(level: Level, edit layout: Layout) {
+  proved require layout.is_split_of(level)
+  claim layout.is_split_of(level) and layout.limits == old layout.limits
+
+  // Uneven nodes seldom fill a ration exactly, so what's left is shared out again. Each round makes
+  // at least one move, and each move lowers the overload.
+  while layout.overload() > 0 {
+    offers = list_offers(level, layout)
+    if offers.all(listed => listed.is_empty()) { return }
+
+    var round = Round {
+      rations: ration(layout, offers),
+      exits: List.filled(level.node_count(), Exit {}),
+      ties: Ties(layout.part_count()),
+      roomiest: Roomiest(layout.rooms),
+    }
+
+    round.run(level, edit layout, offers)
+  }
+}
+
+// The weight of a node's edges within its own part, and to a part that had room for it.
+data Exit { hold: Int = 0, pull: Int = 0, to: Int = 0, looks: Int = 0 }
+
+// The lowest goes first. A patch is finished before a stray node starts another, even though the
+// first nodes of a patch cut more than the loosest nodes elsewhere would.
+data Rank { rate: F64, is_stray: Bool, loss_per_relief: F64 }
+
+data Entry { rank: Rank, order: Int, node: Int }
+
+// Among equal ranks the oldest comes first, so that a patch grows evenly on all sides.
+fn comes_first(a: Entry, b: Entry) -> Bool {
+  (a.rank.rate, a.rank.is_stray, a.rank.loss_per_relief, a.order)
+    < (b.rank.rate, b.rank.is_stray, b.rank.loss_per_relief, b.order)
+}
+
+type Round {
+  rations: List<Ration>,
+  exits: List<Exit>,
+  ties: Ties,
+  roomiest: Roomiest,
+  queued: Int = 0,
+}
+
+fn Round.run(edit self, level: Level, edit layout: Layout, offers: [List<Offer>]) {
+  proved require layout.is_split_of(level)
+  claim layout.is_split_of(level) and layout.limits == old layout.limits
+
+  var entries = List<Entry>()
+  for part, listed in offers {
+    for offer in listed {
+      if offer.relief > @rations[part].relief { continue }
+      @look(level, layout, offer.node)
+      if @entry_for(level, layout, offer.node) is some(entry) { entries.push(entry) }
+    }
+  }
+
+  var queue = Heap.of(entries, comes_first), stale = 0
+  while queue.pop(comes_first) is some(entry) {
+    current = @refreshed(level, layout, entry)
+    if current is some(now) and not comes_first(entry, now) {
+      @send(level, edit layout, entry.node, edit queue)
+      stale = 0
+      continue
+    }
+
+    if current is some(now) { queue.push(now, comes_first) }
+
+    // When a ration runs out, many entries go stale at once, and popping them all would be slow.
+    stale += 1
+    if stale > queue.size / 32 {
+      entries = queue.unordered().filter_map(queued => @refreshed(level, layout, queued))
+      queue = Heap.of(entries, comes_first)
+      stale = 0
+    }
+  }
+}
+
+// Finds the part that pulls a node hardest, among those with room for it.
+fn Round.look(edit self, level: Level, layout: Layout, node: Int) {
+  @ties.gather(level, layout, node)
+  to = @ties.best_move(part => level.weights[node] <= layout.rooms[part])?.to
+    else @roomiest.find(layout.rooms)
+  looks = @exits[node].looks + 1
+  @exits[node] = Exit { hold: @ties.at_home(), pull: @ties.weight_to[to], to, looks }
+}
+
+// Returns none if the node shouldn't leave.
+fn Round.rank(edit self, level: Level, layout: Layout, node: Int) -> Rank? {
+  offer = try offer_of(level, layout, node, @roomiest.find(layout.rooms))
+  allowed = @rations[layout.part_of[node]]
+  if offer.relief > allowed.relief { return none }
+
+  if @exits[node].pull > 0 and level.weights[node] > layout.rooms[@exits[node].to] {
+    if @exits[node].looks < max_looks { @look(level, layout, node) } else { @exits[node].pull = 0 }
+  }
+
+  Exit { hold, pull, .. } = @exits[node]
+  Rank {
+    rate: offer.rate(),
+    is_stray: pull < hold.ceil_div(max_hold),
+    loss_per_relief: F64(hold - pull) / F64(offer.relief),
+  }
+}
+
+fn Round.entry_for(edit self, level: Level, layout: Layout, node: Int) -> Entry? {
+  @queued += 1
+  Entry { rank: try @rank(level, layout, node), order: @queued, node }
+}
+
+fn Round.refreshed(edit self, level: Level, layout: Layout, entry: Entry) -> Entry? {
+  Entry { ..entry, rank: try @rank(level, layout, entry.node) }
+}
+
+// Moves a node, and draws the neighbors that it left after it.
+fn Round.send(edit self, level: Level, edit layout: Layout, node: Int, edit queue: Heap<Entry>) {
+  proved require layout.is_split_of(level) and level.can_move(node)
+  claim layout.is_split_of(level) and layout.limits == old layout.limits
+
+  @look(level, layout, node)
+  (from, to) = (layout.part_of[node], @exits[node].to)
+  @rations[from].relief -= min(level.weights[node], @rations[from].relief)
+  layout.move(level, node, to)
+  for part in [from, to] { @roomiest.update(layout.rooms, part) }
+
+  for Link { neighbor, weight } in level.links_of(node) {
+    edit exit = @exits[neighbor]
+    if layout.part_of[neighbor] != from or exit.looks == 0 { continue }
+    exit.hold -= weight
+    if exit.to == to {
+      exit.pull += weight
+    } else if exit.pull <= weight or level.weights[neighbor] > layout.rooms[exit.to] {
+      exit = Exit { ..exit, pull: weight, to }
+    }
+
+    if @entry_for(level, layout, neighbor) is some(entry) { queue.push(entry, comes_first) }
+  }
+}

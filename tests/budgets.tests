@@ -1,0 +1,97 @@
+// Checks the rules of rebalancing on whole problems, using none of the package's counts.
+
+import random
+import splitter { Graph, Move, Rebalanced }
+import ../samples { Sample, Weights, draw }
+import ./problems { lumpy_problem_for, problem_for, topped_up }
+import ./rules { crossing, expect_no_worse, expect_true, loads, nodes_that_should_move, overload }
+
+test "the rules of rebalancing hold on 1,500 tiny problems" {
+  expect_rules(problem_for(each(0..1500), 12))
+}
+
+test "the rules of rebalancing hold with two or three heavy nodes to a part" {
+  expect_rules(lumpy_problem_for(each(0..150), 8))
+}
+
+test "the rules of rebalancing hold on problems of up to 300 nodes" (seed: Int) {
+  expect_rules(problem_for(seed, 300))
+}
+
+test "the rules of rebalancing hold on problems of up to 8,000 nodes" {
+  set_time_limit(120s)
+  expect_rules(problem_for(each(0..12), 8000))
+}
+
+test "rebalancing doesn't overflow when weights and costs add up to the largest Int" (seed: Int) {
+  sample = topped_up(problem_for(seed, 200))
+  expect_rules_with(sample, sample.graph.node_weights)
+  expect_rules_with(sample, sample.graph.node_weights.reversed())
+}
+
+test "with equal nodes, the whole budget goes to lightening the heaviest parts" {
+  seed = each(0..400)
+  var sample = problem_for(seed, if seed % 2 == 0 { 20 } else { 400 }), rng = random.new(seed)
+  sample.graph = Graph(List.filled(sample.part_of.size, 1), sample.graph.edges)
+  sample.goal.pins = []
+  before = overload(sample, sample.part_of)
+  for budget in [rng.below(before + 1), before, before + 3] {
+    found = splitter.rebalance(sample.graph, sample.goal, sample.part_of, budget)
+    expect_sound(sample, sample.graph.node_weights, budget, found)
+    expect overload(sample, found.split.part_of) == max(0, before - budget)
+    if budget >= before { continue }
+
+    var totals = loads(sample, sample.part_of)
+    for _ in 0..budget {
+      totals[totals.find_max_by(total => total) else panic("there's a part")] -= 1
+    }
+
+    expect found.split.part_weights.max() == totals.max()
+  }
+}
+
+// The costs are the weights, or of any kind that weights can be.
+fn expect_rules(sample: Sample) {
+  var rng = random.new(~sample.goal.seed)
+  nodes = sample.part_of.size
+  kind = Weights.all.get(rng.below(Weights.all.size + 1))
+    else return expect_rules_with(sample, sample.graph.node_weights)
+  expect_rules_with(sample, List.filled_by(nodes, _ => draw(kind, nodes, edit rng)))
+}
+
+fn expect_rules_with(sample: Sample, costs: [Int]) {
+  Sample { graph, goal, part_of } = sample
+  refined = splitter.refine(graph, goal, part_of).part_of
+  enough = moves_between(part_of, refined).sum(move => costs[move.node])
+  for budget in Set.of([0, enough / 5, max(0, enough - 1), enough, Int.max_value()]) {
+    found = splitter.rebalance(graph, goal, part_of, budget, costs)
+    expect_sound(sample, costs, budget, found)
+    if budget >= enough {
+      expect (score(sample, found.split.part_of), found.cost) <= (score(sample, refined), enough)
+    }
+  }
+}
+
+fn expect_sound(sample: Sample, costs: [Int], budget: Int, found: Rebalanced) {
+  (before, after) = (sample.part_of, found.split.part_of)
+  expect_true(sample, found.split)
+  expect_no_worse(sample, before, after)
+  expect found.moves == moves_between(before, after)
+  expect found.cost == found.moves.sum(move => costs[move.node]) and found.cost <= budget
+  expect found.moves == [] or score(sample, after) < score(sample, before)
+
+  // A node that has already moved could move again for nothing.
+  for node in nodes_that_should_move(sample, after) {
+    expect after[node] == before[node] and costs[node] > budget - found.cost
+  }
+}
+
+fn moves_between(before: [Int], after: [Int]) -> List<Move> {
+  List
+    .filled_by(before.size, node => Move { node, from: before[node], to: after[node] })
+    .filter(move => move.from != move.to)
+}
+
+fn score(sample: Sample, part_of: [Int]) -> (Int, Int) {
+  (overload(sample, part_of), crossing(sample, part_of))
+}
