@@ -150,7 +150,7 @@ pub fn rebalance(
   level = Level.of(graph, goal.pins)
   start = Layout(level, part_of, List.filled(goal.parts, part_limit(graph, goal)))
   rival = refined(graph, goal, level, start)
-  layout = multilevel.improve_within(level, start, rival, node_costs, budget)
+  layout = multilevel.improve_within(level, start, rival, node_costs, budget, goal.seed)
   list_moves(part_of, describe(graph, goal, layout.part_of), node_costs)
 }
 

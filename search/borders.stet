@@ -3,7 +3,7 @@
 // This is Fiduccia and Mattheyses's search, run on each pair of parts that touch. It moves the best
 // node again and again, even when that makes things worse or overfills a part, and then takes back
 // the moves after the best point. So it can climb out of a dip and swap nodes between full parts,
-// and the score never ends up worse.
+// and the score never ends up worse. If the layout has a budget, no move goes over it.
 
 part relay, proofs/borders
 
@@ -77,7 +77,10 @@ fn sweep(level: Level, edit layout: Layout, edit seeds: List<Seed>, on_change: f
     if not level.is_free(node) { continue }
 
     ties.gather(level, layout, node)
-    fitting = ties.best_move(part => level.weights[node] <= layout.rooms[part])
+    fitting = ties.best_move(part => {
+      level.weights[node] <= layout.rooms[part] and layout.can_afford(node, part)
+    })
+
     if fitting is some(move) and move.gain > 0 and layout.can_leave(level, node) {
       layout.move(level, node, move.to)
       gain += move.gain
@@ -120,8 +123,8 @@ fn Search.start_round(edit self) {
   for edit state in @nodes { state.visits = 0 }
 }
 
-// Returns how much the crossing weight fell, or none if no move was kept. It can only have risen if
-// the overload fell.
+// Returns how much the crossing weight fell, or none if the score is the same. It can only have
+// risen if the overload fell.
 fn Search.run(edit self, level: Level, edit layout: Layout, border: [Seed]) -> Int? {
   proved require @is_idle()
     and every seed in border { are_two_parts(seed.parts, layout.limits.size) }
@@ -137,7 +140,7 @@ fn Search.run(edit self, level: Level, edit layout: Layout, border: [Seed]) -> I
 
   patience = min(8 + border.size, max_patience)
   start = Score { overload: @overload(layout), crossing_weight: 0 }
-  var best = start, gain = 0, losses = 0
+  var best = start, best_left = layout.budget_left(), gain = 0, losses = 0
   spec var kept = layout
   while @on_trial.size < patience and losses < max_losses {
     invariant gain
@@ -147,14 +150,15 @@ fn Search.run(edit self, level: Level, edit layout: Layout, border: [Seed]) -> I
     invariant kept.is_split_of(level) and kept.limits == layout.limits
     invariant undone(layout.part_of, @on_trial, @parts) == kept.part_of
 
-    node = @choose(level, layout) else break
+    node = @choose_affordable(level, layout) else break
     gain += @nodes[node].gain
     losses -= @nodes[node].gain.sign()
     @cross(level, edit layout, node)
 
     score = Score { overload: @overload(layout), crossing_weight: -gain }
-    if score < best {
+    if score < best or (score == best and layout.budget_left() > best_left) {
       best = score
+      best_left = layout.budget_left()
       spec kept = layout
       losses = 0
       @on_trial.clear()
@@ -214,6 +218,27 @@ fn Search.enqueue(edit self, node: Int, part: Int) {
   @queued += 1
   entry = Entry { gain: @nodes[node].gain, order: @queued, node }
   @queues[Int(part == @parts[1])].push(entry, comes_first)
+}
+
+// Like choose. If that node costs too much, one that's going home the other way goes first, to pay
+// for it. Otherwise it's passed over.
+fn Search.choose_affordable(edit self, level: Level, layout: Layout) -> Int? {
+  proved require @queues_only_joined()
+  claim @queues_only_joined()
+  claim if result is some(node) { @has_joined(node) and not @nodes[node].has_moved }
+
+  loop {
+    node = try @choose(level, layout)
+    if layout.can_afford(node, @across(layout, node)) { return node }
+
+    part = layout.part_of[node]
+    side = Int(part == @parts[1])
+    if layout.rooms[part] >= 0 and @front(layout, 1 - side) is some(other) {
+      if layout.charge(other, part) < 0 { return other }
+    }
+
+    @queues[side].pop(comes_first)
+  }
 }
 
 // The next node to move. A part that's over its limit has to give, unless both are.

@@ -10,15 +10,59 @@ pub fn improve_within(
   rival: Layout,
   costs: [Int],
   budget: Int,
+  seed: Int,
 ) -> Layout {
   var best = copy start
   keep_better(level, edit best, rival, start.part_of, costs, budget)
 
-  var direct = copy start
+  left = budget - moving_cost(start.part_of, rival.part_of, costs)
+  if left >= 0 {
+    var trimmed = copy rival
+    trimmed.set_ledger(Ledger { homes: start.part_of, costs, left })
+    send_home(level, edit trimmed, start.part_of)
+    shed_within_budget(level, edit trimmed)
+    keep_better(level, edit best, trimmed, start.part_of, costs, budget)
+  }
+
+  var direct = copy start, rng = random.new(seed)
   direct.set_ledger(Ledger { homes: start.part_of, costs, left: budget })
+  shed_within_budget(level, edit direct)
+  tidy_up(level, edit direct, edit rng)
+  send_home(level, edit direct, start.part_of)
+
+  // This comes last too, since any other move can leave room or budget for one more.
   shed_within_budget(level, edit direct)
   keep_better(level, edit best, direct, start.part_of, costs, budget)
   best
+}
+
+// Spends what's left of the budget on the borders. An overloaded part is held to the weight that it
+// has, or it could take on another's overload, and the heaviest part would get heavier.
+fn tidy_up(level: Level, edit layout: Layout, edit rng: Rng) {
+  proved require layout.is_split_of(level)
+  claim layout.is_split_of(level) and layout.limits == old layout.limits
+
+  limits = copy layout.limits
+  for part, limit in limits { layout.set_limit(part, max(limit, layout.load(part))) }
+  improve_borders(level, edit layout)
+  polish(level, edit layout, edit rng)
+  for part, limit in limits { layout.set_limit(part, limit) }
+}
+
+// Takes back each move that gains nothing, if the node's home has room for it.
+fn send_home(level: Level, edit layout: Layout, homes: [Int]) {
+  proved require layout.is_split_of(level)
+    and every home in homes { 0 <= home < layout.limits.size }
+  claim layout.is_split_of(level) and layout.limits == old layout.limits
+
+  var ties = Ties(layout.part_count())
+  for node, home in homes {
+    if layout.part_of[node] == home or level.weights[node] > layout.rooms[home] { continue }
+    ties.gather(level, layout, node)
+    if ties.move_to(home).gain >= 0 and layout.can_leave(level, node) {
+      layout.move(level, node, home)
+    }
+  }
 }
 
 // A try has to be within the budget, and either score better or score the same for less.

@@ -108,6 +108,12 @@ pub fn Layout.charge(self, node: Int, to: Int) -> Int {
 
 pub fn Layout.can_afford(self, node: Int, to: Int) -> Bool { @charge(node, to) <= @budget_left() }
 
+// Nodes are in the same group if they have the same part, and the same home if there's a ledger.
+pub fn Layout.groups(self) -> List<Int> {
+  ledger = @ledger else return @part_of
+  List.filled_by(@part_of.size, node => ledger.homes[node] * @part_count() + @part_of[node])
+}
+
 pub fn Layout.move(edit self, level: Level, node: Int, to: Int) {
   proved require @is_split_of(level) and level.can_move(node) and 0 <= to < @limits.size
   claim @is_split_of(level) and @part_of == (old @part_of).with_item_at(node, to)

@@ -9,6 +9,17 @@ pub fn Ledger.charge(self, node: Int, from: Int, to: Int) -> Int {
   @costs[node] * (Int(from == @homes[node]) - Int(to == @homes[node]))
 }
 
+// The same ledger for a smaller graph, whose nodes were merged only with others of the same home.
+pub fn Ledger.merged(self, merged_into: [Int], count: Size) -> Ledger {
+  var homes = List.filled(count, 0), costs = List.filled(count, 0)
+  for node, merged in merged_into {
+    homes[merged] = @homes[node]
+    costs[merged] += @costs[node]
+  }
+
+  Ledger { homes, costs, left: @left }
+}
+
 pub fn moving_cost(homes: [Int], part_of: [Int], costs: [Int]) -> Int {
   var total = 0
   for node, cost in costs {

@@ -6,7 +6,7 @@ import random { Rng }
 import ./borders { improve_borders, relay_overload }
 import ./grow { grow_parts }
 import ./halve { halve }
-import ./layout { Layout, overload_of }
+import ./layout { Layout, Ties, overload_of }
 import ./ledger { Ledger, moving_cost }
 import ./level { Level }
 import ./pack { displace_lighter, match_weights, pack_afresh, pack_exhaustively, trade_nodes }
@@ -235,16 +235,23 @@ fn polish(level: Level, edit layout: Layout, edit rng: Rng) {
   claim layout.is_split_of(level) and layout.limits == old layout.limits
   claim layout.is_no_worse_than(old layout, level)
 
-  if shrink_for(layout.part_count(), level, layout.part_of, :shuffled, edit rng) is some(shrunk) {
+  if shrink_for(layout.part_count(), level, layout.groups(), :shuffled, edit rng) is some(shrunk) {
     var small = Layout(shrunk.level, shrunk.merge_parts(layout.part_of), layout.limits)
     proof unmerging_keeps_the_score(shrunk, level, small.part_of, layout.part_of)
     prove small.rooms == layout.rooms
+    ledger = layout.ledger
+    if ledger is some(before) {
+      small.set_ledger(before.merged(shrunk.merged_into, shrunk.level.node_count()))
+    }
 
     // allow(may-not-terminate): each level has at least a tenth fewer nodes.
     polish(shrunk.level, edit small, edit rng)
     layout = Layout(level, shrunk.unmerge_parts(small.part_of), layout.limits)
     proof unmerging_keeps_the_score(shrunk, level, small.part_of, layout.part_of)
     prove small.rooms == layout.rooms
+    if ledger is some(before) {
+      layout.set_ledger(Ledger { ..before, left: small.budget_left() })
+    }
   }
 
   improve_borders(level, edit layout)

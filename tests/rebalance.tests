@@ -62,6 +62,29 @@ test "a pinned node stays, however cheap it is" {
   expect rebalance(chain([1, 2, 3]), goal, [0, 0, 0, 1], 2, [1, 3, 5, 1]).moves == []
 }
 
+test "two full parts swap nodes only if the budget covers both" {
+  graph = chain([10, 1, 10])
+  stuck = rebalance(graph, halves, [0, 1, 0, 1], 1)
+  expect stuck.moves == [] and stuck.split.crossing_weight == 21
+  found = rebalance(graph, halves, [0, 1, 0, 1], 2)
+  expect found.moves.size == 2 and found.split.is_balanced and found.split.crossing_weight == 1
+}
+
+test "a balanced split gets as many swaps as the budget covers" {
+  graph = chain([10, 1, 10, 0, 10, 1, 10])
+  found = rebalance(graph, halves, [0, 1, 0, 1, 0, 1, 0, 1], each(2, 3))
+  expect found.cost == 2 and found.split.is_balanced and found.split.crossing_weight <= 22
+}
+
+test "nodes that gain nothing by moving stay at home" {
+  // The three light nodes leave first, since they cut nothing, but a heavy one has to go anyway.
+  graph = Graph([1, 1, 1, 10, 10], [edge(3, 4)])
+  goal = Goal { parts: 2, imbalance: 0.1 }
+  expect splitter.refine(graph, goal, [0, 0, 0, 0, 0]).part_weights == [10, 13]
+  found = rebalance(graph, goal, [0, 0, 0, 0, 0], 100)
+  expect found.split.is_balanced and found.cost == 10
+}
+
 test "a hot spot is sent to distant parts in patches" {
   weights = List.filled_by(300 * 300, node => {
     if 30 <= node / 300 <= 109 and 30 <= node % 300 <= 109 { 4 } else { 1 }
