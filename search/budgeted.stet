@@ -24,16 +24,60 @@ pub fn improve_within(
     keep_better(level, edit best, trimmed, start.part_of, costs, budget)
   }
 
-  var direct = copy start, rng = random.new(seed)
-  direct.set_ledger(Ledger { homes: start.part_of, costs, left: budget })
-  shed_within_budget(level, edit direct)
-  tidy_up(level, edit direct, edit rng)
-  send_home(level, edit direct, start.part_of)
+  var funded = copy start, rng = random.new(seed)
+  funded.set_ledger(Ledger { homes: start.part_of, costs, left: budget })
+  var tries = ways_to_shed(level, funded)
+  for edit found in tries {
+    tidy_up(level, edit found, edit rng)
+    send_home(level, edit found, start.part_of)
 
-  // This comes last too, since any other move can leave room or budget for one more.
-  shed_within_budget(level, edit direct)
+    // This comes last too, since any other move can leave room or budget for one more.
+    shed_within_budget(level, edit found)
+  }
+
+  direct = tries.min_by(found => rank_of(level, found)) else panic("something was tried")
   keep_better(level, edit best, direct, start.part_of, costs, budget)
   best
+}
+
+// Like a score, except that the heaviest part counts before the crossing weight, and the cost
+// after.
+fn rank_of(level: Level, layout: Layout) -> (Int, Int, Int, Int) {
+  least_room = layout.rooms.min() else panic("there's a part")
+  cut = level.crossing_weight(layout.part_of)
+  (layout.overload(), max(0, -least_room), cut, -layout.budget_left())
+}
+
+// A small graph gets a try for each preference. There's only time to finish one for a large graph,
+// which sheds the tidiest nodes if the budget stretches to that, and otherwise the cheapest.
+fn ways_to_shed(level: Level, start: Layout) -> List<Layout> {
+  if start.overload() == 0 { return [start] }
+  if level.node_count() + level.links.size <= small_graph_size {
+    return Preference.all.map(preference => after_shedding(level, start, preference))
+  }
+
+  if typical_cost(start) <= F64(start.budget_left()) {
+    tidy = after_shedding(level, start, :tidiest)
+    if tidy.overload() == 0 { return [tidy] }
+  }
+
+  [after_shedding(level, start, :cheapest)]
+}
+
+// About what balance would cost, if the nodes to move were picked without looking at their costs.
+fn typical_cost(layout: Layout) -> F64 {
+  var total = 0.0
+  for node, part in layout.part_of {
+    if layout.excess(part) == 0 { continue }
+    total += F64(layout.cost_to_leave(node)) * F64(layout.excess(part)) / F64(layout.load(part))
+  }
+
+  total
+}
+
+fn after_shedding(level: Level, take layout: Layout, preference: Preference) -> Layout {
+  shed_within_budget(level, edit layout, preference)
+  layout
 }
 
 // Spends what's left of the budget on the borders. An overloaded part is held to the weight that it

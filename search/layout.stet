@@ -106,6 +106,15 @@ pub fn Layout.charge(self, node: Int, to: Int) -> Int {
   if @ledger is some(ledger) { ledger.charge(node, @part_of[node], to) } else { 0 }
 }
 
+// What a node adds to the total cost by going anywhere but home.
+pub fn Layout.cost_to_leave(self, node: Int) -> Int {
+  if @ledger is some(ledger) and @part_of[node] == ledger.homes[node] {
+    ledger.costs[node]
+  } else {
+    0
+  }
+}
+
 pub fn Layout.can_afford(self, node: Int, to: Int) -> Bool { @charge(node, to) <= @budget_left() }
 
 // Nodes are in the same group if they have the same part, and the same home if there's a ledger.

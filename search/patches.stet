@@ -4,7 +4,7 @@
 
 import ./layout { Layout, Ties }
 import ./level { Level, Link }
-import ./ration { Offer, Ration, list_offers, offer_of, ration }
+import ./ration { Offer, Preference, list_offers, offer_of, ration }
 import ./roomiest { Roomiest }
 
 // A part draws a node if the node's own part holds it at most this many times as strongly. That's
@@ -15,7 +15,7 @@ const max_hold = 8
 const max_looks = 4
 
 // Goes on until no single move that's within the budget would lower the overload.
-pub fn shed_within_budget(level: Level, edit layout: Layout) {
+pub fn shed_within_budget(level: Level, edit layout: Layout, preference: Preference = :cheapest) {
   proved require layout.is_split_of(level)
   claim layout.is_split_of(level) and layout.limits == old layout.limits
 
@@ -26,7 +26,8 @@ pub fn shed_within_budget(level: Level, edit layout: Layout) {
     if offers.all(listed => listed.is_empty()) { return }
 
     var round = Round {
-      rations: ration(layout, offers),
+      preference,
+      rations: ration(layout, offers, preference),
       exits: List.filled(level.node_count(), Exit {}),
       ties: Ties(layout.part_count()),
       roomiest: Roomiest(layout.rooms),
@@ -52,7 +53,9 @@ fn comes_first(a: Entry, b: Entry) -> Bool {
 }
 
 type Round {
-  rations: List<Ration>,
+  preference: Preference,
+  // How much more overload each part is to shed.
+  rations: List<Int>,
   exits: List<Exit>,
   ties: Ties,
   roomiest: Roomiest,
@@ -66,7 +69,7 @@ fn Round.run(edit self, level: Level, edit layout: Layout, offers: [List<Offer>]
   var entries = List<Entry>()
   for part, listed in offers {
     for offer in listed {
-      if offer.relief > @rations[part].relief { continue }
+      if offer.relief > @rations[part] { continue }
       @look(level, layout, offer.node)
       if @entry_for(level, layout, offer.node) is some(entry) { entries.push(entry) }
     }
@@ -105,8 +108,7 @@ fn Round.look(edit self, level: Level, layout: Layout, node: Int) {
 // Returns none if the node shouldn't leave.
 fn Round.rank(edit self, level: Level, layout: Layout, node: Int) -> Rank? {
   offer = try offer_of(level, layout, node, @roomiest.find(layout.rooms))
-  allowed = @rations[layout.part_of[node]]
-  if offer.relief > allowed.relief { return none }
+  if offer.relief > @rations[layout.part_of[node]] { return none }
 
   if @exits[node].pull > 0 and level.weights[node] > layout.rooms[@exits[node].to] {
     if @exits[node].looks < max_looks { @look(level, layout, node) } else { @exits[node].pull = 0 }
@@ -114,7 +116,7 @@ fn Round.rank(edit self, level: Level, layout: Layout, node: Int) -> Rank? {
 
   Exit { hold, pull, .. } = @exits[node]
   Rank {
-    rate: offer.rate(),
+    rate: @preference.rate(offer),
     is_stray: pull < hold.ceil_div(max_hold),
     loss_per_relief: F64(hold - pull) / F64(offer.relief),
   }
@@ -136,7 +138,7 @@ fn Round.send(edit self, level: Level, edit layout: Layout, node: Int, edit queu
 
   @look(level, layout, node)
   (from, to) = (layout.part_of[node], @exits[node].to)
-  @rations[from].relief -= min(level.weights[node], @rations[from].relief)
+  @rations[from] -= min(level.weights[node], @rations[from])
   layout.move(level, node, to)
   for part in [from, to] { @roomiest.update(layout.rooms, part) }
 

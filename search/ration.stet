@@ -4,14 +4,21 @@
 import ./layout { Layout }
 import ./level { Level }
 
-// How much overload a part is to shed.
-pub data Ration { relief: Int = 0 }
+// Which nodes leave first: those that cost least for the overload that they shed, those that cut
+// least, or those that shed most.
+pub type Preference = cheapest | tidiest | largest
 
 // A node that could leave its part, and how much that would lower the overload.
 pub data Offer { node: Int, relief: Int, cost: Int }
 
-// Rates only put the nodes in order, so floats are exact enough.
-pub fn Offer.rate(self) -> F64 { F64(@cost) / F64(@relief) }
+// The lowest rate goes first. Rates only put the nodes in order, so floats are exact enough.
+pub fn Preference.rate(self, offer: Offer) -> F64 {
+  match self {
+    :cheapest => F64(offer.cost) / F64(offer.relief)
+    :tidiest => 0.0
+    :largest => -F64(offer.relief)
+  }
+}
 
 // Returns none unless the node can afford to go to the part, and that would lower the overload.
 pub fn offer_of(level: Level, layout: Layout, node: Int, to: Int) -> Offer? {
@@ -21,11 +28,10 @@ pub fn offer_of(level: Level, layout: Layout, node: Int, to: Int) -> Offer? {
     return none
   }
 
-  // A refund isn't counted on, since the node may end up in another part.
-  Offer { node, relief, cost: max(0, layout.charge(node, to)) }
+  Offer { node, relief, cost: layout.cost_to_leave(node) }
 }
 
-// Each part's offers, from the lowest rate up. A node that can't help by going to the roomiest part
+// Each part's offers. A node that can't help by going to the roomiest part
 // can't help by going to any other.
 pub fn list_offers(level: Level, layout: Layout) -> List<List<Offer>> {
   roomiest = layout.rooms.find_max_by(room => room) else panic("there's a part")
@@ -34,7 +40,6 @@ pub fn list_offers(level: Level, layout: Layout) -> List<List<Offer>> {
     if offer_of(level, layout, node, roomiest) is some(offer) { offers[part].push(offer) }
   }
 
-  for edit listed in offers { listed.sort_by(offer => offer.rate()) }
   offers
 }
 
@@ -43,27 +48,28 @@ data Turn { rate: F64, excess: Int, part: Int, at: Int }
 
 fn comes_first(a: Turn, b: Turn) -> Bool { (a.rate, b.excess, a.part) < (b.rate, a.excess, b.part) }
 
-// Spends the budget on paper, a node at a time. The lowest rate goes first, and among equal rates
-// the heaviest part, so that the heaviest parts come down together.
-pub fn ration(layout: Layout, offers: [List<Offer>]) -> List<Ration> {
+// Returns how much overload each part is to shed. It spends the budget on paper, a node at a time.
+// Among equal rates the heaviest part goes first, so that the heaviest parts come down together.
+pub fn ration(layout: Layout, take offers: List<List<Offer>>, preference: Preference) -> List<Int> {
   var turns = Heap<Turn>()
-  for part, listed in offers {
-    first = listed.first() else continue
-    turns.push(Turn { rate: first.rate(), excess: layout.excess(part), part, at: 0 }, comes_first)
+  for part in 0..offers.size {
+    offers[part].sort_by(offer => preference.rate(offer))
+    first = offers[part].first() else continue
+    turn = Turn { rate: preference.rate(first), excess: layout.excess(part), part, at: 0 }
+    turns.push(turn, comes_first)
   }
 
-  var rations = List.filled(offers.size, Ration {}), left = layout.budget_left()
+  var rations = List.filled(offers.size, 0), left = layout.budget_left()
   while turns.pop(comes_first) is some(Turn { part, at, .. }) {
     offer = offers[part][at]
-    edit given = rations[part]
     if offer.cost <= left {
       left -= offer.cost
-      given.relief = min(given.relief + offer.relief, layout.excess(part))
+      rations[part] = min(rations[part] + offer.relief, layout.excess(part))
     }
 
-    excess = layout.excess(part) - given.relief
+    excess = layout.excess(part) - rations[part]
     if excess > 0 and offers[part].get(at + 1) is some(next) {
-      turns.push(Turn { rate: next.rate(), excess, part, at: at + 1 }, comes_first)
+      turns.push(Turn { rate: preference.rate(next), excess, part, at: at + 1 }, comes_first)
     }
   }
 

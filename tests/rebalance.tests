@@ -85,6 +85,25 @@ test "nodes that gain nothing by moving stay at home" {
   expect found.split.is_balanced and found.cost == 10
 }
 
+test "a small bargain doesn't use up the budget that a large node needs" {
+  graph = Graph([2, 100, 102], [])
+  found = rebalance(graph, halves, [0, 0, 0], 100, [1, 100, 200])
+  expect found.moves == to_part_1([1]) and found.split.is_balanced
+}
+
+test "cheap nodes are picked from all over only if the budget needs that" {
+  side = each(40, 120)
+  mesh = grid(side, side)
+  goal = Goal { parts: 2, imbalance: 0 }
+
+  // Part 0 has two rows too many. Every seventh node of its top rows is cheap.
+  start = List.filled_by(side * side, node => Int(node / side >= side / 2 + 2))
+  costs =
+    List.filled_by(side * side, node => if node % 7 == 0 and node < 15 * side { 1 } else { 10 })
+  expect rebalance(mesh, goal, start, 2 * side, costs).split.is_balanced
+  expect rebalance(mesh, goal, start, 20 * side, costs).split.crossing_weight == side
+}
+
 test "a hot spot is sent to distant parts in patches" {
   weights = List.filled_by(300 * 300, node => {
     if 30 <= node / 300 <= 109 and 30 <= node % 300 <= 109 { 4 } else { 1 }
