@@ -77,7 +77,35 @@ fn typical_cost(layout: Layout) -> F64 {
 
 fn after_shedding(level: Level, take layout: Layout, preference: Preference) -> Layout {
   shed_within_budget(level, edit layout, preference)
-  layout
+  if cheapest_misfits(level, layout).is_empty() { return layout }
+
+  // It's room that ran out, and not the budget. `repack` would move too many nodes.
+  trade_nodes(level, edit layout)
+  shed_within_budget(level, edit layout, preference)
+
+  // Each part's cheapest node leaves although it doesn't fit, and lighter ones make way for it.
+  var forced = copy layout, roomiest = Roomiest(layout.rooms)
+  for from, node in cheapest_misfits(level, layout) {
+    if not forced.can_afford_to_leave(node) or not forced.can_leave(level, node) { continue }
+    to = roomiest.find(forced.rooms)
+    forced.move(level, node, to)
+    for part in [from, to] { roomiest.update(forced.rooms, part) }
+  }
+
+  shed_within_budget(level, edit forced, :cheapest_that_fit)
+  if forced.overload() < layout.overload() { forced } else { layout }
+}
+
+// For each overloaded part, the cheapest node that the budget would let it shed if there were room.
+fn cheapest_misfits(level: Level, layout: Layout) -> Map<Int, Int> {
+  var cheapest = Map<Int, Int>()
+  for node, part in layout.part_of {
+    if not should_leave(level, layout, node) or not layout.can_afford_to_leave(node) { continue }
+    edit known = cheapest.get_or_insert(part, node)
+    if layout.cost_to_leave(node) < layout.cost_to_leave(known) { known = node }
+  }
+
+  cheapest
 }
 
 // Spends what's left of the budget on the borders. An overloaded part is held to the weight that it

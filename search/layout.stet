@@ -115,6 +115,10 @@ pub fn Layout.cost_to_leave(self, node: Int) -> Int {
   }
 }
 
+pub fn Layout.can_afford_to_leave(self, node: Int) -> Bool {
+  @cost_to_leave(node) <= @budget_left()
+}
+
 pub fn Layout.can_afford(self, node: Int, to: Int) -> Bool { @charge(node, to) <= @budget_left() }
 
 // Nodes are in the same group if they have the same part, and the same home if there's a ledger.

@@ -51,14 +51,20 @@ fn trade_among(level: Level, edit layout: Layout, take nodes: List<Int>) {
   for node in nodes {
     invariant every offered in offers.items() { level.can_move(offered) }
 
+    if not layout.can_afford_to_leave(node) { continue }
     home = layout.part_of[node]
     if layout.rooms[home] > 0 { offers.push_back(node) }
     if layout.rooms[home] >= 0 { continue }
 
     while offers.first() is some(offer) and level.weights[offer] < level.weights[node] {
-      _ = offers.pop_front()
+      // If the pair costs too much, the dearer of the two is passed over.
       away = layout.part_of[offer]
-      if level.weights[node] - level.weights[offer] <= layout.rooms[away] {
+      (node_charge, offer_charge) = (layout.charge(node, away), layout.charge(offer, home))
+      is_affordable = node_charge + offer_charge <= layout.budget_left()
+      if not is_affordable and node_charge > offer_charge { break }
+
+      _ = offers.pop_front()
+      if is_affordable and level.weights[node] - level.weights[offer] <= layout.rooms[away] {
         layout.move(level, node, away)
         layout.move(level, offer, home)
         break

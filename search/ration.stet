@@ -4,17 +4,18 @@
 import ./layout { Layout }
 import ./level { Level }
 
-// Which nodes leave first: those that cost least for the overload that they shed, those that cut
-// least, or those that shed most.
-pub type Preference = cheapest | tidiest | largest
+// Which nodes leave first: those that cost least for the overload that they shed, the same but only
+// if they fit whole in another part, those that cut least, or those that shed most.
+pub type Preference = cheapest | cheapest_that_fit | tidiest | largest
 
 // A node that could leave its part, and how much that would lower the overload.
-pub data Offer { node: Int, relief: Int, cost: Int }
+pub data Offer { node: Int, relief: Int, cost: Int, fits: Bool }
 
 // The lowest rate goes first. Rates only put the nodes in order, so floats are exact enough.
 pub fn Preference.rate(self, offer: Offer) -> F64 {
   match self {
-    :cheapest => F64(offer.cost) / F64(offer.relief)
+    :cheapest_that_fit if not offer.fits => F64.infinity()
+    :cheapest | :cheapest_that_fit => F64(offer.cost) / F64(offer.relief)
     :tidiest => 0.0
     :largest => -F64(offer.relief)
   }
@@ -28,7 +29,7 @@ pub fn offer_of(level: Level, layout: Layout, node: Int, to: Int) -> Offer? {
     return none
   }
 
-  Offer { node, relief, cost: layout.cost_to_leave(node) }
+  Offer { node, relief, cost: layout.cost_to_leave(node), fits: weight <= layout.rooms[to] }
 }
 
 // Each part's offers. A node that can't help by going to the roomiest part

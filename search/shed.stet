@@ -114,7 +114,7 @@ pub fn fill_empty_parts(level: Level, edit layout: Layout) {
   }
 }
 
-fn should_leave(level: Level, layout: Layout, node: Int) -> Bool {
+pub fn should_leave(level: Level, layout: Layout, node: Int) -> Bool {
   layout.rooms[layout.part_of[node]] < 0
     and level.weights[node] > 0
     and layout.can_leave(level, node)

@@ -104,6 +104,24 @@ test "cheap nodes are picked from all over only if the budget needs that" {
   expect rebalance(mesh, goal, start, 20 * side, costs).split.crossing_weight == side
 }
 
+test "a heavy node is traded for a lighter one, if the budget covers both" {
+  graph = Graph([30, 30, 30, 20, 20, 30], [])
+  goal = Goal { parts: 2, imbalance: 0 }
+  (start, costs) = ([0, 0, 0, 1, 1, 1], [4, 2, 9, 9, 3, 9])
+  expect rebalance(graph, goal, start, 4, costs).moves == []
+  found = rebalance(graph, goal, start, 5, costs)
+  expect found.split.is_balanced and found.moves.map(move => move.node) == [1, 4]
+}
+
+test "light nodes make way for a heavy one that fits nowhere" {
+  // Part 0 has two heavy nodes, of which the second is cheap. Parts 1 to 4 have 10 light ones each.
+  graph = Graph(List.filled_by(42, node => if node < 2 { 7 } else { 1 }), [])
+  start = List.filled_by(42, node => (node + 8) / 10)
+  costs = List.filled_by(42, node => if node == 0 { 100 } else { 1 })
+  found = rebalance(graph, Goal { parts: 5 }, start, 7, costs)
+  expect found.split.is_balanced and found.cost == 7
+}
+
 test "a hot spot is sent to distant parts in patches" {
   weights = List.filled_by(300 * 300, node => {
     if 30 <= node / 300 <= 109 and 30 <= node % 300 <= 109 { 4 } else { 1 }
