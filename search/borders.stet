@@ -24,7 +24,7 @@ const max_losses = 12
 // touches every part would otherwise make a round quadratic.
 const max_visits = 6
 
-pub fn improve_borders(level: Level, edit layout: Layout) {
+pub fn improve_borders(level: Level, edit layout: Layout, rounds: Int = max_rounds) {
   proved require layout.is_split_of(level)
   claim layout.is_split_of(level) and layout.limits == old layout.limits
   claim layout.is_no_worse_than(old layout, level)
@@ -32,7 +32,7 @@ pub fn improve_borders(level: Level, edit layout: Layout) {
   var search = Search { nodes: List.filled(level.node_count(), NodeState {}) }
   var changed_in = List.filled(layout.part_count(), 0)  // The last round that changed each part.
   var total_gain = 0.0
-  for round in 1..=max_rounds {
+  for round in 1..=rounds {
     invariant layout.is_split_of(level) and search.is_idle()
 
     overload = layout.overload()
@@ -74,14 +74,16 @@ fn sweep(level: Level, edit layout: Layout, edit seeds: List<Seed>, on_change: f
 
     home = layout.part_of[node]
     if level.links_of(node).all(link => layout.part_of[link.neighbor] == home) { continue }
-    if not level.is_free(node) { continue }
+    if not level.is_free(node) or is_out_of_reach(level, layout, node) { continue }
 
     ties.gather(level, layout, node)
     fitting = ties.best_move(part => {
       level.weights[node] <= layout.rooms[part] and layout.can_afford(node, part)
     })
 
-    if fitting is some(move) and move.gain > 0 and layout.can_leave(level, node) {
+    if fitting is some(move)
+        and move.gain > max(0, layout.toll(layout.charge(node, move.to)))
+        and layout.can_leave(level, node) {
       layout.move(level, node, move.to)
       gain += move.gain
       on_change(home)
@@ -94,16 +96,22 @@ fn sweep(level: Level, edit layout: Layout, edit seeds: List<Seed>, on_change: f
   gain
 }
 
+// Whether a node costs too much to move, and has no neighbor that could pay for it by going home.
+fn is_out_of_reach(level: Level, layout: Layout, node: Int) -> Bool {
+  not layout.can_afford_to_leave(node)
+    and level.links_of(node).all(link => layout.charge(link.neighbor, layout.part_of[node]) >= 0)
+}
+
 // gain and has_moved belong to the search whose number is in search.
 data NodeState { gain: Int = 0, search: Int = 0, visits: u8 = 0, has_moved: Bool = false }
 
 // A node is queued again whenever its gain changes, and the stale entry is dropped when it
 // surfaces.
-data Entry { gain: Int, order: Int, node: Int }
+data Entry { priority: Int, order: Int, node: Int }
 
-// Among equal gains the newest comes first, so that moves run along a border and don't scatter.
+// Among equals the newest comes first, so that moves run along a border and don't scatter.
 fn comes_first(a: Entry, b: Entry) -> Bool {
-  a.gain > b.gain or (a.gain == b.gain and a.order > b.order)
+  a.priority > b.priority or (a.priority == b.priority and a.order > b.order)
 }
 
 // One search at a time, in memory that they all reuse. A side is 0 or 1, and indexes parts.
@@ -156,7 +164,7 @@ fn Search.run(edit self, level: Level, edit layout: Layout, border: [Seed]) -> I
     @cross(level, edit layout, node)
 
     score = Score { overload: @overload(layout), crossing_weight: -gain }
-    if score < best or (score == best and layout.budget_left() > best_left) {
+    if is_new_best(layout, score, best, best_left - layout.budget_left()) {
       best = score
       best_left = layout.budget_left()
       spec kept = layout
@@ -174,6 +182,13 @@ fn Search.run(edit self, level: Level, edit layout: Layout, border: [Seed]) -> I
 
   prove layout.rooms == kept.rooms
   if best == start { none } else { -best.crossing_weight }
+}
+
+// Whether it has less overload, or cuts enough less to be worth the charge, or is as good for less.
+fn is_new_best(layout: Layout, score: Score, best: Score, charge: Int) -> Bool {
+  if score >= best { return score == best and charge < 0 }
+  score.overload < best.overload
+    or best.crossing_weight - score.crossing_weight > layout.toll(charge)
 }
 
 fn Search.overload(self, layout: Layout) -> Int { @parts.sum(part => layout.excess(part)) }
@@ -207,16 +222,22 @@ fn Search.admit(edit self, level: Level, layout: Layout, node: Int) {
   proof sums.links_give_the_pull(links, level.edges, node, layout.part_of, away)
   proof sums.links_give_the_pull(links, level.edges, node, layout.part_of, home)
   @nodes[node] = NodeState { gain, search: @number, visits: state.visits + 1 }
-  @enqueue(node, home)
+  @enqueue(layout, node, home)
 }
 
-fn Search.enqueue(edit self, node: Int, part: Int) {
+// A node's gain, less the toll for what its move would cost.
+fn Search.priority(self, layout: Layout, node: Int) -> Int {
+  if layout.ledger is none { return @nodes[node].gain }
+  @nodes[node].gain.saturating_sub(layout.toll(layout.charge(node, @across(layout, node))))
+}
+
+fn Search.enqueue(edit self, layout: Layout, node: Int, part: Int) {
   proved require @has_joined(node)
   proved require @queues_only_joined()
   claim @queues_only_joined()
 
   @queued += 1
-  entry = Entry { gain: @nodes[node].gain, order: @queued, node }
+  entry = Entry { priority: @priority(layout, node), order: @queued, node }
   @queues[Int(part == @parts[1])].push(entry, comes_first)
 }
 
@@ -266,8 +287,8 @@ fn Search.front(edit self, layout: Layout, side: Int) -> Int? {
   if not layout.can_spare_a_node(@parts[side]) { return none }
   loop {
     entry = try @queues[side].peek()
-    state = @nodes[entry.node]
-    if not state.has_moved and state.gain == entry.gain { return entry.node }
+    node = entry.node
+    if not @nodes[node].has_moved and @priority(layout, node) == entry.priority { return node }
     @queues[side].pop(comes_first)
   }
 }
@@ -322,7 +343,7 @@ fn Search.cross(edit self, level: Level, edit layout: Layout, node: Int) {
     // The change is added twice and not doubled, since twice a weight may not fit in an Int.
     change = if part == from { link.weight } else { -link.weight }
     state.gain = state.gain + change + change
-    @enqueue(link.neighbor, part)
+    @enqueue(layout, link.neighbor, part)
   }
 
   prove every other, part in layout.part_of {

@@ -2,6 +2,9 @@
 
 part of multilevel
 
+// The prices that are tried, as fractions of the opening price.
+const price_steps = [0.7, 0.35, 0.1, 0.02]
+
 // Returns the start, unless it finds a better split within the budget. The rival is what `improve`
 // made of the start, and the result is no worse than that if the budget covers it.
 pub fn improve_within(
@@ -116,9 +119,47 @@ fn tidy_up(level: Level, edit layout: Layout, edit rng: Rng) {
 
   limits = copy layout.limits
   for part, limit in limits { layout.set_limit(part, max(limit, layout.load(part))) }
+  buy_bargains(level, edit layout)
   improve_borders(level, edit layout)
   polish(level, edit layout, edit rng)
   for part, limit in limits { layout.set_limit(part, limit) }
+}
+
+// The border search takes gains as it meets them, and could spend the whole budget on poor ones. So
+// it first makes a few rounds at falling prices.
+fn buy_bargains(level: Level, edit layout: Layout) {
+  proved require layout.is_split_of(level)
+  claim layout.is_split_of(level) and layout.limits == old layout.limits
+
+  price = opening_price(level, layout) else return
+  for fraction in price_steps {
+    layout.set_price(price * fraction)
+    improve_borders(level, edit layout, rounds: 1)
+  }
+
+  layout.set_price(0.0)
+}
+
+// The price at which the budget would just run out, if each border node's move saved all its edges
+// to another part and cut none. Returns none if there's nothing to buy.
+fn opening_price(level: Level, layout: Layout) -> F64? {
+  var ties = Ties(layout.part_count()), bargains = List<(F64, Int)>()
+  for node in 0..level.node_count() {
+    cost = layout.cost_to_leave(node)
+    if not 0 < cost <= layout.budget_left() or not level.is_free(node) { continue }
+    ties.gather(level, layout, node)
+    move = ties.best_move(_ => true) else continue
+    bargains.push((F64(ties.weight_to[move.to]) / F64(cost), cost))
+  }
+
+  bargains.sort_by(bargain => -bargain.0)
+  var left = layout.budget_left()
+  for (price, cost) in bargains {
+    left -= cost
+    if left <= 0 { return price }
+  }
+
+  bargains.last()?.0
 }
 
 // Takes back each move that gains nothing, if the node's home has room for it.

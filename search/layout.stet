@@ -100,6 +100,16 @@ pub fn Layout.can_leave(self, level: Level, node: Int) -> Bool {
 
 pub fn Layout.set_ledger(edit self, take ledger: Ledger) { @ledger = ledger }
 
+pub fn Layout.set_price(edit self, price: F64) {
+  if edit @ledger is some(ledger) { ledger.price = price }
+}
+
+// The fall in crossing weight that would just be worth a charge.
+pub fn Layout.toll(self, charge: Int) -> Int {
+  ledger = @ledger else return 0
+  (F64(charge) * ledger.price).to_int_clamped(Int.min_value(), Int.max_value())
+}
+
 pub fn Layout.budget_left(self) -> Int { @ledger?.left else Int.max_value() }
 
 pub fn Layout.charge(self, node: Int, to: Int) -> Int {

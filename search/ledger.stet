@@ -1,8 +1,14 @@
 // Keeps track of what a split costs. A node is paid for while it's away from its home, which is the
 // part that the caller had it in.
 
-// left is what remains of the budget.
-pub data Ledger { homes: List<Int>, costs: List<Int>, left: Int }
+pub data Ledger {
+  homes: List<Int>,
+  costs: List<Int>,
+  // What remains of the budget.
+  left: Int,
+  // How much crossing weight the border search has to save for each unit that it spends.
+  price: F64 = 0.0,
+}
 
 // What a move adds to the total cost. It's negative if the node goes home.
 pub fn Ledger.charge(self, node: Int, from: Int, to: Int) -> Int {

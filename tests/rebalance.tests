@@ -122,6 +122,16 @@ test "light nodes make way for a heavy one that fits nowhere" {
   expect found.split.is_balanced and found.cost == 7
 }
 
+test "a small budget goes to the moves that gain most for their cost, wherever they are" {
+  // Each of 30 pairs is cut. The later ones gain more, but the last ten cost ten times as much.
+  edges = List.filled_by(30, pair => edge(2 * pair, 2 * pair + 1, [1, 20, 40][pair / 10]))
+  graph = Graph(List.filled(60, 1), edges)
+  costs = List.filled_by(60, node => if node < 40 { 1 } else { 10 })
+  goal = Goal { parts: 2, imbalance: each(0, 0.5) }
+  found = rebalance(graph, goal, List.filled_by(60, node => node % 2), 10, costs)
+  expect found.split.crossing_weight == 410
+}
+
 test "a hot spot is sent to distant parts in patches" {
   weights = List.filled_by(300 * 300, node => {
     if 30 <= node / 300 <= 109 and 30 <= node % 300 <= 109 { 4 } else { 1 }
