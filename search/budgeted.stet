@@ -31,7 +31,7 @@ pub fn improve_within(
   funded.set_ledger(Ledger { homes: start.part_of, costs, left: budget })
   var tries = ways_to_shed(level, funded)
   for edit found in tries {
-    tidy_up(level, edit found, edit rng)
+    tidy_up(level, edit found, start, edit rng)
     send_home(level, edit found, start.part_of)
 
     // This comes last too, since any other move can leave room or budget for one more.
@@ -55,7 +55,7 @@ fn rank_of(level: Level, layout: Layout) -> (Int, Int, Int, Int) {
 // which sheds the tidiest nodes if the budget stretches to that, and otherwise the cheapest.
 fn ways_to_shed(level: Level, start: Layout) -> List<Layout> {
   if start.overload() == 0 { return [start] }
-  if level.node_count() + level.links.size <= small_graph_size {
+  if is_small(level) {
     return Preference.all.map(preference => after_shedding(level, start, preference))
   }
 
@@ -66,6 +66,8 @@ fn ways_to_shed(level: Level, start: Layout) -> List<Layout> {
 
   [after_shedding(level, start, :cheapest)]
 }
+
+fn is_small(level: Level) -> Bool { level.node_count() + level.links.size <= small_graph_size }
 
 // About what balance would cost, if the nodes to move were picked without looking at their costs.
 fn typical_cost(layout: Layout) -> F64 {
@@ -113,16 +115,38 @@ fn cheapest_misfits(level: Level, layout: Layout) -> Map<Int, Int> {
 
 // Spends what's left of the budget on the borders. An overloaded part is held to the weight that it
 // has, or it could take on another's overload, and the heaviest part would get heavier.
-fn tidy_up(level: Level, edit layout: Layout, edit rng: Rng) {
+fn tidy_up(level: Level, edit layout: Layout, start: Layout, edit rng: Rng) {
   proved require layout.is_split_of(level)
   claim layout.is_split_of(level) and layout.limits == old layout.limits
 
+  if level.crossing_weight(layout.part_of) == 0 { return }
+
   limits = copy layout.limits
   for part, limit in limits { layout.set_limit(part, max(limit, layout.load(part))) }
-  buy_bargains(level, edit layout)
-  improve_borders(level, edit layout)
-  polish(level, edit layout, edit rng)
+  if is_riddled(level, layout, start) {
+    improve_borders(level, edit layout, rounds: 2)
+  } else {
+    buy_bargains(level, edit layout)
+    polish(level, edit layout, edit rng)
+  }
+
   for part, limit in limits { layout.set_limit(part, limit) }
+}
+
+// Whether shedding cheap nodes from all over has put another fifth of a large graph on a border. A
+// full search of so long a border would take several times as long as refining did.
+fn is_riddled(level: Level, layout: Layout, start: Layout) -> Bool {
+  not is_small(level)
+    and border_size(level, layout) - border_size(level, start) > level.node_count() / 5
+}
+
+fn border_size(level: Level, layout: Layout) -> Int {
+  var count = 0
+  for node, part in layout.part_of {
+    count += Int(level.links_of(node).any(link => layout.part_of[link.neighbor] != part))
+  }
+
+  count
 }
 
 // The border search takes gains as it meets them, and could spend the whole budget on poor ones. So

@@ -4,7 +4,7 @@
 
 import ./layout { Layout, Ties }
 import ./level { Level, Link }
-import ./ration { Offer, Preference, list_offers, offer_of, ration }
+import ./ration { Offer, Preference, Ration, list_offers, offer_of, ration }
 import ./roomiest { Roomiest }
 
 // A part draws a node if the node's own part holds it at most this many times as strongly. That's
@@ -13,6 +13,10 @@ const max_hold = 8
 
 // A node's edges are read at most this many times to find it a new exit, since a hub has many.
 const max_looks = 4
+
+// A node loses its place in the queue at most this many times. If no node fits anywhere, each move
+// leaves less room, which makes every other node a little worse.
+const max_setbacks = 8
 
 // Goes on until no single move that's within the budget would lower the overload.
 pub fn shed_within_budget(level: Level, edit layout: Layout, preference: Preference = :cheapest) {
@@ -42,9 +46,9 @@ data Exit { hold: Int = 0, pull: Int = 0, to: Int = 0, looks: Int = 0 }
 
 // The lowest goes first. A patch is finished before a stray node starts another, even though the
 // first nodes of a patch cut more than the loosest nodes elsewhere would.
-data Rank { rate: F64, is_stray: Bool, loss_per_relief: F64 }
+data Rank { rate: Int, is_stray: Bool, loss_per_relief: F64 }
 
-data Entry { rank: Rank, order: Int, node: Int }
+data Entry { rank: Rank, order: Int, node: Int, setbacks: u8 = 0 }
 
 // Among equal ranks the oldest comes first, so that a patch grows evenly on all sides.
 fn comes_first(a: Entry, b: Entry) -> Bool {
@@ -54,8 +58,7 @@ fn comes_first(a: Entry, b: Entry) -> Bool {
 
 type Round {
   preference: Preference,
-  // How much more overload each part is to shed.
-  rations: List<Int>,
+  rations: List<Ration>,
   exits: List<Exit>,
   ties: Ties,
   roomiest: Roomiest,
@@ -68,8 +71,9 @@ fn Round.run(edit self, level: Level, edit layout: Layout, offers: [List<Offer>]
 
   var entries = List<Entry>()
   for part, listed in offers {
+    Ration { relief, top_rate } = @rations[part]
     for offer in listed {
-      if offer.relief > @rations[part] { continue }
+      if offer.relief > relief or @preference.rate(offer) > top_rate { continue }
       @look(level, layout, offer.node)
       if @entry_for(level, layout, offer.node) is some(entry) { entries.push(entry) }
     }
@@ -108,7 +112,7 @@ fn Round.look(edit self, level: Level, layout: Layout, node: Int) {
 // Returns none if the node shouldn't leave.
 fn Round.rank(edit self, level: Level, layout: Layout, node: Int) -> Rank? {
   offer = try offer_of(level, layout, node, @roomiest.find(layout.rooms))
-  if offer.relief > @rations[layout.part_of[node]] { return none }
+  if offer.relief > @rations[layout.part_of[node]].relief { return none }
 
   if @exits[node].pull > 0 and level.weights[node] > layout.rooms[@exits[node].to] {
     if @exits[node].looks < max_looks { @look(level, layout, node) } else { @exits[node].pull = 0 }
@@ -128,7 +132,9 @@ fn Round.entry_for(edit self, level: Level, layout: Layout, node: Int) -> Entry?
 }
 
 fn Round.refreshed(edit self, level: Level, layout: Layout, entry: Entry) -> Entry? {
-  Entry { ..entry, rank: try @rank(level, layout, entry.node) }
+  rank = try @rank(level, layout, entry.node)
+  if rank == entry.rank or entry.setbacks == max_setbacks { return entry }
+  Entry { ..entry, rank, setbacks: entry.setbacks + 1 }
 }
 
 // Moves a node, and draws the neighbors that it left after it.
@@ -138,7 +144,7 @@ fn Round.send(edit self, level: Level, edit layout: Layout, node: Int, edit queu
 
   @look(level, layout, node)
   (from, to) = (layout.part_of[node], @exits[node].to)
-  @rations[from] -= min(level.weights[node], @rations[from])
+  @rations[from].relief -= min(level.weights[node], @rations[from].relief)
   layout.move(level, node, to)
   for part in [from, to] { @roomiest.update(layout.rooms, part) }
 

@@ -11,13 +11,14 @@ pub type Preference = cheapest | cheapest_that_fit | tidiest | largest
 // A node that could leave its part, and how much that would lower the overload.
 pub data Offer { node: Int, relief: Int, cost: Int, fits: Bool }
 
-// The lowest rate goes first. Rates only put the nodes in order, so floats are exact enough.
-pub fn Preference.rate(self, offer: Offer) -> F64 {
+// The lowest rate goes first. Rates only put the nodes in order, so a ratio is given by the bits of
+// its float, which are in the same order and sort faster.
+pub fn Preference.rate(self, offer: Offer) -> Int {
   match self {
-    :cheapest_that_fit if not offer.fits => F64.infinity()
-    :cheapest | :cheapest_that_fit => F64(offer.cost) / F64(offer.relief)
-    :tidiest => 0.0
-    :largest => -F64(offer.relief)
+    :cheapest_that_fit if not offer.fits => Int.max_value()
+    :cheapest | :cheapest_that_fit => Int((F64(offer.cost) / F64(offer.relief)).bits())
+    :tidiest => 0
+    :largest => -offer.relief
   }
 }
 
@@ -45,13 +46,20 @@ pub fn list_offers(level: Level, layout: Layout) -> List<List<Offer>> {
 }
 
 // A part's next offer, and its excess if the ones before it are taken.
-data Turn { rate: F64, excess: Int, part: Int, at: Int }
+data Turn { rate: Int, excess: Int, part: Int, at: Int }
 
 fn comes_first(a: Turn, b: Turn) -> Bool { (a.rate, b.excess, a.part) < (b.rate, a.excess, b.part) }
 
-// Returns how much overload each part is to shed. It spends the budget on paper, a node at a time.
+// How much overload a part is to shed, and the highest rate that it needs for that.
+pub data Ration { relief: Int = 0, top_rate: Int = 0 }
+
+// Returns each part's ration. It spends the budget on paper, a node at a time.
 // Among equal rates the heaviest part goes first, so that the heaviest parts come down together.
-pub fn ration(layout: Layout, take offers: List<List<Offer>>, preference: Preference) -> List<Int> {
+pub fn ration(
+  layout: Layout,
+  take offers: List<List<Offer>>,
+  preference: Preference,
+) -> List<Ration> {
   var turns = Heap<Turn>()
   for part in 0..offers.size {
     offers[part].sort_by(offer => preference.rate(offer))
@@ -60,15 +68,16 @@ pub fn ration(layout: Layout, take offers: List<List<Offer>>, preference: Prefer
     turns.push(turn, comes_first)
   }
 
-  var rations = List.filled(offers.size, 0), left = layout.budget_left()
-  while turns.pop(comes_first) is some(Turn { part, at, .. }) {
+  var rations = List.filled(offers.size, Ration {}), left = layout.budget_left()
+  while turns.pop(comes_first) is some(Turn { rate, part, at, .. }) {
     offer = offers[part][at]
     if offer.cost <= left {
       left -= offer.cost
-      rations[part] = min(rations[part] + offer.relief, layout.excess(part))
+      relief = min(rations[part].relief + offer.relief, layout.excess(part))
+      rations[part] = Ration { relief, top_rate: rate }
     }
 
-    excess = layout.excess(part) - rations[part]
+    excess = layout.excess(part) - rations[part].relief
     if excess > 0 and offers[part].get(at + 1) is some(next) {
       turns.push(Turn { rate: preference.rate(next), excess, part, at: at + 1 }, comes_first)
     }
