@@ -59,22 +59,25 @@ fn ways_to_shed(level: Level, start: Layout) -> List<Layout> {
     return Preference.all.map(preference => after_shedding(level, start, preference))
   }
 
-  if typical_cost(start) <= F64(start.budget_left()) {
-    tidy = after_shedding(level, start, :tidiest)
-    if tidy.overload() == 0 { return [tidy] }
+  if typical_cost(level, start) > F64(start.budget_left()) {
+    return [after_shedding(level, start, :cheapest)]
   }
 
-  [after_shedding(level, start, :cheapest)]
+  var tries: List<Layout> = [after_shedding(level, start, :tidiest)]
+  if tries[0].overload() > 0 { tries.push(after_shedding(level, start, :cheapest)) }
+  [best_of(level, tries)]
 }
 
 fn is_small(level: Level) -> Bool { level.node_count() + level.links.size <= small_graph_size }
 
-// About what balance would cost, if the nodes to move were picked without looking at their costs.
-fn typical_cost(layout: Layout) -> F64 {
+// About what it would cost to shed all that can be, if the nodes were picked at random.
+fn typical_cost(level: Level, layout: Layout) -> F64 {
   var total = 0.0
-  for node, part in layout.part_of {
-    if layout.excess(part) == 0 { continue }
-    total += F64(layout.cost_to_leave(node)) * F64(layout.excess(part)) / F64(layout.load(part))
+  for part, offers in list_offers(level, layout) {
+    if offers.is_empty() { continue }
+    relief = offers.sum(offer => offer.relief)
+    needed = min(relief, layout.excess(part))
+    total += F64(offers.sum(offer => offer.cost)) / F64(relief) * F64(needed)
   }
 
   total

@@ -45,15 +45,16 @@ pub fn shed_within_budget(level: Level, edit layout: Layout, preference: Prefere
 data Exit { hold: Int = 0, pull: Int = 0, to: Int = 0, looks: Int = 0 }
 
 // The lowest goes first. A patch is finished before a stray node starts another, even though the
-// first nodes of a patch cut more than the loosest nodes elsewhere would.
-data Rank { rate: Int, is_stray: Bool, loss_per_relief: F64 }
+// first nodes of a patch cut more than the loosest nodes elsewhere would. Of the nodes that would
+// start one equally well, the cheapest does.
+data Rank { rate: Int, is_stray: Bool, loss_per_relief: F64, starting_rate: Int }
 
 data Entry { rank: Rank, order: Int, node: Int, setbacks: u8 = 0 }
 
 // Among equal ranks the oldest comes first, so that a patch grows evenly on all sides.
 fn comes_first(a: Entry, b: Entry) -> Bool {
-  (a.rank.rate, a.rank.is_stray, a.rank.loss_per_relief, a.order)
-    < (b.rank.rate, b.rank.is_stray, b.rank.loss_per_relief, b.order)
+  (a.rank.rate, a.rank.is_stray, a.rank.loss_per_relief, a.rank.starting_rate, a.order)
+    < (b.rank.rate, b.rank.is_stray, b.rank.loss_per_relief, b.rank.starting_rate, b.order)
 }
 
 type Round {
@@ -123,6 +124,7 @@ fn Round.rank(edit self, level: Level, layout: Layout, node: Int) -> Rank? {
     rate: @preference.rate(offer),
     is_stray: pull < hold.ceil_div(max_hold),
     loss_per_relief: F64(hold - pull) / F64(offer.relief),
+    starting_rate: if pull == 0 { Preference.cheapest.rate(offer) } else { 0 },
   }
 }
 

@@ -132,6 +132,27 @@ test "a small budget goes to the moves that gain most for their cost, wherever t
   expect found.split.crossing_weight == 410
 }
 
+test "of nodes that cut the same, the cheapest move, however large the budget" {
+  nodes = each(100, 60_000)
+  costs = List.filled_by(nodes, node => if node % 2 == 0 { 9 } else { 1 })
+  goal = Goal { parts: 2, imbalance: 0 }
+  found =
+    rebalance(Graph(List.filled(nodes, 1), []), goal, List.filled(nodes, 0), Int.max_value(), costs)
+  expect found.split.is_balanced and found.cost == nodes / 2
+}
+
+test "a node that's over the limit by itself doesn't make the others scatter" {
+  nodes = 120 * 120
+  graph = Graph(
+    List.filled_by(nodes + 1, node => if node < nodes { 1 } else { 9000 }),
+    grid(120, 120).edges,
+  )
+  start = List.filled_by(nodes + 1, node => Int(node >= 100 * 120) + Int(node == nodes))
+  costs = List.filled_by(nodes + 1, node => 1 + node % 7)
+  found = rebalance(graph, Goal { parts: 3 }, start, 16_000, costs)
+  expect overload(found.split) == 9000 - found.split.limit and found.split.crossing_weight <= 121
+}
+
 test "a hot spot is sent to distant parts in patches" {
   weights = List.filled_by(300 * 300, node => {
     if 30 <= node / 300 <= 109 and 30 <= node % 300 <= 109 { 4 } else { 1 }
