@@ -81,6 +81,9 @@ pub spec fn are_moves(moves: [Move], before: [Int], after: [Int]) -> Bool {
 
 // The total cost of the nodes whose parts differ.
 pub spec fn cost_between(before: [Int], after: [Int], costs: [Int]) -> Int {
+  claim if before == after { result == 0 }
+  claim if costs.all(one => one >= 0) { result >= 0 }
+
   cost = costs.last() else return 0
   node = costs.size - 1
   cost_between(before, after, costs[..node])

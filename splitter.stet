@@ -92,10 +92,16 @@ pub fn refine(graph: Graph, goal: Goal, part_of: [Int]) -> Split fails GoalError
     weight_over_limits(graph, goal, result.part_of) <= weight_over_limits(graph, goal, part_of)
   }
 
+  // This lets proved.stet compare it with rebalance.
+  claim if succeeds {
+    whole = Level.of(graph, goal.pins)
+    result.part_of == refined(graph, goal, whole, layout_of(graph, goal, whole, part_of)).part_of
+  }
+
   check_goal(graph, goal)
   check_placement(graph, goal, part_of)
   level = Level.of(graph, goal.pins)
-  start = Layout(level, part_of, List.filled(goal.parts, part_limit(graph, goal)))
+  start = layout_of(graph, goal, level, part_of)
   proof the_search_counts_truly(graph, goal, level, start)
   layout = refined(graph, goal, level, start)
   proof the_search_counts_truly(graph, goal, level, layout)
@@ -142,15 +148,26 @@ pub fn rebalance(
       <= weight_over_limits(graph, goal, part_of)
   }
 
+  // proved.stet puts this in terms of a call to refine.
+  claim if succeeds {
+    whole = Level.of(graph, goal.pins)
+    usual = refined(graph, goal, whole, layout_of(graph, goal, whole, part_of)).part_of
+    cost_between(part_of, usual, charged) > budget
+      or not is_better(graph, goal, usual, result.split.part_of)
+  }
+
   check_goal(graph, goal)
   check_placement(graph, goal, part_of)
   node_costs = costs else graph.node_weights[..]
   check_budget(graph.node_count(), budget, node_costs)
 
   level = Level.of(graph, goal.pins)
-  start = Layout(level, part_of, List.filled(goal.parts, part_limit(graph, goal)))
+  start = layout_of(graph, goal, level, part_of)
   rival = refined(graph, goal, level, start)
   layout = multilevel.improve_within(level, start, rival, node_costs, budget, goal.seed)
+  proof the_search_counts_truly(graph, goal, level, start)
+  proof the_search_counts_truly(graph, goal, level, rival)
+  proof the_search_counts_truly(graph, goal, level, layout)
   list_moves(part_of, describe(graph, goal, layout.part_of), node_costs)
 }
 
@@ -164,7 +181,17 @@ pub fn measure(graph: Graph, goal: Goal, part_of: [Int]) -> Split fails GoalErro
   report(graph, goal, part_of)
 }
 
+fn layout_of(graph: Graph, goal: Goal, level: Level, part_of: [Int]) -> Layout {
+  proved require level.is_placed_by(part_of) and every part in part_of { 0 <= part < goal.parts }
+
+  Layout(level, part_of, List.filled(goal.parts, part_limit(graph, goal)))
+}
+
 fn refined(graph: Graph, goal: Goal, level: Level, take layout: Layout) -> Layout {
+  proved require layout.is_split_of(level) and level.is_whole()
+  claim result.is_split_of(level) and result.limits == old layout.limits
+  claim result.is_no_worse_than(old layout, level)
+
   // Slack takes time, so it's only lent up to what the default imbalance would allow.
   usual = quotas_for(graph, with_default_imbalance(goal))[0]
   loose_limit = min(limit_with_slack(level, usual.share), usual.limit)

@@ -15,6 +15,15 @@ pub fn improve_within(
   budget: Int,
   seed: Int,
 ) -> Layout {
+  proved require start.is_split_of(level) and level.is_whole()
+  proved require rival.is_split_of(level) and rival.limits == start.limits
+  proved require is_budget(level.weights.size, budget, costs)
+  claim result.is_split_of(level) and result.limits == start.limits
+  claim cost_between(start.part_of, result.part_of, costs) <= budget
+  claim result.part_of == start.part_of or result.is_better_than(start, level)
+  claim cost_between(start.part_of, rival.part_of, costs) > budget
+    or not rival.is_better_than(result, level)
+
   var best = copy start
   keep_better(level, edit best, rival, start.part_of, costs, budget)
 
@@ -54,6 +63,9 @@ fn rank_of(level: Level, layout: Layout) -> (Int, Int, Int, Int) {
 // A small graph gets a try for each preference. There's only time to finish one for a large graph,
 // which sheds the tidiest nodes if the budget stretches to that, and otherwise the cheapest.
 fn ways_to_shed(level: Level, start: Layout) -> List<Layout> {
+  proved require start.is_split_of(level)
+  claim every found in result { found.is_split_of(level) and found.limits == start.limits }
+
   if start.overload() == 0 { return [start] }
   if is_small(level) {
     return Preference.all.map(preference => after_shedding(level, start, preference))
@@ -84,6 +96,9 @@ fn typical_cost(level: Level, layout: Layout) -> F64 {
 }
 
 fn after_shedding(level: Level, take layout: Layout, preference: Preference) -> Layout {
+  proved require layout.is_split_of(level)
+  claim result.is_split_of(level) and result.limits == old layout.limits
+
   shed_within_budget(level, edit layout, preference)
   if cheapest_misfits(level, layout).is_empty() { return layout }
 
@@ -214,6 +229,14 @@ fn keep_better(
   costs: [Int],
   budget: Int,
 ) {
+  proved require best.is_split_of(level) and found.is_split_of(level) and level.is_whole()
+
+  spec found_cost = cost_between(homes, found.part_of, costs)
+  spec wins = found.is_better_than(old best, level)
+    or (not (old best).is_better_than(found, level)
+      and found_cost < cost_between(homes, old best.part_of, costs))
+  claim identical(best, if found_cost <= budget and wins { found } else { old best })
+
   cost = moving_cost(homes, found.part_of, costs)
   if cost > budget { return }
   if (found.score(level), cost) < (best.score(level), moving_cost(homes, best.part_of, costs)) {

@@ -1,7 +1,7 @@
 // A split of one level while it's being worked on.
 
 import ../report { weight_in }
-import ./ledger { Ledger }
+import ./ledger { Ledger, Price }
 import ./level { Level }
 import ./proofs/loads
 import ./proofs/sums { crossing, gain_of, link_pull, pull }
@@ -87,6 +87,13 @@ pub spec fn Layout.is_no_worse_than(self, earlier: Layout, level: Level) -> Bool
       or crossing(level.edges, @part_of) <= crossing(level.edges, earlier.part_of))
 }
 
+// It has less weight over the limits, or as much and a lower crossing weight.
+pub spec fn Layout.is_better_than(self, other: Layout, level: Level) -> Bool {
+  overload_of(@rooms) < overload_of(other.rooms)
+    or (overload_of(@rooms) == overload_of(other.rooms)
+      and crossing(level.edges, @part_of) < crossing(level.edges, other.part_of))
+}
+
 pub fn Layout.score(self, level: Level) -> Score {
   Score { overload: @overload(), crossing_weight: level.crossing_weight(@part_of) }
 }
@@ -100,7 +107,7 @@ pub fn Layout.can_leave(self, level: Level, node: Int) -> Bool {
 
 pub fn Layout.set_ledger(edit self, take ledger: Ledger) { @ledger = ledger }
 
-pub fn Layout.set_price(edit self, price: F64) {
+pub fn Layout.set_price(edit self, price: Price) {
   if edit @ledger is some(ledger) { ledger.price = price }
 }
 
@@ -133,6 +140,9 @@ pub fn Layout.can_afford(self, node: Int, to: Int) -> Bool { @charge(node, to) <
 
 // Nodes are in the same group if they have the same part, and the same home if there's a ledger.
 pub fn Layout.groups(self) -> List<Int> {
+  claim result.size == @part_of.size
+  claim every node, part in @part_of { result[node].floor_mod(@limits.size) == part }
+
   ledger = @ledger else return @part_of
   List.filled_by(@part_of.size, node => ledger.homes[node] * @part_count() + @part_of[node])
 }

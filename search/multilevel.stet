@@ -3,6 +3,7 @@
 part budgeted, slack
 
 import random { Rng }
+import ../moves { cost_between, is_budget }
 import ./borders { improve_borders, relay_overload }
 import ./grow { grow_parts }
 import ./halve { halve }
