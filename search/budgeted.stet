@@ -60,15 +60,19 @@ fn rank_of(level: Level, layout: Layout) -> (Int, Int, Int, Int) {
   (layout.overload(), max(0, -least_room), cut, -layout.budget_left())
 }
 
-// A small graph gets a try for each preference. There's only time to finish one for a large graph,
-// which sheds the tidiest nodes if the budget stretches to that, and otherwise the cheapest.
+// A small graph gets a try for each preference, and one that lets the border search swap nodes
+// first. There's only time to finish one for a large graph, which sheds the tidiest nodes if the
+// budget stretches to that, and otherwise the cheapest.
 fn ways_to_shed(level: Level, start: Layout) -> List<Layout> {
   proved require start.is_split_of(level)
   claim every found in result { found.is_split_of(level) and found.limits == start.limits }
 
   if start.overload() == 0 { return [start] }
   if is_small(level) {
+    var swapped = copy start
+    improve_borders(level, edit swapped)
     return Preference.all.map(preference => after_shedding(level, start, preference))
+      + [after_shedding(level, swapped, :cheapest)]
   }
 
   if typical_cost(level, start) > F64(start.budget_left()) {

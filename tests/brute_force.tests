@@ -39,6 +39,39 @@ fn Puzzle.least_cost(self) -> Int? {
   costs.min()
 }
 
+// The lowest crossing weight of a balanced split that moves no more than this much weight.
+fn Puzzle.least_cost_within(self, start: [Int], budget: Int) -> Int? {
+  var costs = List<Int>()
+  for code in 0..@parts.pow(start.size) {
+    part_of = List.filled_by(start.size, node => code / @parts.pow(node) % @parts)
+    moved = List.filled_by(start.size, node => @weights[node] * Int(part_of[node] != start[node]))
+    if moved.sum() <= budget and @cost(part_of) is some(cost) { costs.push(cost) }
+  }
+
+  costs.min()
+}
+
+test "a tiny graph is nearly always balanced if the budget allows, and within 5% of the best" {
+  var possible = 0, balanced = 0, found_total = 0, least_total = 0
+  for seed in 0..400 {
+    puzzle = puzzle_for(seed)
+    var rng = random.new(~seed), start = puzzle.weights.map(_ => rng.below(puzzle.parts))
+    for pin in puzzle.pins { start[pin.node] = pin.part }
+    budget = puzzle.weights.sum() / 3
+    least = puzzle.least_cost_within(start, budget) else continue
+    possible += 1
+
+    imbalance = Imbalance.units(puzzle.percent * 10_000)
+    goal = Goal { parts: puzzle.parts, imbalance, pins: puzzle.pins }
+    found = splitter.rebalance(Graph(puzzle.weights, puzzle.edges), goal, start, budget)
+    found_total += puzzle.cost(found.split.part_of) else continue
+    least_total += least
+    balanced += 1
+  }
+
+  expect balanced * 100 >= possible * 98 and 0 < found_total * 100 <= least_total * 105
+}
+
 test "a tiny graph is balanced whenever it can be, and cut within 3% of the best overall" {
   var found_total = 0, least_total = 0
   for seed in 0..400 {

@@ -175,6 +175,20 @@ test "a new machine is filled evenly from the others, at once or in two steps" {
   expect [whole, first, second].all(found => found.split.crossing_weight <= 450)
 }
 
+test "a seed repeats its moves" {
+  mesh = grid(32, 32)
+  start = List.filled_by(1024, node => node * node / 7 % 3)
+  goal = Goal { parts: 4, seed: each(0..3) }
+  expect rebalance(mesh, goal, start, 500).moves == rebalance(mesh, goal, start, 500).moves
+}
+
+test "uneven nodes also leave the heaviest parts first" {
+  graph = Graph(List.filled_by(10_000, node => 10 + node * 37 % 11), grid(100, 100).edges)
+  found = rebalance(graph, Goal { parts: 5 }, blocks(100, 2), 15_000)
+  even = (graph.total_weight - 15_000) / 4
+  expect found.split.part_weights.all(weight => weight <= even + 20)
+}
+
 test "the budget outranks the standard of dealing" {
   jobs = Graph([20, 45, 50, 5, 95, 95, 85], grid(7, 1).edges)
   start = [0, 0, 0, 1, 1, 2, 2]
