@@ -7,6 +7,7 @@
 
 part relay, proofs/borders
 
+import hint
 import ./layout { Layout, Score, Ties, overload_of }
 import ./level { Level }
 import ./proofs/sums { crossing, gain_of, link_pull, link_tie, tie }
@@ -158,7 +159,13 @@ fn Search.run(edit self, level: Level, edit layout: Layout, border: [Seed]) -> I
     invariant kept.is_split_of(level) and kept.limits == layout.limits
     invariant undone(layout.part_of, @on_trial, @parts) == kept.part_of
 
-    node = @choose_affordable(level, layout) else break
+    next = if layout.ledger is none {
+      @choose(level, layout)
+    } else {
+      @choose_affordable(level, layout)
+    }
+
+    node = next else break
     gain += @nodes[node].gain
     losses -= @nodes[node].gain.sign()
     @cross(level, edit layout, node)
@@ -199,7 +206,7 @@ fn Search.across(self, layout: Layout, node: Int) -> Int {
 }
 
 // Works out a node's gain and queues it, if it may join this search and hasn't yet.
-fn Search.admit(edit self, level: Level, layout: Layout, node: Int) {
+inline fn Search.admit(edit self, level: Level, layout: Layout, node: Int) {
   proved require @follows(level, layout.part_of) and @knows_gains(level, layout.part_of)
   claim @follows(level, layout.part_of) and @knows_gains(level, layout.part_of)
 
@@ -225,13 +232,17 @@ fn Search.admit(edit self, level: Level, layout: Layout, node: Int) {
   @enqueue(layout, node, home)
 }
 
-// A node's gain, less the toll for what its move would cost.
 fn Search.priority(self, layout: Layout, node: Int) -> Int {
-  if layout.ledger is none { return @nodes[node].gain }
+  if layout.ledger is none { @nodes[node].gain } else { @net_gain(layout, node) }
+}
+
+// A node's gain, less the toll for what its move would cost.
+fn Search.net_gain(self, layout: Layout, node: Int) -> Int {
+  hint.no_inline()  // Inlining this slows the searches that have no budget.
   @nodes[node].gain.saturating_sub(layout.toll(layout.charge(node, @across(layout, node))))
 }
 
-fn Search.enqueue(edit self, layout: Layout, node: Int, part: Int) {
+inline fn Search.enqueue(edit self, layout: Layout, node: Int, part: Int) {
   proved require @has_joined(node)
   proved require @queues_only_joined()
   claim @queues_only_joined()
@@ -263,7 +274,7 @@ fn Search.choose_affordable(edit self, level: Level, layout: Layout) -> Int? {
 }
 
 // The next node to move. A part that's over its limit has to give, unless both are.
-fn Search.choose(edit self, level: Level, layout: Layout) -> Int? {
+inline fn Search.choose(edit self, level: Level, layout: Layout) -> Int? {
   proved require @queues_only_joined()
   claim @queues_only_joined()
   claim if result is some(node) { @has_joined(node) and not @nodes[node].has_moved }
@@ -279,7 +290,7 @@ fn Search.choose(edit self, level: Level, layout: Layout) -> Int? {
 }
 
 // The node with the highest gain that can still leave a side.
-fn Search.front(edit self, layout: Layout, side: Int) -> Int? {
+inline fn Search.front(edit self, layout: Layout, side: Int) -> Int? {
   proved require @queues_only_joined()
   claim @queues_only_joined()
   claim if result is some(node) { @has_joined(node) and not @nodes[node].has_moved }
