@@ -24,7 +24,7 @@ fn main() {
 }
 ```
 
-demo/main.stet splits a map among four machines, and rebalances it when the load changes. Run it with `stet run demo/main.stet`.
+demo/main.stet splits a map among four machines, and rebalances it when the load changes, with and without a budget. Run it with `stet run demo/main.stet`.
 
 ## Calls
 | Call | What it does |
@@ -32,9 +32,10 @@ demo/main.stet splits a map among four machines, and rebalances it when the load
 | `Graph(node_weights, edges)` | Checks a graph. Weights are whole numbers from 0 up, and each kind has to add up to an Int. An edge has no direction, so list it once. |
 | `split(graph, goal)` | Finds a split. |
 | `refine(graph, goal, part_of)` | Improves a split that you have. If it isn't balanced, balance comes first, and may cost crossing weight. |
+| `rebalance(graph, goal, part_of, budget, costs)` | Improves a split that you have, and moves no more than the budget pays for. `costs` is optional. |
 | `measure(graph, goal, part_of)` | Describes a split that you have, and moves nothing. |
 
-Bad input fails with a `GraphError`, a `GoalError` or a `PlacementError` that says what's wrong.
+Bad input fails with a `GraphError`, a `GoalError`, a `PlacementError` or a `BudgetError` that says what's wrong.
 
 | A `Goal` has | Default | Meaning |
 |-|-|-|
@@ -51,9 +52,31 @@ Bad input fails with a `GraphError`, a `GoalError` or a `PlacementError` that sa
 | `part_weights[part]`, `limit` | What the part weighs, and the most that it may. |
 | `is_balanced` | Whether every part is within the limit. |
 
-**Look at `is_balanced`.** Heavy nodes or pins can make balance impossible, or too hard to find, and you still get a split. You can expect a balanced one if each part's pinned nodes fit, and no node weighs more than 1 + limit − ⌈total weight / parts⌉. Nodes that all weigh 1 always meet the second condition.
+**Look at `is_balanced`.** Heavy nodes or pins can make balance impossible, or too hard to find, and you still get a split. From `split` and `refine`, you can expect a balanced one if each part's pinned nodes fit, and no node weighs more than 1 + limit − ⌈total weight / parts⌉. Nodes that all weigh 1 always meet the second condition.
 
-An unbalanced split is held to the standard of dealing: place the pinned nodes, and give the others, heaviest first, each to the part that's lightest so far. Its total weight over the limits is at most dealing's, plus a hundredth of the graph's weight, whatever that cuts. Within that margin, tidy borders are kept, though a single move that lowers the overload is always made.
+An unbalanced result of `split` or `refine` is held to the standard of dealing: place the pinned nodes, and give the others, heaviest first, each to the part that's lightest so far. Its total weight over the limits is at most dealing's, plus a hundredth of the graph's weight, whatever that cuts. Within that margin, tidy borders are kept, though a single move that lowers the overload is always made.
+
+## Rebalancing within a budget
+Every node that changes part is data to copy. `rebalance` caps that. A node costs its weight to move, unless you give a cost for each node. The budget and the costs are whole numbers from 0 up, and the costs have to add up to an Int.
+
+```stet
+chain = Graph([1, 1, 1, 1], [Edge { a: 0, b: 1 }, Edge { a: 1, b: 2 }, Edge { a: 2, b: 3 }])
+found = splitter.rebalance(chain, Goal { parts: 2 }, [0, 0, 0, 1], 4, costs: [1, 3, 5, 1])
+if not found.split.is_balanced { Log.line("a part is still over its limit") }
+
+// Node 2 would cut less, but costs too much. This prints "copy 0 from 0 to 1".
+for move in found.moves { Console.print("copy {move.node} from {move.from} to {move.to}") }
+```
+
+| A `Rebalanced` has | Meaning |
+|-|-|
+| `split` | The new `Split`. |
+| `moves` | A `Move { node, from, to }` for each node that ends in another part, in increasing order. |
+| `cost` | The total cost of those nodes. It never exceeds the budget, even if that leaves the split unbalanced. |
+
+*Overload* is the total weight over the limits. A split is *better* if it has less overload, or the same overload and less crossing weight. `rebalance` seeks the best split that the budget pays for, and takes the cheapest among equals that it finds.
+
+On a tight budget, it moves the nodes that shed most for their cost, from the heaviest parts first. They go straight to parts that have room, in compact patches. But overload comes before crossing weight, so if the cheap nodes are scattered and the budget needs them, the crossing weight can rise a great deal.
 
 ## Speed and quality
 The search is a heuristic, so the crossing weight is low but not always the lowest. These are from bench/main.stet, with a million nodes, on one core and in about 500 MB.
@@ -71,6 +94,8 @@ Above the default imbalance, `split` first searches at the default, and then has
 
 Below the default imbalance, if the nodes are uneven and a part has room for fewer than two average ones, `refine` first works with looser limits and then takes the excess back. That takes up to about twice as long, or longer if an exact fit is hard to find. It can still leave a balanced split as it is, if the weights are so large and varied that it finds no other exact fit.
 
+`rebalance` runs `refine` as one of its tries. On a million nodes it typically takes 1.3 to 2.5 times as long as `refine`, and about 3 times if it has to pick half of the nodes one by one for their costs.
+
 ## What's proved
 These hold for every call that returns:
 - Every node is in exactly one of the parts, and pinned nodes are where they were pinned.
@@ -80,9 +105,17 @@ These hold for every call that returns:
 - The crossing weight equals a recount of your edges, and each part's weight a recount of its nodes.
 - A split is marked balanced exactly when every part is within the limit given above.
 - Each part's outside neighbors are exactly the nodes elsewhere that it has an edge to, once each and in order.
-- Input is refused exactly when it's invalid, which includes asking for more than 1,000,000 parts.
+- Input is refused exactly when it's invalid, which includes asking for more than 1,000,000 parts, and a bad budget or costs.
 
 The first four are proved of the search itself, through every merge and move, and not by checking its answer.
+
+These hold for every call of `rebalance` that returns:
+- The moves list exactly the nodes that end in another part, once each and in order, with their old and new parts. Their total cost equals a recount.
+- The cost never exceeds the budget.
+- The result is better than your split, or else nothing moves. So it never adds overload, and a balanced split stays balanced and cuts no more.
+- If the budget covers what `refine` would move, then `refine`'s result is no better.
+
+The last three are checked on every call: each candidate is recounted, and is dropped unless it's within the budget and beats the best so far, which starts as your split. It's that check that is proved, and not the search behind it.
 
 **Where the proofs stop.** They don't say that a call returns. Many indexes and sums are still checked at run time, and would panic if they were out of range. Nor do they say that a split is good, since a `refine` that moved nothing would satisfy them.
 
@@ -92,14 +125,19 @@ These are only tested:
 - `refine` mends a poor split even with no room to spare, and moves few nodes to mend a nearly good one.
 - No result of `split` or `refine` is further over the limits than dealing and its margin allow.
 - If `split` or `refine` leaves weight over the limits, moving any one unpinned node wouldn't lower it.
+- If `rebalance` leaves overload, no single move of an unpinned node that keeps the total within the budget would lower it.
+- With no pins, and nodes that all weigh and cost 1, `rebalance` lowers the overload by the whole budget, or to 0. If some is left, the heaviest part is as light as that budget can make it.
+- `rebalance` prefers cheap nodes, and sends them in compact patches.
 - A seed repeats its split, and other seeds can give other splits.
-- `split` leaves no part empty while there are nodes to fill it. `refine` never leaves fewer parts in use, and leaves a balanced split's empty parts empty.
+- `split` leaves no part empty while there are nodes to fill it. `refine` and `rebalance` never leave fewer parts in use, and leave a balanced split's empty parts empty.
 - Refining a split that isn't balanced only raises its crossing weight to lower the weight over the limits.
 
 | Tests | What they try |
 |-|-|
 | tests/rules.tests | The rules, against counts of their own, on generated problems of up to 8,000 nodes, with up to thousands of parts and pins |
+| tests/budgets.tests | The same for `rebalance`, with several budgets and kinds of cost |
+| tests/rebalance.tests | Examples of `rebalance`, and problems that need one stage of its search |
 | tests/brute_force.tests | Tiny graphs, against every possible split |
 | tests/planted.tests | Clusters with light edges between them, against the split that they were built from, and how many nodes `refine` moves to get back to it |
 | tests/stages.tests | The seed, and problems that are solved well only if one stage of the search runs |
-| test/large.stet, test/pinned.stet | A million nodes, with and without weights and pins |
+| test/large.stet, test/pinned.stet, test/budget.stet | A million nodes, with and without weights, pins and budgets |

@@ -1,5 +1,5 @@
 // Shares a weather map's cells among four machines, and then again when a storm makes some of the
-// cells dearer to compute.
+// cells dearer to compute, with and without a budget for copying cells.
 
 import splitter { Edge, Goal, Graph, Pin, Split }
 
@@ -17,6 +17,15 @@ fn main() {
   // Starting from the old split leaves most cells on the machine that already has their data.
   stormy = splitter.refine(weather_map(storm_cost: 3), goal, calm.part_of)
   show("A storm in the east", stormy)
+
+  // A cell has as much data to copy whatever its weather, and there's only time to copy a few.
+  sizes = List.filled(width * height, 1)
+  for budget in [6, 16] {
+    eased = splitter.rebalance(weather_map(storm_cost: 3), goal, calm.part_of, budget, sizes)
+    show("The storm, on a budget of {budget}", eased.split)
+    moves = eased.moves.map(move => "{move.node} to {machines[move.to]}")
+    Console.print("  It costs {eased.cost} to copy cells {moves.join(", ")}")
+  }
 }
 
 // Each cell trades data with the cells beside it. The storm covers the last three columns.
