@@ -7,7 +7,6 @@
 
 part relay, proofs/borders
 
-import hint
 import ./layout { Layout, Score, Ties, overload_of }
 import ./level { Level }
 import ./proofs/sums { crossing, gain_of, link_pull, link_tie, tie }
@@ -238,7 +237,6 @@ fn Search.priority(self, layout: Layout, node: Int) -> Int {
 
 // A node's gain, less the toll for what its move would cost.
 fn Search.net_gain(self, layout: Layout, node: Int) -> Int {
-  hint.no_inline()  // Inlining this slows the searches that have no budget.
   @nodes[node].gain.saturating_sub(layout.toll(layout.charge(node, @across(layout, node))))
 }
 
