@@ -57,6 +57,24 @@ fn comes_first(a: Entry, b: Entry) -> Bool {
     < (b.rank.rate, b.rank.is_stray, b.rank.loss_per_relief, b.rank.starting_rate, b.order)
 }
 
+// A round can start with a million entries, and sorting those is much faster than popping them all
+// from a heap. So only the later ones go in the heap.
+type Queue { sorted: List<Entry>, taken: Int = 0, later: Heap<Entry> = Heap() }
+
+fn Queue.new(take entries: List<Entry>) -> Queue {
+  entries.sort_with(comes_first)
+  Queue { sorted: entries }
+}
+
+fn Queue.push(edit self, entry: Entry) { @later.push(entry, comes_first) }
+
+fn Queue.pop(edit self) -> Entry? {
+  next = @sorted.get(@taken) else return @later.pop(comes_first)
+  if @later.peek() is some(rival) and comes_first(rival, next) { return @later.pop(comes_first) }
+  @taken += 1
+  next
+}
+
 type Round {
   preference: Preference,
   rations: List<Ration>,
@@ -80,23 +98,13 @@ fn Round.run(edit self, level: Level, edit layout: Layout, offers: [List<Offer>]
     }
   }
 
-  var queue = Heap.of(entries, comes_first), stale = 0
-  while queue.pop(comes_first) is some(entry) {
-    current = @refreshed(level, layout, entry)
-    if current is some(now) and not comes_first(entry, now) {
+  var queue = Queue(entries)
+  while queue.pop() is some(entry) {
+    now = @refreshed(level, layout, entry) else continue
+    if comes_first(entry, now) {
+      queue.push(now)
+    } else {
       @send(level, edit layout, entry.node, edit queue)
-      stale = 0
-      continue
-    }
-
-    if current is some(now) { queue.push(now, comes_first) }
-
-    // When a ration runs out, many entries go stale at once, and popping them all would be slow.
-    stale += 1
-    if stale > queue.size / 32 {
-      entries = queue.unordered().filter_map(queued => @refreshed(level, layout, queued))
-      queue = Heap.of(entries, comes_first)
-      stale = 0
     }
   }
 }
@@ -140,7 +148,7 @@ fn Round.refreshed(edit self, level: Level, layout: Layout, entry: Entry) -> Ent
 }
 
 // Moves a node, and draws the neighbors that it left after it.
-fn Round.send(edit self, level: Level, edit layout: Layout, node: Int, edit queue: Heap<Entry>) {
+fn Round.send(edit self, level: Level, edit layout: Layout, node: Int, edit queue: Queue) {
   proved require layout.is_split_of(level) and level.can_move(node)
   claim layout.is_split_of(level) and layout.limits == old layout.limits
 
@@ -160,6 +168,6 @@ fn Round.send(edit self, level: Level, edit layout: Layout, node: Int, edit queu
       exit = Exit { ..exit, pull: weight, to }
     }
 
-    if @entry_for(level, layout, neighbor) is some(entry) { queue.push(entry, comes_first) }
+    if @entry_for(level, layout, neighbor) is some(entry) { queue.push(entry) }
   }
 }
