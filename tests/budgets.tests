@@ -23,6 +23,11 @@ test "the rules of rebalancing hold on problems of up to 8,000 nodes" {
   expect_rules(problem_for(each(0..12), 8000))
 }
 
+test "the rules of rebalancing hold on problems too large for several tries" {
+  set_time_limit(120s)
+  expect_rules(large_problem_for(each(0..8)))
+}
+
 test "rebalancing doesn't overflow when weights and costs add up to the largest Int" (seed: Int) {
   sample = topped_up(problem_for(seed, 200))
   expect_rules_with(sample, sample.graph.node_weights)
@@ -31,7 +36,20 @@ test "rebalancing doesn't overflow when weights and costs add up to the largest 
 
 test "with equal nodes, the whole budget goes to lightening the heaviest parts" {
   seed = each(0..400)
-  var sample = problem_for(seed, if seed % 2 == 0 { 20 } else { 400 }), rng = random.new(seed)
+  expect_even_shedding(problem_for(seed, if seed % 2 == 0 { 20 } else { 400 }))
+}
+
+test "with equal nodes, the same holds on problems too large for several tries" {
+  set_time_limit(120s)
+  expect_even_shedding(large_problem_for(each(0..12)))
+}
+
+// It has over 10,000 nodes, and so over 50,000 nodes and links.
+fn large_problem_for(seed: Int) -> Sample { problem_for(seed, 41_000) }
+
+// Makes every node weigh 1, and drops the pins.
+fn expect_even_shedding(take sample: Sample) {
+  var rng = random.new(sample.goal.seed)
   sample.graph = Graph(List.filled(sample.part_of.size, 1), sample.graph.edges)
   sample.goal.pins = []
   before = overload(sample, sample.part_of)
