@@ -94,7 +94,7 @@ Above the default imbalance, `split` first searches at the default, and then has
 
 Below the default imbalance, if the nodes are uneven and a part has room for fewer than two average ones, `refine` first works with looser limits and then takes the excess back. That takes up to about twice as long, or longer if an exact fit is hard to find. It can still leave a balanced split as it is, if the weights are so large and varied that it finds no other exact fit.
 
-`rebalance` runs `refine` as one of its tries. On a million nodes it typically takes 1.3 to 2.5 times as long as `refine`, and about 3 times if it has to pick half of the nodes one by one for their costs.
+`rebalance` runs `refine` as one of its tries. On a million nodes it typically takes 1.2 to 2.5 times as long as `refine`. The slowest that were measured take about 3.3 times: a chain, which `refine` does very quickly, and a mesh that has most of its nodes picked one by one for their costs.
 
 ## What's proved
 These hold for every call that returns:
@@ -135,7 +135,7 @@ These are only tested:
 | Tests | What they try |
 |-|-|
 | tests/rules.tests | The rules, against counts of their own, on generated problems of up to 8,000 nodes, with up to thousands of parts and pins |
-| tests/budgets.tests | The same for `rebalance`, with several budgets and kinds of cost |
+| tests/budgets.tests | The same for `rebalance`, on up to 41,000 nodes, with several budgets and kinds of cost |
 | tests/rebalance.tests | Examples of `rebalance`, and problems that need one stage of its search |
 | tests/brute_force.tests | Tiny graphs, against every possible split |
 | tests/planted.tests | Clusters with light edges between them, against the split that they were built from, and how many nodes `refine` moves to get back to it |
