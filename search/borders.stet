@@ -153,9 +153,13 @@ fn Search.run(edit self, level: Level, edit layout: Layout, border: [Seed]) -> I
   while @on_trial.size < patience and losses < max_losses {
     invariant gain
       == crossing(level.edges, old layout.part_of) - crossing(level.edges, layout.part_of)
+
+    // Only these two parts change, so their overload can stand for the whole.
     invariant overload_outside(@parts, layout.rooms) == overload_outside(@parts, old layout.rooms)
     invariant best <= start and kept.is_no_worse_than(old layout, level)
     invariant kept.is_split_of(level) and kept.limits == layout.limits
+
+    // Taking back the moves on trial leads to the best point.
     invariant undone(layout.part_of, @on_trial, @parts) == kept.part_of
 
     next = if layout.ledger is none {

@@ -38,8 +38,6 @@ pub fn grow_parts(level: Level, limits: [Int], edit rng: Rng) -> List<Int> {
     invariant every done in jumps[..at] { growth.part_of[done] != unplaced }
 
     while growth.part_of[jump] == unplaced {
-      invariant every done in jumps[..at] { growth.part_of[done] != unplaced }
-
       part = growth.roomiest.find(growth.rooms)
       node = growth.closest(part) else jump
       growth.place(level, node, part)

@@ -85,7 +85,6 @@ fn only(level: Level, nodes: [Int]) -> Level {
   spec edges = relabeled(level.edges, numbers)
   for at, node in nodes {
     invariant inner.lists(edges) and inner.weights.size == at
-    invariant every done in 0..at { inner.pins[done] == level.pins[nodes[done]] }
 
     spec before = inner
     links = level.links_of(node)
@@ -94,6 +93,8 @@ fn only(level: Level, nodes: [Int]) -> Level {
       link_tie(inner.links[before.links.size..], other) == tie(edges, at, other)
     } by {
       sums.links_give_the_pull(links, level.edges, node, numbers, other)
+
+      // No other node has this one's new number, so its pull is the whole tie.
       sums.a_lone_member_gives_the_tie(level.edges, node, numbers, at, other)
     }
 

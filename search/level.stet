@@ -63,6 +63,7 @@ fn link_starts(graph: Graph) -> List<Size> {
   }
 
   for node in 0..count {
+    // The degrees before this node have become running totals.
     invariant every done in 0..node { starts[done + 1] == starts[done] + degree(graph.edges, done) }
     invariant every later in node..count { starts[later + 1] == degree(graph.edges, later) }
 

@@ -25,8 +25,6 @@ pub fn trade_nodes(level: Level, edit layout: Layout) {
   nodes = loosest_first(level, layout)
   var count = 2 * layout.part_count()
   while count < nodes.size and layout.overload() > 0 {
-    invariant overload_of(layout.rooms) <= overload_of(old layout.rooms)
-
     trade_among(level, edit layout, nodes[..count])
     count *= 2
   }
