@@ -1,7 +1,7 @@
 # Notes
 
 ## Open questions about the spec
-- **With uneven weights or costs, does a lighter heaviest part outrank a lower crossing weight?** The ticket's "better" leaves the heaviest part out, but asks `rebalance` to aim for a light one. I put overload first, so cheap nodes leave a part that's a little over before dear ones leave the heaviest. Among nodes that shed as much for their cost, the heaviest part gives first, even if another's would cut less. Nothing moves only to lighten the heaviest part.
+- **What should `renumber` do when its numbering would move a pinned node?** The ticket doesn't mention pins, and rule 2 outranks it. So on just those inputs, each fresh part that holds a pinned node keeps its number, and the others are numbered by the ticket's steps. If that doesn't lower the weight that changes part, the fresh split keeps all its numbers.
 
 ## Rules that must always hold
 1. Every node lands in exactly one of the parts that I asked for.
@@ -17,6 +17,9 @@
 11. If my budget covers what `refine` would move, then `refine`'s result is no better than that of `rebalance`.
 12. If `rebalance` leaves overload, no single move of an unpinned node that keeps the total within the budget would lower it.
 13. With no pins, and nodes that all weigh and cost 1, `rebalance` lowers the overload by the whole budget, or to 0. If some is left, the heaviest part is as light as that budget can make it.
+14. Two nodes share a part in the result of `renumber` exactly when they do in my fresh split, so the crossing weight and the balance don't change.
+15. Renumbering lowers the weight that changes part from my running split, or else the fresh split keeps the numbers that it came with.
+16. All that the result of `renumber` reports equals a recount.
 
 ## Other rules
 - Every part has the same limit, and there is no lower one, so a part can be much lighter than the rest.
@@ -34,3 +37,6 @@
 - `rebalance` looks at the goal and the split before the budget and the costs, so input that `refine` refuses gets the same error, whatever else is wrong.
 - An empty list of costs isn't the same as giving none, and is refused unless the graph has no nodes.
 - `rebalance` spends what balance leaves of the budget on lowering the crossing weight, however small the gain. Among equally good splits that it finds, it takes the cheapest.
+- In `rebalance`, overload comes first, so cheap nodes leave a part that's a little over before dear ones leave the heaviest. Among nodes that shed as much for their cost, the heaviest part gives first, even if another's would cut less. Nothing moves only to lighten the heaviest part.
+- `renumber` refuses a fresh split that breaks a pin, but accepts a running one that does, since the pin may be new.
+- `renumber` looks at the goal and the fresh split before the running one, so input that `measure` refuses gets the same error, whatever else is wrong.
