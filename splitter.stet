@@ -6,6 +6,7 @@ import random
 import ./goal as goals { check_goal, is_goal, limit_for, part_limit }
 import ./graph as graphs
 import ./moves { are_moves, check_budget, cost_between, is_budget, list_moves }
+import ./numbering { check_running, match_running }
 import ./report as reports {
   check_placement, describe, is_better, is_placement, is_true_of, meets_limits, recount, report,
   weight_in, weight_over_limits,
@@ -26,6 +27,7 @@ pub type Move = moves.Move
 pub type Pin = goals.Pin
 pub type PlacementError = reports.PlacementError
 pub type Rebalanced = moves.Rebalanced
+pub type RunningSplitError = numbering.RunningSplitError
 pub type Split = reports.Split
 
 // Splits the graph as the goal asks. There may be no balanced split, or the search may miss one if
@@ -169,6 +171,17 @@ pub fn rebalance(
   proof the_search_counts_truly(graph, goal, level, rival)
   proof the_search_counts_truly(graph, goal, level, layout)
   list_moves(part_of, describe(graph, goal, layout.part_of), node_costs)
+}
+
+// Describes a fresh split, with its parts renumbered so that less weight changes part from the
+// running one. Both are given as each node's part. If the new numbers wouldn't move less, it keeps
+// its own. Pinned nodes stay where they're pinned.
+pub fn renumber(graph: Graph, goal: Goal, fresh: [Int], running: [Int]) -> Split
+    fails GoalError | PlacementError | RunningSplitError {
+  check_goal(graph, goal)
+  check_placement(graph, goal, fresh)
+  check_running(graph, goal, running)
+  describe(graph, goal, match_running(graph, goal, fresh, running))
 }
 
 // Describes a split that you already have, given as each node's part, and moves nothing.

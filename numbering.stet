@@ -1,0 +1,74 @@
+// Gives a fresh split's parts the numbers of the running parts that they share most with.
+
+import ./goal { Goal }
+import ./graph { Graph }
+import ./search/ledger { moving_cost }
+
+// It isn't a PlacementError, so that a caller can tell which of the two splits is wrong.
+pub type RunningSplitError = wrong_running_count | running_in_unknown_part(Int)
+
+RunningSplitError is Shown {
+  fn text(self) -> Text {
+    match self {
+      :wrong_running_count => "the running split has to give one part for each node of the graph"
+      :running_in_unknown_part(node) =>
+        "node {node} is running in a part that the goal doesn't have"
+    }
+  }
+}
+
+// The total weight of the nodes that are in both a fresh part and a running part.
+data Overlap { fresh: Int, running: Int, weight: Int }
+
+// The running split may break a pin, since the pin may be newer than it is.
+pub fn check_running(graph: Graph, goal: Goal, running: [Int]) fails RunningSplitError {
+  if running.size != graph.node_count() { fail :wrong_running_count }
+  for node, part in running {
+    if not 0 <= part < goal.parts { fail :running_in_unknown_part(node) }
+  }
+}
+
+// Returns each node's part in the fresh split, under the new numbers.
+pub fn match_running(graph: Graph, goal: Goal, fresh: [Int], running: [Int]) -> List<Int> {
+  weights = graph.node_weights
+  numbers = choose_numbers(goal.parts, list_overlaps(weights, fresh, running))
+  part_of = fresh.map(part => numbers[part])
+  moves_less = moving_cost(running, part_of, weights) < moving_cost(running, fresh, weights)
+  keeps_pins = goal.pins.all(pin => part_of[pin.node] == pin.part)
+  if moves_less and keeps_pins { part_of } else { copy fresh }
+}
+
+// Lists the pairs of parts that share more than 0, in the order in which they get to choose.
+fn list_overlaps(weights: [Int], fresh: [Int], running: [Int]) -> List<Overlap> {
+  var shared_weights = Map<(Int, Int), Int>()
+  for node, weight in weights {
+    if weight > 0 {
+      shared_weights.get_or_insert((fresh[node], running[node]), 0) += weight
+    }
+  }
+
+  shared_weights
+    .map((parts, weight) => Overlap { fresh: parts.0, running: parts.1, weight })
+    .sorted_by(overlap => (-overlap.weight, overlap.fresh, overlap.running))
+}
+
+// Returns each fresh part's new number.
+fn choose_numbers(parts: Int, overlaps: [Overlap]) -> List<Int> {
+  var numbers = List<Int?>.filled(parts, none), is_taken = List.filled(parts, false)
+  for overlap in overlaps {
+    if numbers[overlap.fresh] is not none or is_taken[overlap.running] { continue }
+    numbers[overlap.fresh] = overlap.running
+    is_taken[overlap.running] = true
+  }
+
+  // There are as many numbers left over as parts, so this never runs out.
+  var spare = 0
+  for part in 0..parts {
+    if numbers[part] is not none { continue }
+    while is_taken[spare] { spare += 1 }
+    numbers[part] = spare
+    is_taken[spare] = true
+  }
+
+  numbers.map(number => number else panic("every part has a number"))
+}
