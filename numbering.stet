@@ -1,6 +1,6 @@
 // Gives a fresh split's parts the numbers of the running parts that they share most with.
 
-import ./goal { Goal }
+import ./goal { Goal, Pin }
 import ./graph { Graph }
 import ./search/ledger { moving_cost }
 
@@ -31,11 +31,18 @@ pub fn check_running(graph: Graph, goal: Goal, running: [Int]) fails RunningSpli
 // Returns each node's part in the fresh split, under the new numbers.
 pub fn match_running(graph: Graph, goal: Goal, fresh: [Int], running: [Int]) -> List<Int> {
   weights = graph.node_weights
-  numbers = choose_numbers(goal.parts, list_overlaps(weights, fresh, running))
+  overlaps = list_overlaps(weights, fresh, running)
+
+  // Pins only affect the numbering if it would otherwise break one.
+  usual = apply_if_it_helps(choose_numbers(goal.parts, overlaps, []), weights, fresh, running)
+  if goal.pins.all(pin => usual[pin.node] == pin.part) { return usual }
+  apply_if_it_helps(choose_numbers(goal.parts, overlaps, goal.pins), weights, fresh, running)
+}
+
+fn apply_if_it_helps(numbers: [Int], weights: [Int], fresh: [Int], running: [Int]) -> List<Int> {
   part_of = fresh.map(part => numbers[part])
   moves_less = moving_cost(running, part_of, weights) < moving_cost(running, fresh, weights)
-  keeps_pins = goal.pins.all(pin => part_of[pin.node] == pin.part)
-  if moves_less and keeps_pins { part_of } else { copy fresh }
+  if moves_less { part_of } else { copy fresh }
 }
 
 // Lists the pairs of parts that share more than 0, in the order in which they get to choose.
@@ -52,9 +59,14 @@ fn list_overlaps(weights: [Int], fresh: [Int], running: [Int]) -> List<Overlap> 
     .sorted_by(overlap => (-overlap.weight, overlap.fresh, overlap.running))
 }
 
-// Returns each fresh part's new number.
-fn choose_numbers(parts: Int, overlaps: [Overlap]) -> List<Int> {
+// Returns each fresh part's new number. A part that one of the pins names keeps the one it has.
+fn choose_numbers(parts: Int, overlaps: [Overlap], pins: [Pin]) -> List<Int> {
   var numbers = List<Int?>.filled(parts, none), is_taken = List.filled(parts, false)
+  for pin in pins {
+    numbers[pin.part] = pin.part
+    is_taken[pin.part] = true
+  }
+
   for overlap in overlaps {
     if numbers[overlap.fresh] is not none or is_taken[overlap.running] { continue }
     numbers[overlap.fresh] = overlap.running

@@ -52,6 +52,37 @@ test "a pinned node stays, though the running split has it elsewhere" {
   expect renumber(grid(4, 1), goal, [1, 1, 0, 0], [0, 0, 1, 1]).part_of == [1, 1, 0, 0]
 }
 
+test "a pinned node's part keeps its number, and the others are renumbered around it" {
+  goal = Goal { parts: 3, pins: [Pin { node: 0, part: 2 }] }
+  found = renumber(grid(6, 1), goal, [2, 2, 0, 0, 1, 1], [0, 0, 1, 1, 2, 2])
+  expect found.part_of == [2, 2, 1, 1, 0, 0]
+}
+
+test "a pin holds even if both splits keep it, and its part shares more with another" {
+  goal = Goal { parts: 3, pins: [Pin { node: 0, part: 0 }] }
+  found = renumber(chain([each(0, 1), 5, 2, 2]), goal, [0, 0, 1, 2], [0, 1, 2, 1])
+  expect found.part_of == [0, 0, 2, 1]
+}
+
+test "the fresh split keeps its numbers if numbering around a pin would move more" {
+  // Without the pin, parts 2 and 3 would trade numbers, which makes up for the trade of 0 and 1.
+  graph = chain([2, 3, 2, 9])
+  fresh: List<Int> = [0, 0, 1, 2]
+  running: List<Int> = [0, 1, 1, 3]
+  expect renumber(graph, Goal { parts: 4 }, fresh, running).part_of == [1, 1, 0, 3]
+
+  pinned = Goal { parts: 4, pins: [Pin { node: 3, part: 2 }] }
+  expect renumber(graph, pinned, fresh, running).part_of == fresh
+}
+
+test "a pin that the usual result keeps makes no difference" {
+  // Trading 0 with 1 loses more than trading 2 with 3 saves, so the usual result is the fresh
+  // split.
+  goal = Goal { parts: 4, pins: [Pin { node: 0, part: 0 }] }
+  found = renumber(chain([20, 30, 20, 1]), goal, [0, 0, 1, 2], [0, 1, 1, 3])
+  expect found.part_of == [0, 0, 1, 2]
+}
+
 test "a running split has to give each node one of the goal's parts" {
   graph = grid(6, 1)
   fresh: List<Int> = [2, 2, 0, 0, 1, 1]
