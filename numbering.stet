@@ -1,7 +1,9 @@
 // Gives a fresh split's parts the numbers of the running parts that they share most with.
 
-import ./goal { Goal, Pin }
+import ./goal { Goal, Pin, is_goal }
 import ./graph { Graph }
+import ./moves { cost_between }
+import ./report { is_placement, meets_limits, weight_in }
 import ./search/ledger { moving_cost }
 
 // It isn't a PlacementError, so that a caller can tell which of the two splits is wrong.
@@ -22,6 +24,8 @@ data Overlap { fresh: Int, running: Int, weight: Int }
 
 // The running split may break a pin, since the pin may be newer than it is.
 pub fn check_running(graph: Graph, goal: Goal, running: [Int]) fails RunningSplitError {
+  claim succeeds == is_running_split(graph, goal, running)
+
   if running.size != graph.node_count() { fail :wrong_running_count }
   for node, part in running {
     if not 0 <= part < goal.parts { fail :running_in_unknown_part(node) }
@@ -30,6 +34,12 @@ pub fn check_running(graph: Graph, goal: Goal, running: [Int]) fails RunningSpli
 
 // Returns each node's part in the fresh split, under the new numbers.
 pub fn match_running(graph: Graph, goal: Goal, fresh: [Int], running: [Int]) -> List<Int> {
+  proved require is_goal(graph, goal) and is_placement(graph, goal, fresh)
+  claim is_placement(graph, goal, result) and are_grouped_alike(fresh, result)
+  claim result == fresh
+    or cost_between(running, result, graph.node_weights)
+      < cost_between(running, fresh, graph.node_weights)
+
   weights = graph.node_weights
   overlaps = list_overlaps(weights, fresh, running)
 
@@ -61,13 +71,27 @@ fn list_overlaps(weights: [Int], fresh: [Int], running: [Int]) -> List<Overlap> 
 
 // Returns each fresh part's new number. A part that one of the pins names keeps the one it has.
 fn choose_numbers(parts: Int, overlaps: [Overlap], pins: [Pin]) -> List<Int> {
+  claim result.size == parts and every number in result { 0 <= number < parts }
+  claim every a in 0..parts {
+    every b in 0..parts { a == b or result[a] != result[b] }
+  }
+
+  claim every pin in pins { result.get(pin.part) == pin.part }
+
   var numbers = List<Int?>.filled(parts, none), is_taken = List.filled(parts, false)
-  for pin in pins {
+  for at, pin in pins {
+    invariant are_handed_out_once(numbers, is_taken)
+    invariant every part, number in numbers { number is none or number == part }
+    invariant every done in pins[..at] { has_own_number(numbers, done.part) }
+
     numbers[pin.part] = pin.part
     is_taken[pin.part] = true
   }
 
   for overlap in overlaps {
+    invariant are_handed_out_once(numbers, is_taken)
+    invariant every pin in pins { has_own_number(numbers, pin.part) }
+
     if numbers[overlap.fresh] is not none or is_taken[overlap.running] { continue }
     numbers[overlap.fresh] = overlap.running
     is_taken[overlap.running] = true
@@ -76,6 +100,9 @@ fn choose_numbers(parts: Int, overlaps: [Overlap], pins: [Pin]) -> List<Int> {
   // There are as many numbers left over as parts, so this never runs out.
   var spare = 0
   for part in 0..parts {
+    invariant are_handed_out_once(numbers, is_taken)
+    invariant every pin in pins { has_own_number(numbers, pin.part) }
+
     if numbers[part] is not none { continue }
     while is_taken[spare] { spare += 1 }
     numbers[part] = spare
@@ -83,4 +110,65 @@ fn choose_numbers(parts: Int, overlaps: [Overlap], pins: [Pin]) -> List<Int> {
   }
 
   numbers.map(number => number else panic("every part has a number"))
+}
+
+// Each number that a part has is marked as taken, and no other part has it.
+spec fn are_handed_out_once(numbers: [Int?], is_taken: [Bool]) -> Bool {
+  every part, given in numbers {
+    if given is some(number) {
+      is_taken.get(number) == true
+        and every other in 0..numbers.size { other == part or numbers[other] != given }
+    }
+  }
+}
+
+spec fn has_own_number(numbers: [Int?], part: Int) -> Bool {
+  0 <= part < numbers.size and numbers[part] == part
+}
+
+// The claims about renumbering are written in these terms, and those of report.stet and moves.stet.
+
+pub spec fn is_running_split(graph: Graph, goal: Goal, running: [Int]) -> Bool {
+  running.size == graph.node_weights.size and every part in running { 0 <= part < goal.parts }
+}
+
+// Two nodes share a part in one split exactly when they do in the other.
+pub spec fn are_grouped_alike(part_of: [Int], other: [Int]) -> Bool {
+  part_of.size == other.size and every a in 0..other.size {
+    every b in 0..other.size { (part_of[a] == part_of[b]) == (other[a] == other[b]) }
+  }
+}
+
+// A part weighs the same as the one that has its nodes in the other split.
+proof fn alike_parts_weigh_the_same(weights: [Int], part_of: [Int], other: [Int], node: Int) {
+  require are_grouped_alike(part_of, other), 0 <= node < part_of.size
+  claim weight_in(part_of[node], weights, part_of) == weight_in(other[node], weights, other)
+
+  if weights.size > 0 {
+    alike_parts_weigh_the_same(weights[..weights.size - 1], part_of, other, node)
+  }
+}
+
+proof fn an_empty_part_weighs_nothing(weights: [Int], part_of: [Int], part: Int) {
+  claim part_of.has(part) or weight_in(part, weights, part_of) == 0
+}
+
+// If one split is balanced, so is any other that groups the nodes alike.
+pub proof fn grouping_decides_balance(graph: Graph, goal: Goal, part_of: [Int], other: [Int]) {
+  require is_goal(graph, goal), are_grouped_alike(part_of, other)
+  require is_placement(graph, goal, part_of)
+  claim if meets_limits(graph, goal, part_of) { meets_limits(graph, goal, other) }
+
+  prove every node in 0..other.size {
+    weight_in(part_of[node], graph.node_weights, part_of)
+      == weight_in(other[node], graph.node_weights, other)
+  } by {
+    alike_parts_weigh_the_same(graph.node_weights, part_of, other, node)
+  }
+
+  prove every part in 0..goal.parts {
+    other.has(part) or weight_in(part, graph.node_weights, other) == 0
+  } by {
+    an_empty_part_weighs_nothing(graph.node_weights, other, part)
+  }
 }

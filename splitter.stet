@@ -6,7 +6,7 @@ import random
 import ./goal as goals { check_goal, is_goal, limit_for, part_limit }
 import ./graph as graphs
 import ./moves { are_moves, check_budget, cost_between, is_budget, list_moves }
-import ./numbering { check_running, match_running }
+import ./numbering { are_grouped_alike, check_running, is_running_split, match_running }
 import ./report as reports {
   check_placement, describe, is_better, is_placement, is_true_of, meets_limits, recount, report,
   weight_in, weight_over_limits,
@@ -178,10 +178,33 @@ pub fn rebalance(
 // its own. Pinned nodes stay where they're pinned.
 pub fn renumber(graph: Graph, goal: Goal, fresh: [Int], running: [Int]) -> Split
     fails GoalError | PlacementError | RunningSplitError {
+  claim succeeds
+    == (is_goal(graph, goal)
+      and is_placement(graph, goal, fresh)
+      and is_running_split(graph, goal, running))
+  claim if succeeds {
+    is_placement(graph, goal, result.part_of) and is_true_of(result, graph, goal)
+  }
+
+  claim if succeeds { are_grouped_alike(fresh, result.part_of) }
+  claim if succeeds {
+    result.crossing_weight == recount(graph, fresh)
+      and result.is_balanced == meets_limits(graph, goal, fresh)
+  }
+
+  claim if succeeds {
+    result.part_of == fresh
+      or cost_between(running, result.part_of, graph.node_weights)
+        < cost_between(running, fresh, graph.node_weights)
+  }
+
   check_goal(graph, goal)
   check_placement(graph, goal, fresh)
   check_running(graph, goal, running)
-  describe(graph, goal, match_running(graph, goal, fresh, running))
+  part_of = match_running(graph, goal, fresh, running)
+  proof numbering.grouping_decides_balance(graph, goal, fresh, part_of)
+  proof numbering.grouping_decides_balance(graph, goal, part_of, fresh)
+  describe(graph, goal, part_of)
 }
 
 // Describes a split that you already have, given as each node's part, and moves nothing.
