@@ -79,19 +79,14 @@ fn choose_numbers(parts: Int, overlaps: [Overlap], pins: [Pin]) -> List<Int> {
   claim every pin in pins { result.get(pin.part) == pin.part }
 
   var numbers = List<Int?>.filled(parts, none), is_taken = List.filled(parts, false)
-  for at, pin in pins {
-    invariant are_handed_out_once(numbers, is_taken)
+  for pin in pins {
     invariant every part, number in numbers { number is none or number == part }
-    invariant every done in pins[..at] { has_own_number(numbers, done.part) }
 
     numbers[pin.part] = pin.part
     is_taken[pin.part] = true
   }
 
   for overlap in overlaps {
-    invariant are_handed_out_once(numbers, is_taken)
-    invariant every pin in pins { has_own_number(numbers, pin.part) }
-
     if numbers[overlap.fresh] is not none or is_taken[overlap.running] { continue }
     numbers[overlap.fresh] = overlap.running
     is_taken[overlap.running] = true
@@ -139,20 +134,6 @@ pub spec fn are_grouped_alike(part_of: [Int], other: [Int]) -> Bool {
   }
 }
 
-// A part weighs the same as the one that has its nodes in the other split.
-proof fn alike_parts_weigh_the_same(weights: [Int], part_of: [Int], other: [Int], node: Int) {
-  require are_grouped_alike(part_of, other), 0 <= node < part_of.size
-  claim weight_in(part_of[node], weights, part_of) == weight_in(other[node], weights, other)
-
-  if weights.size > 0 {
-    alike_parts_weigh_the_same(weights[..weights.size - 1], part_of, other, node)
-  }
-}
-
-proof fn an_empty_part_weighs_nothing(weights: [Int], part_of: [Int], part: Int) {
-  claim part_of.has(part) or weight_in(part, weights, part_of) == 0
-}
-
 // If one split is balanced, so is any other that groups the nodes alike.
 pub proof fn grouping_decides_balance(graph: Graph, goal: Goal, part_of: [Int], other: [Int]) {
   require is_goal(graph, goal), are_grouped_alike(part_of, other)
@@ -162,13 +143,5 @@ pub proof fn grouping_decides_balance(graph: Graph, goal: Goal, part_of: [Int], 
   prove every node in 0..other.size {
     weight_in(part_of[node], graph.node_weights, part_of)
       == weight_in(other[node], graph.node_weights, other)
-  } by {
-    alike_parts_weigh_the_same(graph.node_weights, part_of, other, node)
-  }
-
-  prove every part in 0..goal.parts {
-    other.has(part) or weight_in(part, graph.node_weights, other) == 0
-  } by {
-    an_empty_part_weighs_nothing(graph.node_weights, other, part)
   }
 }

@@ -202,6 +202,8 @@ pub fn renumber(graph: Graph, goal: Goal, fresh: [Int], running: [Int]) -> Split
   check_placement(graph, goal, fresh)
   check_running(graph, goal, running)
   part_of = match_running(graph, goal, fresh, running)
+
+  // If either split is balanced, so is the other.
   proof numbering.grouping_decides_balance(graph, goal, fresh, part_of)
   proof numbering.grouping_decides_balance(graph, goal, part_of, fresh)
   describe(graph, goal, part_of)
