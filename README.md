@@ -33,9 +33,10 @@ demo/main.stet splits a map among four machines, and rebalances it when the load
 | `split(graph, goal)` | Finds a split. |
 | `refine(graph, goal, part_of)` | Improves a split that you have. If it isn't balanced, balance comes first, and may cost crossing weight. |
 | `rebalance(graph, goal, part_of, budget, costs)` | Improves a split that you have, and moves no more than the budget pays for. `costs` is optional. |
+| `renumber(graph, goal, fresh, running)` | Renumbers a fresh split's parts to match the running split, so that less weight changes part. |
 | `measure(graph, goal, part_of)` | Describes a split that you have, and moves nothing. |
 
-Bad input fails with a `GraphError`, a `GoalError`, a `PlacementError` or a `BudgetError` that says what's wrong.
+Bad input fails with a `GraphError`, a `GoalError`, a `PlacementError`, a `BudgetError` or a `RunningSplitError` that says what's wrong.
 
 | A `Goal` has | Default | Meaning |
 |-|-|-|
@@ -78,6 +79,28 @@ for move in found.moves { Console.print("copy {move.node} from {move.from} to {m
 
 On a tight budget, it moves the nodes that shed most for their cost, from the heaviest parts first. They go straight to parts that have room, in compact patches. But overload comes before crossing weight, so if the cheap nodes are scattered and the budget needs them, the crossing weight can rise a great deal.
 
+## Renumbering a fresh split
+Splitting afresh often cuts less than refining, but its part numbers have nothing to do with those that you're running. `renumber` returns the `Split` that has the same parts under better numbers. On a 1000 × 1000 mesh that goes from 16 parts to 17, the weight that changes part falls from 100% to 20%.
+
+```stet
+chain = Graph([1, 1, 1, 1, 1, 1], List.filled_by(5, node => Edge { a: node, b: node + 1 }))
+running: List<Int> = [1, 1, 1, 0, 0, 0]
+
+goal = Goal { parts: 3 }  // A third machine has arrived.
+fresh = splitter.split(chain, goal)
+found = splitter.renumber(chain, goal, fresh.part_of, running)
+Console.print("{found.part_of}")  // [1, 1, 2, 2, 0, 0], so only nodes 2 and 3 move
+```
+
+1. A fresh part and a running part *share* the total weight of the nodes that are in both.
+2. The pairs that share more than 0 are taken in turn, most first. On a tie, the lower fresh part goes first, and then the lower running part. The fresh part takes the running part's number, unless it already has a new number or that number is taken.
+3. The fresh parts left over, empty ones too, take the numbers left over, both in increasing order.
+4. If this doesn't lower the weight that changes part, the fresh split keeps the numbers that it came with.
+
+**Pins come first.** If that result would move a pinned node, the steps are done again, and each part that holds a pinned node keeps its number.
+
+The goal and the fresh split are refused just as `measure` refuses them. The running split may break a pin, but it has to give each node one of the goal's parts, or the call fails with a `RunningSplitError`. So it can't name a machine that you've taken away.
+
 ## Speed and quality
 The search is a heuristic, so the crossing weight is low but not always the lowest. These are from bench/main.stet, with a million nodes, on one core and in about 500 MB.
 
@@ -96,6 +119,8 @@ Below the default imbalance, if the nodes are uneven and a part has room for few
 
 `rebalance` runs `refine` as one of its tries. On a million nodes it typically takes 1.2 to 2.5 times as long as `refine`. The slowest that were measured take about 3.3 times: a chain, which `refine` does very quickly, and a mesh that has most of its nodes picked one by one for their costs.
 
+`renumber` takes under a second on a million nodes, even in a million parts.
+
 ## What's proved
 These hold for every call that returns:
 - Every node is in exactly one of the parts, and pinned nodes are where they were pinned.
@@ -105,7 +130,7 @@ These hold for every call that returns:
 - The crossing weight equals a recount of your edges, and each part's weight a recount of its nodes.
 - A split is marked balanced exactly when every part is within the limit given above.
 - Each part's outside neighbors are exactly the nodes elsewhere that it has an edge to, once each and in order.
-- Input is refused exactly when it's invalid, which includes asking for more than 1,000,000 parts, and a bad budget or costs.
+- Input is refused exactly when it's invalid, which includes asking for more than 1,000,000 parts, a bad budget or costs, and a bad running split.
 
 The first four are proved of the search itself, through every merge and move, and not by checking its answer.
 
@@ -117,7 +142,11 @@ These hold for every call of `rebalance` that returns:
 
 The last three are checked on every call: each candidate is recounted, and is dropped unless it's within the budget and beats the best so far, which starts as your split. It's that check that is proved, and not the search behind it.
 
-**Where the proofs stop.** They don't say that a call returns. Many indexes and sums are still checked at run time, and would panic if they were out of range. Nor do they say that a split is good, since a `refine` that moved nothing would satisfy them.
+These hold for every call of `renumber` that returns:
+- Two nodes share a part in the result exactly when they do in the fresh split. The crossing weight is the same, and it's balanced exactly when the fresh split is.
+- Less weight changes part than with the fresh split, or else the result is the fresh split. This one is checked on every call, by counting both, and it's that check that is proved.
+
+**Where the proofs stop.** They don't say that a call returns. Many indexes and sums are still checked at run time, and would panic if they were out of range. Nor do they say that a split is good, since a `refine` or a `renumber` that changed nothing would satisfy them.
 
 These are only tested:
 - Calls end, and don't panic, even when the weights add up to the largest Int.
@@ -128,6 +157,7 @@ These are only tested:
 - If `rebalance` leaves overload, no single move of an unpinned node that keeps the total within the budget would lower it.
 - With no pins, and nodes that all weigh and cost 1, `rebalance` lowers the overload by the whole budget, or to 0. If some is left, the heaviest part is as light as that budget can make it.
 - `rebalance` prefers cheap nodes, and sends them in compact patches.
+- `renumber` picks its numbers by the steps above, and refuses a bad goal or fresh split with the error that `measure` gives.
 - A seed repeats its split, and other seeds can give other splits.
 - `split` leaves no part empty while there are nodes to fill it. `refine` and `rebalance` never leave fewer parts in use, and leave a balanced split's empty parts empty.
 - Refining a split that isn't balanced only raises its crossing weight to lower the weight over the limits.
@@ -137,7 +167,9 @@ These are only tested:
 | tests/rules.tests | The rules, against counts of their own, on generated problems of up to 8,000 nodes, with up to thousands of parts and pins |
 | tests/budgets.tests | The same for `rebalance`, on up to 41,000 nodes, with several budgets and kinds of cost |
 | tests/rebalance.tests | Examples of `rebalance`, and problems that need one stage of its search |
+| tests/numbering.tests | The rules of `renumber`, and its steps against a plain model, on tiny and generated problems |
+| tests/renumber.tests | Examples of `renumber`, with ties, pins and bad input |
 | tests/brute_force.tests | Tiny graphs, against every possible split |
 | tests/planted.tests | Clusters with light edges between them, against the split that they were built from, and how many nodes `refine` moves to get back to it |
 | tests/stages.tests | The seed, and problems that are solved well only if one stage of the search runs |
-| test/large.stet, test/pinned.stet, test/budget.stet | A million nodes, with and without weights, pins and budgets |
+| test/large.stet, test/pinned.stet, test/budget.stet, test/renumber.stet | A million nodes, with and without weights, pins and budgets, and renumbered in a million parts |
