@@ -126,29 +126,27 @@ These hold for every call that returns:
 - Every node is in exactly one of the parts, and pinned nodes are where they were pinned.
 - Refining a balanced split leaves it balanced, and never raises its crossing weight.
 - Refining any split never adds to the total weight over the limits.
-- If `split` is balanced at the default imbalance, then at any larger one, with the same graph, parts, pins and seed, it's balanced and cuts no more.
+- If `split` is balanced at the default imbalance, then at any larger one, with the same graph, parts, pins and seed, it's balanced and cuts no more. (Checked)
 - The crossing weight equals a recount of your edges, and each part's weight a recount of its nodes.
 - A split is marked balanced exactly when every part is within the limit given above.
 - Each part's outside neighbors are exactly the nodes elsewhere that it has an edge to, once each and in order.
 - Input is refused exactly when it's invalid, which includes asking for more than 1,000,000 parts, a bad budget or costs, and a bad running split.
 
-The first four are proved of the search itself, through every merge and move, and not by checking its answer.
-
 These hold for every call of `rebalance` that returns:
 - The moves list exactly the nodes that end in another part, once each and in order, with their old and new parts. Their total cost equals a recount.
-- The cost never exceeds the budget.
-- The result is better than your split, or else nothing moves. So it never adds overload, and a balanced split stays balanced and cuts no more.
-- If the budget covers what `refine` would move, then `refine`'s result is no better.
-
-The last three are checked on every call: each candidate is recounted, and is dropped unless it's within the budget and beats the best so far, which starts as your split. It's that check that is proved, and not the search behind it.
+- The cost never exceeds the budget. (Checked)
+- The result is better than your split, or else nothing moves. So it never adds overload, and a balanced split stays balanced and cuts no more. (Checked)
+- If the budget covers what `refine` would move, then `refine`'s result is no better. (Checked)
 
 These hold for every call of `renumber` that returns:
 - Two nodes share a part in the result exactly when they do in the fresh split. The crossing weight is the same, and it's balanced exactly when the fresh split is.
-- Less weight changes part than with the fresh split, or else the result is the fresh split. This one is checked on every call, by counting both, and it's that check that is proved.
+- Less weight changes part than with the fresh split, or else the result is the fresh split. (Checked)
 
-**Where the proofs stop.** They don't say that a call returns. Many indexes and sums are still checked at run time, and would panic if they were out of range. Nor do they say that a split is good, since a `refine` or a `renumber` that changed nothing would satisfy them.
+A rule marked *Checked* is checked on every call. The call compares what it found with a split that's known to keep the rule, and falls back on that one if it has to. What's proved is that this never lets a bad answer through.
 
-These are only tested:
+**Where the proofs stop.** They don't say that a call returns. Many indexes and sums are still checked at run time, and would panic if they were out of range. Nor do they say that a split is good. They would allow a `split` that never found balance, a `refine` or a `renumber` that changed nothing, and a `rebalance` that moved nothing on a tight budget.
+
+These are only tested. REVIEWS.md has inputs on which `split` and `refine` cut, or move, far more than they need to.
 - Calls end, and don't panic, even when the weights add up to the largest Int.
 - Balance is found when the nodes are light, the crossing weight is low, and extra room is used to lower it.
 - `refine` mends a poor split even with no room to spare, and moves few nodes to mend a nearly good one.
@@ -157,7 +155,8 @@ These are only tested:
 - If `rebalance` leaves overload, no single move of an unpinned node that keeps the total within the budget would lower it.
 - With no pins, and nodes that all weigh and cost 1, `rebalance` lowers the overload by the whole budget, or to 0. If some is left, the heaviest part is as light as that budget can make it.
 - `rebalance` prefers cheap nodes, and sends them in compact patches.
-- `renumber` picks its numbers by the steps above, and refuses a bad goal or fresh split with the error that `measure` gives.
+- `renumber` picks its numbers by the steps above.
+- Bad input gets the error that says what's wrong. For a bad goal or fresh split, `renumber` gives the one that `measure` does.
 - A seed repeats its split, and other seeds can give other splits.
 - `split` leaves no part empty while there are nodes to fill it. `refine` and `rebalance` never leave fewer parts in use, and leave a balanced split's empty parts empty.
 - Refining a split that isn't balanced only raises its crossing weight to lower the weight over the limits.
