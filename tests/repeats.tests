@@ -1,0 +1,42 @@
+// An edge that's listed several times is the same as one edge with their total weight.
+
+import splitter { Edge, Goal, Graph }
+import ../samples { edge }
+
+// Keeps the first edge between two nodes, in its place and direction, with the weight of them all.
+fn added_up(graph: Graph) -> Graph {
+  var firsts = Map<(Int, Int), Edge>()
+  for listed in graph.edges {
+    ends = (min(listed.a, listed.b), max(listed.a, listed.b))
+    firsts.get_or_insert(ends, Edge { ..listed, weight: 0 }).weight += listed.weight
+  }
+
+  Graph(graph.node_weights, firsts.values())
+}
+
+test "two chains whose edges are listed for each message are cut apart" {
+  (run, alternates) = each((1000, false), (100, false), (1000, true), (100, true))
+  var edges = List.filled_by(1000, node => edge(node, (37 * node + 1) % 1000))
+  for node in 0..999 {
+    if node == 499 { continue }
+    for at in 0..run {
+      edges.push(
+        if alternates and at % 2 == 1 { edge(node + 1, node) } else { edge(node, node + 1) }
+      )
+    }
+  }
+
+  repeated = Graph(List.filled(1000, 1), edges)
+  added = added_up(repeated)
+  for seed in 0..6 {
+    found = splitter.split(repeated, Goal { parts: 2, seed })
+    expect found.is_balanced and found.crossing_weight == 502
+    expect found.part_of == splitter.split(added, Goal { parts: 2, seed }).part_of
+  }
+}
+
+test "repeated weightless edges still make neighbors" {
+  edges = [edge(0, 1, 2), edge(1, 0, 3), edge(1, 1, 9), edge(1, 2, 0), edge(1, 2, 0)]
+  measured = splitter.measure(Graph([1, 1, 1], edges), Goal { parts: 3 }, [0, 1, 2])
+  expect measured.crossing_weight == 5 and measured.outside_neighbors == [[1], [0, 2], [1]]
+}
