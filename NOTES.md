@@ -20,11 +20,12 @@
 14. Two nodes share a part in the result of `renumber` exactly when they do in my fresh split, so the crossing weight and the balance don't change.
 15. Renumbering lowers the weight that changes part from my running split, or else the fresh split keeps the numbers that it came with.
 16. All that the result of `renumber` reports equals a recount.
+17. Every call gives the same answer whether my edges are repeated or added up. Adding up keeps the first edge between two nodes, in its place and direction, gives it the total weight of all the edges between them in either direction, and drops the others.
 
 ## Other rules
 - Every part has the same limit, and there is no lower one, so a part can be much lighter than the rest.
 - An edge of weight 0 costs nothing to cut, but still makes its two nodes neighbors.
-- Edges between the same two nodes add up, and an edge from a node to itself never crosses.
+- An edge from a node to itself never crosses.
 - A graph may have no nodes, and there may be more parts than nodes. The spare parts are empty.
 - Refining works from the split that I gave, and mends a plainly bad one even if the limits leave no room, unless it can find no other split that's balanced.
 - Refining and rebalancing never leave fewer parts in use, even if that would cut less. They leave a balanced split's empty parts empty.

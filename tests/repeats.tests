@@ -1,7 +1,9 @@
 // An edge that's listed several times is the same as one edge with their total weight.
 
+import random
 import splitter { Edge, Goal, Graph }
-import ../samples { edge }
+import ../samples { Sample, edge }
+import ./problems { problem_for }
 
 // Keeps the first edge between two nodes, in its place and direction, with the weight of them all.
 fn added_up(graph: Graph) -> Graph {
@@ -12,6 +14,42 @@ fn added_up(graph: Graph) -> Graph {
   }
 
   Graph(graph.node_weights, firsts.values())
+}
+
+// Breaks each edge into pieces, which may weigh nothing or point the other way, and shuffles them.
+fn in_pieces(graph: Graph, seed: Int) -> Graph {
+  var rng = random.new(seed), pieces = List<Edge>()
+  for Edge { a, b, weight } in graph.edges {
+    var left = weight
+    for _ in 0..rng.below(4) {
+      piece = if rng.chance(0.3) { 0 } else { rng.below(left / 2 + 1) }
+      left -= piece
+      pieces.push(edge(b, a, piece))
+    }
+
+    pieces.push(edge(a, b, left))
+  }
+
+  rng.shuffle(edit pieces)
+  Graph(graph.node_weights, pieces)
+}
+
+test "every call gives the same answer whether edges are repeated or added up" {
+  seed = each(0..120)
+  Sample { graph, goal, part_of } = problem_for(seed, [12, 100, 1000][seed % 3])
+  repeated = in_pieces(graph, seed)
+  added = added_up(repeated)
+
+  fresh = splitter.split(added, goal)
+  expect splitter.split(repeated, goal) == fresh
+  expect splitter.refine(repeated, goal, part_of) == splitter.refine(added, goal, part_of)
+  expect splitter.measure(repeated, goal, part_of) == splitter.measure(added, goal, part_of)
+  expect splitter.renumber(repeated, goal, fresh.part_of, part_of)
+    == splitter.renumber(added, goal, fresh.part_of, part_of)
+
+  budget = graph.total_weight / 5
+  expect splitter.rebalance(repeated, goal, part_of, budget)
+    == splitter.rebalance(added, goal, part_of, budget)
 }
 
 test "two chains whose edges are listed for each message are cut apart" {
