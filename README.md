@@ -29,7 +29,7 @@ demo/main.stet splits a map among four machines, and rebalances it when the load
 ## Calls
 | Call | What it does |
 |-|-|
-| `Graph(node_weights, edges)` | Checks a graph. Weights are whole numbers from 0 up, and each kind has to add up to an Int. An edge has no direction, so list it once. |
+| `Graph(node_weights, edges)` | Checks a graph. Weights are whole numbers from 0 up, and each kind has to add up to an Int. An edge has no direction. Edges between the same two nodes add up, so every call answers as if the first had their total weight and the others weren't there. |
 | `split(graph, goal)` | Finds a split. |
 | `refine(graph, goal, part_of)` | Improves a split that you have. If it isn't balanced, balance comes first, and may cost crossing weight. |
 | `rebalance(graph, goal, part_of, budget, costs)` | Improves a split that you have, and moves no more than the budget pays for. `costs` is optional. |
@@ -157,6 +157,7 @@ These are only tested. REVIEWS.md has inputs on which `split` and `refine` cut, 
 - `rebalance` prefers cheap nodes, and sends them in compact patches.
 - `renumber` picks its numbers by the steps above.
 - Bad input gets the error that says what's wrong. For a bad goal or fresh split, `renumber` gives the one that `measure` does.
+- Every call gives the same answer whether your edges are repeated or added up.
 - A seed repeats its split, and other seeds can give other splits.
 - `split` leaves no part empty while there are nodes to fill it. `refine` and `rebalance` never leave fewer parts in use, and leave a balanced split's empty parts empty.
 - Refining a split that isn't balanced only raises its crossing weight to lower the weight over the limits.
@@ -168,6 +169,7 @@ These are only tested. REVIEWS.md has inputs on which `split` and `refine` cut, 
 | tests/rebalance.tests | Examples of `rebalance`, and problems that need one stage of its search |
 | tests/numbering.tests | The rules of `renumber`, and its steps against a plain model, on tiny and generated problems |
 | tests/renumber.tests | Examples of `renumber`, with ties, pins and bad input |
+| tests/repeats.tests | Every call, on graphs whose edges are listed in pieces, against the same graphs added up |
 | tests/brute_force.tests | Tiny graphs, against every possible split |
 | tests/planted.tests | Clusters with light edges between them, against the split that they were built from, and how many nodes `refine` moves to get back to it |
 | tests/stages.tests | The seed, and problems that are solved well only if one stage of the search runs |

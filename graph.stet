@@ -1,7 +1,7 @@
 // The caller's graph, checked once so that the rest of the package can rely on it.
 
-// An edge has no direction, so list it once. Edges between the same two nodes add up, and an edge
-// from a node to itself never crosses.
+// An edge has no direction. Edges between the same two nodes add up, whichever way they're written,
+// and an edge from a node to itself never crosses.
 pub data Edge { a: Int, b: Int, weight: Int = 1 }
 
 // Nodes are numbered from 0, by their positions in node_weights.

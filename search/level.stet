@@ -4,12 +4,13 @@ part proofs/level
 
 import ../goal { Pin }
 import ../graph { Edge, Graph }
-import ./proofs/sums { are_links_of, crossing, link_pull, rising }
+import ./proofs/sums { are_links_of, crossing, link_pull, link_tie, rising }
 
 // One end's view of an edge.
 pub data Link { neighbor: Size, weight: Int }
 
-// Every edge is listed at both of its ends. No link is weightless or leads back to its own node.
+// Every edge is listed at both of its ends, and a node has one link to each neighbor, however many
+// edges join them. No link is weightless or leads back to its own node.
 pub type Level {
   pub readonly weights: List<Int>,
   // The part that each node is pinned to, if any.
@@ -47,7 +48,78 @@ pub fn Level.of(graph: Graph, pins: [Pin]) -> Level {
   var pin_of = List<Size?>.filled(graph.node_count(), none)
   for pin in pins { pin_of[pin.node] = pin.part }
 
-  Level { weights: graph.node_weights, pins: pin_of, starts, links, edges: proof_only(graph.edges) }
+  listed = Level {
+    weights: graph.node_weights,
+    pins: pin_of,
+    starts,
+    links,
+    edges: proof_only(graph.edges),
+  }
+
+  if listed.is_added_up() { listed } else { listed.added_up() }
+}
+
+// Most graphs are, and finding that out is much faster than copying their links.
+fn Level.is_added_up(self) -> Bool {
+  var last_seen_from = List.filled(@node_count(), -1)
+  for node in 0..@node_count() {
+    for link in @links_of(node) {
+      if link.weight == 0 or last_seen_from[link.neighbor] == node { return false }
+      last_seen_from[link.neighbor] = node
+    }
+  }
+
+  true
+}
+
+// The search judges a neighbor by a single link, so it must never see an edge's weight in pieces.
+fn Level.added_up(self) -> Level {
+  claim result.weights == @weights and result.pins == @pins and result.edges == @edges
+
+  var draft = Draft {}, totals = List.filled(@node_count(), 0)
+  for node, weight in @weights {
+    invariant draft.lists(@edges)
+    invariant draft.weights == @weights[..node] and draft.pins == @pins[..node]
+
+    spec before = draft
+    add_up(@links_of(node), edit totals, edit draft.links)
+    draft.finish_node(weight, @pins[node])
+    proof one_more_node(before, draft, @edges)
+  }
+
+  draft.finish(@edges)
+}
+
+// Pushes one link for each of a node's neighbors, in the place of its first and with the weight of
+// them all, unless that's 0. totals is scratch space, with a 0 for each node.
+fn add_up(links: [Link], edit totals: List<Int>, edit added: List<Link>) {
+  proved require every total in totals { total == 0 }
+  claim every total in totals { total == 0 }
+  claim (old added).is_prefix_of(added)
+  claim every other: Size {
+    link_tie(added[old added.size..], other) == link_tie(links, other)
+  }
+
+  for at, link in links {
+    invariant every other: Size { (totals.get(other) else 0) == link_tie(links[..at], other) }
+
+    totals[link.neighbor] += link.weight
+  }
+
+  for at, link in links {
+    invariant (old added).is_prefix_of(added)
+    invariant every other: Size {
+      link_tie(added[old added.size..], other) + (totals.get(other) else 0)
+        == link_tie(links, other)
+    }
+
+    invariant every other, total in totals {
+      total == 0 or any later in links[at..] { later.neighbor == other }
+    }
+
+    weight = replace(edit totals[link.neighbor], 0)
+    if weight != 0 { added.push(Link { ..link, weight }) }
+  }
 }
 
 // Counts each node's links, to find where they'll start.
@@ -57,7 +129,7 @@ fn link_starts(graph: Graph) -> List<Size> {
   count = graph.node_count()
   var starts = List<Size>.filled(count + 1, 0)
   for edge in graph.edges {
-    if not can_cost(edge) { continue }
+    if not can_cross(edge) { continue }
     starts[edge.a + 1] += 1
     starts[edge.b + 1] += 1
   }
@@ -91,7 +163,7 @@ fn list_links(graph: Graph, starts: [Size]) -> List<Link> {
 
     spec links_before = links
     spec ends = next
-    if can_cost(edge) {
+    if can_cross(edge) {
       links[next[edge.a]] = Link { neighbor: edge.b, weight: edge.weight }
       links[next[edge.b]] = Link { neighbor: edge.a, weight: edge.weight }
       next[edge.a] += 1
@@ -109,7 +181,8 @@ fn list_links(graph: Graph, starts: [Size]) -> List<Link> {
   links
 }
 
-fn can_cost(edge: Edge) -> Bool { edge.a != edge.b and edge.weight > 0 }
+// A weightless edge counts, since it may hold the place of a later one between the same nodes.
+fn can_cross(edge: Edge) -> Bool { edge.a != edge.b }
 
 pub fn Level.node_count(self) -> Size { @weights.size }
 

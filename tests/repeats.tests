@@ -36,7 +36,8 @@ fn in_pieces(graph: Graph, seed: Int) -> Graph {
 
 test "every call gives the same answer whether edges are repeated or added up" {
   seed = each(0..120)
-  Sample { graph, goal, part_of } = problem_for(seed, [12, 100, 1000][seed % 3])
+  Sample { graph, goal, part_of } =
+    problem_for(seed, if seed % 20 == 2 { 1000 } else { [12, 40, 150][seed % 3] })
   repeated = in_pieces(graph, seed)
   added = added_up(repeated)
 

@@ -3,7 +3,7 @@
 part of level
 
 spec fn degree(edges: [Edge], node: Int) -> Int {
-  edges.count(edge => can_cost(edge) and (edge.a == node or edge.b == node))
+  edges.count(edge => can_cross(edge) and (edge.a == node or edge.b == node))
 }
 
 spec fn leaves_room(starts: [Size], edges: [Edge]) -> Bool {
@@ -19,7 +19,7 @@ proof fn starts_rise(starts: [Size], edges: [Edge]) {
 
 // The link that an edge gives a node, if any.
 spec fn links_for(edge: Edge, node: Int) -> [Link] {
-  if not can_cost(edge) or (edge.a != node and edge.b != node) { return [] }
+  if not can_cross(edge) or (edge.a != node and edge.b != node) { return [] }
   neighbor = Size.of(if edge.a == node { edge.b } else { edge.a }) else return []
   [Link { neighbor, weight: edge.weight }]
 }
