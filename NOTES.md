@@ -21,6 +21,7 @@
 15. Renumbering lowers the weight that changes part from my running split, or else the fresh split keeps the numbers that it came with.
 16. All that the result of `renumber` reports equals a recount.
 17. Every call gives the same answer whether my edges are repeated or added up. Adding up keeps the first edge between two nodes, in its place and direction, gives it the total weight of all the edges between them in either direction, and drops the others.
+18. If `split` is balanced with no pins, then with one node pinned, and all else the same, it's balanced and cuts no more.
 
 ## Other rules
 - Every part has the same limit, and there is no lower one, so a part can be much lighter than the rest.

@@ -17,6 +17,18 @@ pub fn more_imbalance_does_no_harm(graph: Graph, goal: Goal) -> Bool {
   found.is_balanced and found.crossing_weight <= usual.crossing_weight
 }
 
+// If the split is balanced with no pins, then with one node pinned it's balanced too, and cuts no
+// more.
+pub fn one_pin_does_no_harm(graph: Graph, goal: Goal) -> Bool {
+  claim if succeeds { result }
+
+  free = split(graph, Goal { ..goal, pins: [] })
+  if not free.is_balanced or goal.pins.any(pin => pin.node != goal.pins[0].node) { return true }
+
+  found = split(graph, goal)
+  found.is_balanced and found.crossing_weight <= free.crossing_weight
+}
+
 // If the budget covers what refine would move, then refine's result is no better than rebalance's.
 pub fn a_budget_that_covers_refining_does_no_harm(
   graph: Graph,

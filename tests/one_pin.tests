@@ -1,7 +1,10 @@
 // A single pin only decides a part's number.
 
+import random
 import splitter { Goal, Pin }
 import ../samples { clusters }
+import ./problems { lumpy_problem_for, problem_for }
+import ./rules { expect_sound }
 
 test "one pin keeps 64 clusters whole" {
   goal = Goal { parts: 64, pins: [Pin { node: 640, part: 0 }], seed: each(0..8) }
@@ -13,4 +16,19 @@ test "one pin keeps 200 clusters whole" {
   goal = Goal { parts: 200, pins: [Pin { node: 5000, part: 0 }] }
   found = splitter.split(clusters(List.filled(200, 50)), goal)
   expect found.part_of[5000] == 0 and found.is_balanced and found.crossing_weight == 199
+}
+
+test "a pin on any one node, even if it's repeated, never unbalances a split or makes it cut more" {
+  seed = each(0..150)
+  var sample = if seed % 3 == 0 { lumpy_problem_for(seed, 20) } else { problem_for(seed, 150) }
+  free = splitter.split(sample.graph, Goal { ..sample.goal, pins: [] })
+
+  var rng = random.new(~seed)
+  pin = Pin { node: rng.below(free.part_of.size), part: rng.below(sample.goal.parts) }
+  sample.goal.pins = List.filled(1 + rng.below(2), pin)
+  found = splitter.split(sample.graph, sample.goal)
+  expect_sound(sample, found)
+  if free.is_balanced {
+    expect found.is_balanced and found.crossing_weight <= free.crossing_weight
+  }
 }

@@ -60,7 +60,7 @@ fn expect_rules(sample: Sample) {
   }
 }
 
-fn expect_sound(sample: Sample, found: Split) {
+pub fn expect_sound(sample: Sample, found: Split) {
   expect_true(sample, found)
   expect found.is_balanced or not is_balance_promised(sample)
   expect nodes_that_should_move(sample, found.part_of) == []
