@@ -42,7 +42,7 @@ Bad input fails with a `GraphError`, a `GoalError`, a `PlacementError`, a `Budge
 |-|-|-|
 | `parts` | | How many parts to make, from 1 to 1,000,000. They're numbered from 0. |
 | `imbalance` | `0.03` | How far a part may go over an even share. Its limit is ⌊⌈total weight / parts⌉ × (1 + imbalance)⌋, or the total weight if that's less. |
-| `pins` | none | Nodes that have to be in given parts. |
+| `pins` | none | Nodes that have to be in given parts. If just one is pinned, that only decides a part's number. |
 | `seed` | `0` | The same input and seed give the same split. Another seed may do better. |
 
 | A `Split` has | Meaning |
@@ -127,6 +127,7 @@ These hold for every call that returns:
 - Refining a balanced split leaves it balanced, and never raises its crossing weight.
 - Refining any split never adds to the total weight over the limits.
 - If `split` is balanced at the default imbalance, then at any larger one, with the same graph, parts, pins and seed, it's balanced and cuts no more. (Checked)
+- If `split` is balanced with no pins, then with one node pinned, and all else the same, it's balanced and cuts no more.
 - The crossing weight equals a recount of your edges, and each part's weight a recount of its nodes.
 - A split is marked balanced exactly when every part is within the limit given above.
 - Each part's outside neighbors are exactly the nodes elsewhere that it has an edge to, once each and in order.
@@ -170,6 +171,7 @@ These are only tested. REVIEWS.md has inputs on which `split` and `refine` cut, 
 | tests/numbering.tests | The rules of `renumber`, and its steps against a plain model, on tiny and generated problems |
 | tests/renumber.tests | Examples of `renumber`, with ties, pins and bad input |
 | tests/repeats.tests | Every call, on graphs whose edges are listed in pieces, against the same graphs added up |
+| tests/one_pin.tests | Splits with one pin, against the same splits with none |
 | tests/brute_force.tests | Tiny graphs, against every possible split |
 | tests/planted.tests | Clusters with light edges between them, against the split that they were built from, and how many nodes `refine` moves to get back to it |
 | tests/stages.tests | The seed, and problems that are solved well only if one stage of the search runs |

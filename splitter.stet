@@ -3,10 +3,12 @@
 pub module
 
 import random
-import ./goal as goals { check_goal, is_goal, limit_for, part_limit }
+import ./goal as goals { check_goal, is_goal, limit_for, lone_pin, part_limit }
 import ./graph as graphs
 import ./moves { are_moves, check_budget, cost_between, is_budget, list_moves }
-import ./numbering { are_grouped_alike, check_running, is_running_split, match_running }
+import ./numbering {
+  are_grouped_alike, check_running, is_running_split, match_running, swap_numbers,
+}
 import ./report as reports {
   check_placement, describe, is_better, is_placement, is_true_of, meets_limits, recount, report,
   weight_in, weight_over_limits,
@@ -32,49 +34,42 @@ pub type Split = reports.Split
 
 // Splits the graph as the goal asks. There may be no balanced split, or the search may miss one if
 // some nodes are heavy, so look at the result's is_balanced. If it's balanced at the default
-// imbalance, then at any larger one it's balanced too, and cuts no more.
+// imbalance, then at any larger one it's balanced too, and cuts no more. And if it's balanced with
+// no pins, then so it is with one node pinned, and cuts no more.
 pub fn split(graph: Graph, goal: Goal) -> Split fails GoalError {
   claim succeeds == is_goal(graph, goal)
   claim if succeeds {
     is_placement(graph, goal, result.part_of) and is_true_of(result, graph, goal)
   }
 
-  // proved.stet puts this in terms of two calls.
+  // proved.stet puts these two in terms of two calls.
   claim if succeeds and goal.imbalance >= goals.default_imbalance {
     usual_goal = with_default_imbalance(goal)
-    usual = multilevel.search(
-      Level.of(graph, goal.pins),
-      quotas_for(graph, usual_goal),
-      goal.seed,
-      none,
-    ).part_of
-
+    usual = keep_lone_pin(graph, usual_goal, searched(graph, without_lone_pin(usual_goal)).part_of)
     (goal.imbalance > goals.default_imbalance or result.part_of == usual)
       and if meets_limits(graph, usual_goal, usual) {
         result.is_balanced and result.crossing_weight <= recount(graph, usual)
       }
   }
 
-  check_goal(graph, goal)
-  level = Level.of(graph, goal.pins)
-  quotas = quotas_for(graph, goal)
-
-  // Extra room can lure the search into a poor first cut, so it has to beat what it finds without.
-  usual_quotas = quotas_for(graph, with_default_imbalance(goal))
-  var rival: Layout? = none
-  if usual_quotas[0].limit < quotas[0].limit {
-    usual = multilevel.search(level, usual_quotas, goal.seed, none)
-    proof the_search_counts_truly(graph, with_default_imbalance(goal), level, usual)
-    if usual.overload() == 0 {
-      roomier = Layout(level, usual.part_of, limits_of(quotas))
-      proof the_search_counts_truly(graph, goal, level, roomier)
-      rival = roomier
-    }
+  claim if succeeds {
+    unpinned = searched(graph, without_lone_pin(goal)).part_of
+    (lone_pin(goal) is not none or result.part_of == unpinned)
+      and if meets_limits(graph, goal, unpinned) {
+        result.is_balanced and result.crossing_weight <= recount(graph, unpinned)
+      }
   }
 
-  layout = multilevel.search(level, quotas, goal.seed, rival)
-  proof the_search_counts_truly(graph, goal, level, layout)
-  describe(graph, goal, layout.part_of)
+  check_goal(graph, goal)
+  free = searched(graph, without_lone_pin(goal))
+  found = describe(graph, goal, keep_lone_pin(graph, goal, free.part_of))
+  if lone_pin(goal) is none or goal.imbalance <= goals.default_imbalance { return found }
+
+  // Dealing around the pin can balance a split at the default imbalance where the search didn't.
+  dealt = describe(graph, goal, keep_lone_pin(graph, with_default_imbalance(goal), free.tighter))
+  is_preferred =
+    dealt.is_balanced and (not found.is_balanced or dealt.crossing_weight < found.crossing_weight)
+  if is_preferred { dealt } else { found }
 }
 
 // Improves a split that you already have, given as each node's part. A balanced split stays
@@ -217,6 +212,78 @@ pub fn measure(graph: Graph, goal: Goal, part_of: [Int]) -> Split fails GoalErro
   }
 
   report(graph, goal, part_of)
+}
+
+// Each node's part, at the goal's imbalance and at the default, if that's tighter.
+data Searched { part_of: List<Int>, tighter: List<Int> }
+
+fn searched(graph: Graph, goal: Goal) -> Searched {
+  proved require is_goal(graph, goal)
+  claim is_placement(graph, goal, result.part_of) and is_placement(graph, goal, result.tighter)
+  claim if goal.imbalance >= goals.default_imbalance {
+    usual_goal = with_default_imbalance(goal)
+    usual = multilevel.search(
+      Level.of(graph, goal.pins),
+      quotas_for(graph, usual_goal),
+      goal.seed,
+      none,
+    ).part_of
+
+    result.tighter == usual
+      and (goal.imbalance > goals.default_imbalance or result.part_of == usual)
+      and if meets_limits(graph, usual_goal, usual) {
+        meets_limits(graph, goal, result.part_of)
+          and recount(graph, result.part_of) <= recount(graph, usual)
+      }
+  }
+
+  level = Level.of(graph, goal.pins)
+  quotas = quotas_for(graph, goal)
+
+  // Extra room can lure the search into a poor first cut, so it has to beat what it finds without.
+  usual_quotas = quotas_for(graph, with_default_imbalance(goal))
+  var rival: Layout? = none, tighter: List<Int>? = none
+  if usual_quotas[0].limit < quotas[0].limit {
+    usual = multilevel.search(level, usual_quotas, goal.seed, none)
+    proof the_search_counts_truly(graph, with_default_imbalance(goal), level, usual)
+    tighter = usual.part_of
+    if usual.overload() == 0 {
+      roomier = Layout(level, usual.part_of, limits_of(quotas))
+      proof the_search_counts_truly(graph, goal, level, roomier)
+      rival = roomier
+    }
+  }
+
+  layout = multilevel.search(level, quotas, goal.seed, rival)
+  proof the_search_counts_truly(graph, goal, level, layout)
+  Searched { part_of: layout.part_of, tighter: tighter else layout.part_of }
+}
+
+// A lone pin only decides a part's number, so the search is better off not knowing of it.
+fn without_lone_pin(goal: Goal) -> Goal {
+  if lone_pin(goal) is none { goal } else { Goal { ..goal, pins: [] } }
+}
+
+// Gives the pinned node's part the number that the pin asks for, if the search didn't know of it.
+fn keep_lone_pin(graph: Graph, goal: Goal, part_of: [Int]) -> List<Int> {
+  proved require is_goal(graph, goal) and is_placement(graph, without_lone_pin(goal), part_of)
+  claim is_placement(graph, goal, result)
+  claim if lone_pin(goal) is none { result == part_of }
+  claim if meets_limits(graph, goal, part_of) {
+    meets_limits(graph, goal, result) and recount(graph, result) <= recount(graph, part_of)
+  }
+
+  pin = lone_pin(goal) else return part_of
+  swapped = swap_numbers(part_of, part_of[pin.node], pin.part)
+  proof numbering.grouping_decides_balance(graph, without_lone_pin(goal), part_of, swapped)
+  prove recount(graph, swapped) == recount(graph, part_of)
+
+  level = Level.of(graph, goal.pins)
+  start = layout_of(graph, goal, level, swapped)
+  layout = multilevel.held_to_dealing(level, start, goal.seed)
+  proof the_search_counts_truly(graph, goal, level, start)
+  proof the_search_counts_truly(graph, goal, level, layout)
+  layout.part_of
 }
 
 fn layout_of(graph: Graph, goal: Goal, level: Level, part_of: [Int]) -> Layout {

@@ -157,6 +157,16 @@ fn choose(level: Level, take tries: List<Layout>, edit rng: Rng) -> Layout {
   tries.swap_remove(tidiest)
 }
 
+// For a layout that was found without the level's pins, since dealing may do better with them.
+pub fn held_to_dealing(level: Level, layout: Layout, seed: Int) -> Layout {
+  proved require layout.is_split_of(level) and level.is_whole()
+  claim result.is_split_of(level) and result.limits == layout.limits
+  claim result.is_no_worse_than(layout, level)
+
+  var rng = random.new(seed)
+  choose(level, [layout], edit rng)
+}
+
 // Tries ever rougher ways of fitting heavy nodes.
 fn repack(level: Level, edit layout: Layout) {
   proved require layout.is_split_of(level)

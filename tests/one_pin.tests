@@ -1,8 +1,8 @@
 // A single pin only decides a part's number.
 
 import random
-import splitter { Goal, Pin }
-import ../samples { clusters }
+import splitter { Goal, Graph, Pin }
+import ../samples { clusters, grid }
 import ./problems { lumpy_problem_for, problem_for }
 import ./rules { expect_sound }
 
@@ -31,4 +31,13 @@ test "a pin on any one node, even if it's repeated, never unbalances a split or 
   if free.is_balanced {
     expect found.is_balanced and found.crossing_weight <= free.crossing_weight
   }
+}
+
+test "dealing around one pin can find a balance that the search misses" {
+  // The weightless nodes make the graph too large to try every packing.
+  graph = Graph([8, 3, 8, 6, 11, 11, 15] + List.filled(30, 0), grid(7, 1).edges)
+  expect not splitter.split(graph, Goal { parts: 2 }).is_balanced
+
+  goal = Goal { parts: 2, imbalance: each(0.03, 0.031), pins: [Pin { node: 1, part: 0 }] }
+  expect splitter.split(graph, goal).is_balanced
 }
