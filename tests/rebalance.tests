@@ -236,3 +236,24 @@ test "a graph with no nodes is balanced at no cost" {
   found = rebalance(Graph([], []), halves, [], 0)
   expect found.split.is_balanced and found.moves == [] and found.cost == 0
 }
+
+// Nodes 0 and 1 are the heavy ones.
+fn with_two_heavy_nodes(graph: Graph, weight: Int) -> Graph {
+  Graph(List.filled_by(graph.node_count(), node => if node < 2 { weight } else { 1 }), graph.edges)
+}
+
+test "one heavy node balances a long chain, and the light ones stay" {
+  graph = with_two_heavy_nodes(grid(20_000, 1), 30_000)
+  start = List.filled_by(20_000, node => node / 10_000)
+  found = rebalance(graph, halves, start, each(30_000, 39_000, 60_000))
+  expect found.cost == 30_000 and found.moves == to_part_1([0])
+  expect found.split.part_weights == [39_998, 40_000] and found.split.limit == 41_198
+  expect found.split.crossing_weight == 2
+}
+
+test "one heavy node balances a large mesh, and the light ones stay" {
+  graph = with_two_heavy_nodes(grid(200, 200), 1_000_000)
+  found = rebalance(graph, halves, List.filled_by(40_000, node => node / 20_000), 1_000_000)
+  expect found.split.is_balanced and found.moves == to_part_1([0])
+  expect found.split.crossing_weight == 202
+}
