@@ -22,6 +22,7 @@
 16. All that the result of `renumber` reports equals a recount.
 17. Every call gives the same answer whether my edges are repeated or added up. Adding up keeps the first edge between two nodes, in its place and direction, gives it the total weight of all the edges between them in either direction, and drops the others.
 18. If `split` is balanced with no pins, then with one node pinned, and all else the same, it's balanced and cuts no more.
+19. `rebalance` never leaves more overload than I'd get by moving any one unpinned node of my split that the budget pays for.
 
 ## Other rules
 - Every part has the same limit, and there is no lower one, so a part can be much lighter than the rest.

@@ -1,10 +1,12 @@
 // Checks the rules of rebalancing on whole problems, using none of the package's counts.
 
 import random
-import splitter { Graph, Move, Rebalanced }
+import splitter { Goal, Graph, Move, Rebalanced }
 import ../samples { Sample, Weights, draw }
 import ./problems { lumpy_problem_for, problem_for, topped_up }
-import ./rules { crossing, expect_no_worse, expect_true, loads, nodes_that_should_move, overload }
+import ./rules {
+  crossing, expect_no_worse, expect_true, limit, loads, nodes_that_should_move, overload,
+}
 
 test "the rules of rebalancing hold on 1,500 tiny problems" {
   expect_rules(problem_for(each(0..1500), 12))
@@ -26,6 +28,29 @@ test "the rules of rebalancing hold on problems of up to 8,000 nodes" {
 test "the rules of rebalancing hold on problems too large for several tries" {
   set_time_limit(120s)
   expect_rules(large_problem_for(each(0..8)))
+}
+
+test "the rules of rebalancing hold when the budget just covers one of a few heavy nodes" {
+  set_time_limit(120s)
+  seed = each(0..40)
+  var rng = random.new(~seed)
+  var sample = if seed % 4 == 0 { large_problem_for(seed) } else { problem_for(seed, 300) }
+
+  // The light nodes are evenly spread, and the heavy ones share part 0.
+  (nodes, parts) = (sample.part_of.size, 2 + rng.below(3))
+  sample.goal = Goal { ..sample.goal, parts, pins: [] }
+  sample.part_of = List.filled_by(nodes, node => node * parts / nodes)
+  var weights = List.filled(nodes, 1)
+  for _ in 0..parts {
+    weights[rng.below(nodes / parts)] = nodes + rng.below(nodes / 8)
+  }
+
+  sample.graph = Graph(weights, sample.graph.edges)
+
+  costs = weights.map(weight => weight * (1 + rng.below(1 + seed % 3)))
+  budget = costs.max() else panic("there's a node")
+  found = splitter.rebalance(sample.graph, sample.goal, sample.part_of, budget, costs)
+  expect_sound(sample, costs, budget, found)
 }
 
 test "rebalancing doesn't overflow when weights and costs add up to the largest Int" (seed: Int) {
@@ -98,10 +123,30 @@ fn expect_sound(sample: Sample, costs: [Int], budget: Int, found: Rebalanced) {
   expect found.cost == found.moves.sum(move => costs[move.node]) and found.cost <= budget
   expect found.moves == [] or score(sample, after) < score(sample, before)
 
+  expect overload(sample, after) <= least_overload_in_one_move(sample, costs, budget)
+
   // A node that has already moved could move again for nothing.
   for node in nodes_that_should_move(sample, after) {
     expect after[node] == before[node] and costs[node] > budget - found.cost
   }
+}
+
+// Tries each unpinned node that the budget pays for in the lightest part. No other could do better.
+fn least_overload_in_one_move(sample: Sample, costs: [Int], budget: Int) -> Int {
+  most = limit(sample)
+  totals = loads(sample, sample.part_of)
+  to = totals.find_min_by(total => total) else panic("there's a part")
+  pinned = Set.of(sample.goal.pins.map(pin => pin.node))
+  var saved = 0
+  for node, from in sample.part_of {
+    if from == to or costs[node] > budget or pinned.has(node) { continue }
+    weight = sample.graph.node_weights[node]
+    before = max(0, totals[from] - most) + max(0, totals[to] - most)
+    after = max(0, totals[from] - weight - most) + max(0, totals[to] + weight - most)
+    saved = max(saved, before - after)
+  }
+
+  overload(sample, sample.part_of) - saved
 }
 
 fn moves_between(before: [Int], after: [Int]) -> List<Move> {

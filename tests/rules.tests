@@ -134,7 +134,7 @@ fn is_balance_promised(sample: Sample) -> Bool {
   pinned.all(weight => weight <= most) and graph.node_weights.all(weight => weight - 1 <= spare)
 }
 
-fn limit(sample: Sample) -> Int {
+pub fn limit(sample: Sample) -> Int {
   total = i128(sample.graph.node_weights.sum())
   even = (total + sample.goal.parts - 1) / sample.goal.parts
   Int(min(even * (1_000_000 + sample.goal.imbalance.units) / 1_000_000, total))
