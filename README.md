@@ -77,7 +77,7 @@ for move in found.moves { Console.print("copy {move.node} from {move.from} to {m
 
 *Overload* is the total weight over the limits. A split is *better* if it has less overload, or the same overload and less crossing weight. `rebalance` seeks the best split that the budget pays for, and takes the cheapest among equals that it finds.
 
-On a tight budget, it moves the nodes that shed most for their cost, from the heaviest parts first. They go straight to parts that have room, in compact patches. But overload comes before crossing weight, so if the cheap nodes are scattered and the budget needs them, the crossing weight can rise a great deal.
+On a tight budget, it moves the nodes that shed most for their cost, from the heaviest parts first, unless moving the heaviest nodes does better. They go straight to parts that have room, in compact patches. But overload comes before crossing weight, so if the cheap nodes are scattered and the budget needs them, the crossing weight can rise a great deal.
 
 ## Renumbering a fresh split
 Splitting afresh often cuts less than refining, but its part numbers have nothing to do with those that you're running. `renumber` returns the `Split` that has the same parts under better numbers. On a 1000 × 1000 mesh that goes from 16 parts to 17, the weight that changes part falls from 100% to 20%.
@@ -154,6 +154,7 @@ These are only tested. REVIEWS.md has inputs on which `split` and `refine` cut, 
 - No result of `split` or `refine` is further over the limits than dealing and its margin allow.
 - If `split` or `refine` leaves weight over the limits, moving any one unpinned node wouldn't lower it.
 - If `rebalance` leaves overload, no single move of an unpinned node that keeps the total within the budget would lower it.
+- `rebalance` never leaves more overload than you'd get by moving any one unpinned node of your split that the budget pays for.
 - With no pins, and nodes that all weigh and cost 1, `rebalance` lowers the overload by the whole budget, or to 0. If some is left, the heaviest part is as light as that budget can make it.
 - `rebalance` prefers cheap nodes, and sends them in compact patches.
 - `renumber` picks its numbers by the steps above.

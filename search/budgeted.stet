@@ -5,6 +5,9 @@ part of multilevel
 // The prices that are tried, as fractions of the opening price.
 const price_steps = [0.7, 0.35, 0.1, 0.02]
 
+// A node that sheds as much as this many average ones earns the largest nodes a try of their own.
+const nodes_in_large_offer = 16
+
 // Returns the start, unless it finds a better split within the budget. The rival is what `improve`
 // made of the start, and the result is no worse than that if the budget covers it.
 pub fn improve_within(
@@ -62,7 +65,9 @@ fn rank_of(level: Level, layout: Layout) -> (Int, Int, Int, Int) {
 
 // A small graph gets a try for each preference, and one that lets the border search swap nodes
 // first. There's only time to finish one for a large graph, which sheds the tidiest nodes if the
-// budget stretches to that, and otherwise the cheapest.
+// budget stretches to that, and otherwise the cheapest. But those can use up what a heavy node
+// needs, so it may shed the largest instead. That begins with the best single move, so none does
+// better.
 fn ways_to_shed(level: Level, start: Layout) -> List<Layout> {
   proved require start.is_split_of(level)
   claim every found in result { found.is_split_of(level) and found.limits == start.limits }
@@ -75,21 +80,37 @@ fn ways_to_shed(level: Level, start: Layout) -> List<Layout> {
       + [after_shedding(level, swapped, :cheapest)]
   }
 
-  if typical_cost(level, start) > F64(start.budget_left()) {
-    return [after_shedding(level, start, :cheapest)]
+  offers = list_offers(level, start)
+  var tries = List<Layout>()
+  if typical_cost(start, offers) <= F64(start.budget_left()) {
+    tries.push(after_shedding(level, start, :tidiest))
   }
 
-  var tries: List<Layout> = [after_shedding(level, start, :tidiest)]
-  if tries[0].overload() > 0 { tries.push(after_shedding(level, start, :cheapest)) }
-  [best_of(level, tries)]
+  if tries.all(found => found.overload() > 0) {
+    tries.push(after_shedding(level, start, :cheapest))
+  }
+
+  usual = best_of(level, tries)
+  if not has_large_offer(level, offers, start.overload() - usual.overload()) { return [usual] }
+
+  largest = after_shedding(level, start, :largest)
+  if rank_of(level, largest) < rank_of(level, usual) { [largest] } else { [usual] }
+}
+
+// Whether one node would shed as much as a whole try did, or as much as many average nodes.
+fn has_large_offer(level: Level, offers: [List<Offer>], relief: Int) -> Bool {
+  average = level.weights.sum() / level.node_count()
+  offers.any(listed => {
+    listed.any(offer => offer.relief >= relief or offer.relief / nodes_in_large_offer > average)
+  })
 }
 
 fn is_small(level: Level) -> Bool { level.node_count() + level.links.size <= small_graph_size }
 
 // About what it would cost to shed all that can be, if the nodes were picked at random.
-fn typical_cost(level: Level, layout: Layout) -> F64 {
+fn typical_cost(layout: Layout, all_offers: [List<Offer>]) -> F64 {
   var total = 0.0
-  for part, offers in list_offers(level, layout) {
+  for part, offers in all_offers {
     if offers.is_empty() { continue }
     relief = offers.sum(offer => offer.relief)
     needed = min(relief, layout.excess(part))

@@ -12,7 +12,7 @@ import ./ledger { Ledger, moving_cost }
 import ./level { Level }
 import ./pack { displace_lighter, match_weights, pack_afresh, pack_exhaustively, trade_nodes }
 import ./patches { shed_within_budget }
-import ./ration { Preference, list_offers }
+import ./ration { Offer, Preference, list_offers }
 import ./roomiest { Roomiest }
 import ./shed { fill_empty_parts, shed_overload, should_leave, spread_overload }
 import ./shrink { Order, Shrunk, shrink, stays_within, unmerging_keeps_the_score }

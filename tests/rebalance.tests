@@ -257,3 +257,11 @@ test "one heavy node balances a large mesh, and the light ones stay" {
   expect found.split.is_balanced and found.moves == to_part_1([0])
   expect found.split.crossing_weight == 202
 }
+
+test "several parts of a large graph each give up one heavy node" {
+  // Every other part has two heavy nodes, so no single move does much.
+  weights = List.filled_by(20_000, node => if node % 2000 < 2 { 3000 } else { 1 })
+  start = List.filled_by(20_000, node => node / 1000)
+  found = rebalance(Graph(weights, grid(20_000, 1).edges), Goal { parts: 20 }, start, 30_000)
+  expect found.split.is_balanced and found.moves.size == 10
+}
