@@ -17,11 +17,12 @@ pub fn grid(width: Int, height: Int) -> Graph {
   Graph(List.filled(width * height, 1), edges)
 }
 
-// Within a cluster, every two nodes have an edge of 1,000. Edges of 1 join the clusters in a row.
+// Within a cluster, every two nodes have an edge of 1,000. Edges of 1, which are listed last, join
+// the clusters in a row.
 pub fn clusters(sizes: [Int]) -> Graph {
-  var edges = List<Edge>(), first = 0
+  var edges = List<Edge>(), joins = List<Edge>(), first = 0
   for size in sizes {
-    if first > 0 { edges.push(edge(first - 1, first)) }
+    if first > 0 { joins.push(edge(first - 1, first)) }
     for a in first..first + size {
       for b in a + 1..first + size { edges.push(edge(a, b, 1000)) }
     }
@@ -29,7 +30,7 @@ pub fn clusters(sizes: [Int]) -> Graph {
     first += size
   }
 
-  Graph(List.filled(first, 1), edges)
+  Graph(List.filled(first, 1), edges + joins)
 }
 
 // Node 0 is the hub.

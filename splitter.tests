@@ -95,6 +95,13 @@ test "a chain is cut at its weak links, when they divide it evenly" {
   expect found.is_balanced and found.crossing_weight == 15
 }
 
+test "hundreds of tight clusters each get a part" {
+  set_time_limit(120s)
+  (count, size) = each((128, 34), (256, 50))
+  found = split(clusters(List.filled(count, size)), Goal { parts: count, seed: each(0..6) })
+  expect found.is_balanced and found.crossing_weight == count - 1
+}
+
 test "tight clusters stay whole when more imbalance is allowed" {
   goal = Goal { parts: 64, imbalance: each(0.03, 0.2, 0.3, 0.5) }
   found = split(clusters(List.filled(64, 20)), goal)
