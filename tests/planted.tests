@@ -1,7 +1,7 @@
 // Builds graphs around a split that's known to be good, and expects the package to come close.
 
 import random { Rng }
-import splitter { Edge, Goal, Graph, Imbalance }
+import splitter { Edge, Goal, Graph, Imbalance, Pin }
 import ../samples { count_moved, edge }
 
 type Shape = chain | star | mesh | tangle
@@ -47,6 +47,67 @@ test "equal clusters with light edges between them are cut within 50% of keeping
 
   // The search is a heuristic, so it may cut the odd heavy edge among thousands of light ones.
   expect found.is_balanced and found.crossing_weight * 2 <= known.crossing_weight * 3
+}
+
+data Clustered { graph: Graph, goal: Goal, part_of: List<Int>, inner_edges: List<Edge> }
+
+// Any number of clusters, of any size, that fill the parts exactly, with up to five in each.
+// Their edges are heavy, or else only their number sets them apart from those between the clusters.
+fn clustered_problem_for(seed: Int) -> Clustered {
+  var rng = random.new(seed)
+  is_clique = seed % 2 == 0
+  load = 20 + rng.below(if is_clique { 40 } else { 180 })
+  parts = 2 + rng.below((if is_clique { 8000 } else { 16_000 }) / load)
+  per_part = min([1, 1, 2, 5][rng.below(4)], load / 10)
+  shape = [Shape.star, Shape.mesh, Shape.tangle][rng.below(3)]
+  weight = [1, 1000][rng.below(2)]
+
+  var nodes = List.filled_by(parts * load, node => node), part_of = List.filled(nodes.size, 0)
+  if rng.chance(0.5) { rng.shuffle(edit nodes) }
+  for at, node in nodes { part_of[node] = at / load }
+
+  var inner_edges = List<Edge>(), joins = List<Edge>()
+  for cluster in 0..parts * per_part {
+    (first, end) = (cluster * load / per_part, (cluster + 1) * load / per_part)
+    if first > 0 { joins.push(edge(nodes[first - 1], nodes[first])) }
+    members = nodes[first..end]
+    inner_edges.append(
+      if is_clique {
+        clique_edges(members, weight)
+      } else {
+        cluster_edges(shape, members, edit rng)
+      }
+    )
+  }
+
+  graph = Graph(List.filled(nodes.size, 1), inner_edges + joins)
+  Clustered { graph, goal: Goal { parts, seed }, part_of, inner_edges }
+}
+
+fn clique_edges(members: [Int], weight: Int) -> List<Edge> {
+  var edges = List<Edge>()
+  for at, a in members {
+    for b in members[at + 1..] { edges.push(edge(a, b, weight)) }
+  }
+
+  edges
+}
+
+test "tight clusters stay whole, whatever their number and size, and with pins" {
+  set_time_limit(120s)
+  seed = each(0..30)
+  Clustered { graph, goal, part_of, inner_edges } = clustered_problem_for(seed)
+
+  // The pins agree with the clusters, and number their parts in no helpful order.
+  var rng = random.new(~seed), numbers = List.filled_by(goal.parts, part => part)
+  rng.shuffle(edit numbers)
+  pins = List.filled_by(if seed % 3 == 0 { goal.parts / 4 } else { 0 }, at => {
+    Pin { node: part_of.find(4 * at) else panic("no part is empty"), part: numbers[at] }
+  })
+
+  found = splitter.split(graph, Goal { ..goal, pins })
+  expect found.is_balanced
+  expect inner_edges.count(inner => found.part_of[inner.a] != found.part_of[inner.b]) == 0
 }
 
 test "refining brings uneven nodes back to their clusters, however little room there is" {
