@@ -113,6 +113,8 @@ The search is a heuristic, so the crossing weight is low but not always the lowe
 | 100 × 100 × 100 mesh | 64 | 97,881 | 90,000 | 2 s |
 | 3 million random edges, with hubs | 64 | 1,815,539 | | 27 s |
 
+If the search tears a *tight cluster*, a group that's tied together far more than to the rest, `split` tries again with each cluster as one node, and keeps the better split. That takes up to about twice as long.
+
 Above the default imbalance, `split` first searches at the default, and then has to beat that, so it takes about twice as long as a call at the default. The promise is only against the default: 0.3 may cut more than 0.2.
 
 Below the default imbalance, if the nodes are uneven and a part has room for fewer than two average ones, `refine` first works with looser limits and then takes the excess back. That takes up to about twice as long, or longer if an exact fit is hard to find. It can still leave a balanced split as it is, if the weights are so large and varied that it finds no other exact fit.
@@ -120,6 +122,13 @@ Below the default imbalance, if the nodes are uneven and a part has room for few
 `rebalance` runs `refine` as one of its tries. On a million nodes it typically takes 1.2 to 2.5 times as long as `refine`. The slowest that were measured take about 3.3 times: a chain, which `refine` does very quickly, and a mesh that has most of its nodes picked one by one for their costs.
 
 `renumber` takes under a second on a million nodes, even in a million parts.
+
+### What the search can still miss
+`split` can tear a cluster that would have fitted in a part:
+- If it isn't tight enough to be noticed. The edges that leave it have to weigh under a third of what cutting through its middle would. Chains and trees that have weak links of their own often fail that.
+- If clusters of different sizes only fit in the parts in a few ways.
+- If it has over 10,000 nodes and over a sixteenth of the graph, or if the split cuts still more heavily around that many nodes that are in no cluster.
+- If its nodes are pinned to different parts, or to a part that has no room for the rest of it.
 
 ## What's proved
 These hold for every call that returns:
@@ -149,6 +158,7 @@ A rule marked *Checked* is checked on every call. The call compares what it foun
 
 These are only tested. REVIEWS.md has inputs on which `split` and `refine` cut, or move, far more than they need to.
 - Calls end, and don't panic, even when the weights add up to the largest Int.
+- `split` keeps tight clusters whole, apart from the misses above.
 - Balance is found when the nodes are light, the crossing weight is low, and extra room is used to lower it.
 - `refine` mends a poor split even with no room to spare, and moves few nodes to mend a nearly good one.
 - No result of `split` or `refine` is further over the limits than dealing and its margin allow.
@@ -174,6 +184,7 @@ These are only tested. REVIEWS.md has inputs on which `split` and `refine` cut, 
 | tests/repeats.tests | Every call, on graphs whose edges are listed in pieces, against the same graphs added up |
 | tests/one_pin.tests | Splits with one pin, against the same splits with none |
 | tests/brute_force.tests | Tiny graphs, against every possible split |
-| tests/planted.tests | Clusters with light edges between them, against the split that they were built from, and how many nodes `refine` moves to get back to it |
+| tests/planted.tests | Clusters with light edges between them, against the split that they were built from, with up to hundreds of parts, and how many nodes `refine` moves to get back to it |
 | tests/stages.tests | The seed, and problems that are solved well only if one stage of the search runs |
+| test/clusters.stet | A thousand tight clusters |
 | test/large.stet, test/pinned.stet, test/budget.stet, test/renumber.stet | A million nodes, with and without weights, pins and budgets, and renumbered in a million parts |

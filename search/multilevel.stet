@@ -5,6 +5,7 @@ part budgeted, slack
 import random { Rng }
 import ../moves { cost_between, is_budget }
 import ./borders { improve_borders, relay_overload }
+import ./clusters { find_clusters, spread_pins, tears_a_cluster }
 import ./grow { grow_parts }
 import ./halve { halve }
 import ./layout { Layout, Ties, overload_of }
@@ -15,7 +16,7 @@ import ./patches { shed_within_budget }
 import ./ration { Offer, Preference, list_offers }
 import ./roomiest { Roomiest }
 import ./shed { fill_empty_parts, shed_overload, should_leave, spread_overload }
-import ./shrink { Order, Shrunk, shrink, stays_within, unmerging_keeps_the_score }
+import ./shrink { Order, Shrunk, merge_groups, shrink, stays_within, unmerging_keeps_the_score }
 
 // Shrinking stops at about this many nodes for each part.
 const nodes_per_part = 30
@@ -59,6 +60,7 @@ pub fn search(level: Level, quotas: [Quota], seed: Int, rival: Layout?) -> Layou
 
     var layout = divide(level, quotas, if at == 0 { :numbered } else { :shuffled }, edit rng)
     fill_empty_parts(level, edit layout)
+    if at == 0 { keep_clusters_whole(level, edit layout, quotas, seed) }
     if at == 0 and rival is some(known) {
       // Improving both would take too long, so the rival gets one border search to show its worth.
       var eased = copy known
@@ -70,6 +72,27 @@ pub fn search(level: Level, quotas: [Quota], seed: Int, rival: Layout?) -> Layou
   }
 
   choose(level, tries, edit rng)
+}
+
+// Halving can give one side more clusters than it has parts for, and no border search undoes that.
+// So if a cluster is torn, the graph is split again with each cluster as one node.
+fn keep_clusters_whole(level: Level, edit layout: Layout, quotas: [Quota], seed: Int) {
+  proved require quotas.size > 0 and level.is_pinned_within(0, quotas.size)
+  proved require layout.is_split_of(level) and layout.limits == limits_of(quotas)
+  claim layout.is_split_of(level) and layout.limits == limits_of(quotas)
+
+  limit = quotas[0].limit
+  if not tears_a_cluster(level, layout.part_of, limit) { return }
+
+  group_of = find_clusters(level, limit)
+  shrunk = merge_groups(level.with_pins(spread_pins(level, group_of, layout.limits)), group_of)
+  var rng = random.new(seed)
+  var small = divide(shrunk.level, quotas, :numbered, edit rng)
+  repack(shrunk.level, edit small)
+
+  var whole = settled(level, shrunk.unmerge_parts(small.part_of), quotas)
+  fill_empty_parts(level, edit whole)
+  if whole.score(level) < layout.score(level) { layout = whole }
 }
 
 // Balances a layout if it needs that, and lowers its crossing weight. Its score never gets worse.

@@ -63,10 +63,21 @@ pub fn shrink(
   count = level.node_count()
   var merger = Merger { level, group_of, max_weight, rings: Rings(count), remaining: count }
 
-  merger.merge_pinned()
+  merger.merge_alike(node => not level.is_free(node))
   merger.pair_neighbors(order, edit rng)
   if merger.remaining * 3 > count * 2 { merger.pair_siblings() }
   if merger.remaining * 10 >= count * 9 { return none }
+  merger.contract()
+}
+
+// Makes one node of each group, except that its pinned nodes stay apart from its free ones.
+pub fn merge_groups(level: Level, group_of: [Int]) -> Shrunk {
+  proved require group_of.size == level.node_count()
+  claim result.comes_from(level)
+
+  count = level.node_count()
+  var merger = Merger { level, group_of, max_weight: 0, rings: Rings(count), remaining: count }
+  merger.merge_alike(_ => true)
   merger.contract()
 }
 
@@ -129,12 +140,13 @@ fn Merger.join(edit self, node: Int, other: Int) {
   @remaining -= 1
 }
 
-fn Merger.merge_pinned(edit self) {
+// Joins the included nodes that have the same group and the same pin, or no pin.
+fn Merger.merge_alike(edit self, is_included: fn(Int) -> Bool) {
   proved require every node in 0..@group_of.size {
     @rings.next[node] == node and @rings.first_of[node] == node
   }
 
-  var firsts = Map<(Int, Int), Int>()
+  var firsts = Map<(Int, Size?), Int>()
   for node in 0..@level.node_count() {
     invariant every later in node..@group_of.size {
       @rings.next[later] == later and @rings.first_of[later] == later
@@ -148,8 +160,8 @@ fn Merger.merge_pinned(edit self) {
         and @rings.next[first] < node
     }
 
-    part = @level.pins[node] else continue
-    first = firsts.get_or_insert((@group_of[node], part), node)
+    if not is_included(node) { continue }
+    first = firsts.get_or_insert((@group_of[node], @level.pins[node]), node)
     if first != node { @join(first, node) }
   }
 }
