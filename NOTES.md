@@ -30,7 +30,7 @@
 - An edge from a node to itself never crosses.
 - A graph may have no nodes, and there may be more parts than nodes. The spare parts are empty.
 - `split` keeps tight clusters whole where they fit in the parts, whatever their number and size. README.md says what it can still miss.
-- Refining works from the split that I gave, and mends a plainly bad one even if the limits leave no room, unless it can find no other split that's balanced.
+- Refining works from the split that I gave, and mends a plainly bad one even if the limits leave no room, unless it can find no other split that's balanced. README.md says what it can still miss.
 - Refining and rebalancing never leave fewer parts in use, even if that would cut less. They leave a balanced split's empty parts empty.
 - Refining a split that isn't balanced never adds to the total weight over the limits.
 - If `split` or `refine` leaves weight over the limits, moving any one unpinned node wouldn't lower it. Such a move is always made, whatever it cuts.

@@ -110,6 +110,38 @@ test "tight clusters stay whole, whatever their number and size, and with pins" 
   expect inner_edges.count(inner => found.part_of[inner.a] != found.part_of[inner.b]) == 0
 }
 
+test "refining sends strays back to their clusters, around any rings of full parts" {
+  seed = each(0..60)
+  var rng = random.new(seed)
+  (parts, size, rings) = (3 + rng.below(40), 16 + rng.below(30), 1 + rng.below(3))
+
+  // Node n is in cluster n / size. Each cluster has the same weights, but starts at another one.
+  planted = List.filled_by(parts * size, node => node / size)
+  spread = [1, 1, 10][seed % 3]
+  weights = List.filled_by(size, _ => 3 + rng.below(spread))
+  var edges = List.filled_by(parts, _ => edge(rng.below(planted.size), rng.below(planted.size)))
+  for part in 0..parts {
+    edges.append(clique_edges(List.filled_by(size, at => part * size + at), 1000))
+  }
+
+  // Each ring takes some of the parts in any order, and puts one node of each in the next.
+  var start = copy planted
+  for ring in 0..rings {
+    var order = List.filled_by(parts, part => part)
+    rng.shuffle(edit order)
+    order.truncate(3 + rng.below(parts - 2))
+    for at, part in order { start[part * size + ring] = order[(at + 1) % order.size] }
+  }
+
+  graph = Graph(List.filled_by(planted.size, node => weights[(node + node / size) % size]), edges)
+  goal = Goal { parts, imbalance: if seed % 2 == 0 { 0 } else { 0.03 }, seed }
+  expect splitter.refine(graph, goal, start).part_of == planted
+
+  budget = count_moved(start, planted)
+  found = splitter.rebalance(graph, goal, start, budget, List.filled(planted.size, 1))
+  expect found.split.part_of == planted
+}
+
 test "refining brings uneven nodes back to their clusters, however little room there is" {
   // Chains are left out, since they have many good splits, and any of those may be found.
   shape = each(Shape.star, Shape.mesh, Shape.tangle)
