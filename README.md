@@ -130,6 +130,12 @@ Below the default imbalance, if the nodes are uneven and a part has room for few
 - If it has over 10,000 nodes and over a sixteenth of the graph, or if the split cuts still more heavily around that many nodes that are in no cluster.
 - If its nodes are pinned to different parts, or to a part that has no room for the rest of it.
 
+When the parts are full, `refine` sends each node where it's pulled hardest, and then takes back what's over the limits. So it mends single strays around any ring of parts, and gathers a scattered split. But:
+- A patch of strays that hold each other in place may stay, or only move to the nearest border.
+- A scattered split of small parts ends well above a fresh one. A 100 × 100 mesh that's dealt out to 400 parts goes from 19,800 to about 6,000, where `split` cuts about 4,300.
+- Uneven nodes may stay astray, if the limits leave no other exact fit that it can find.
+- `rebalance` only passes nodes around a ring of full parts if the budget covers all that `refine` would move.
+
 ## What's proved
 These hold for every call that returns:
 - Every node is in exactly one of the parts, and pinned nodes are where they were pinned.
@@ -185,6 +191,7 @@ These are only tested. REVIEWS.md has inputs on which `split` and `refine` cut, 
 | tests/one_pin.tests | Splits with one pin, against the same splits with none |
 | tests/brute_force.tests | Tiny graphs, against every possible split |
 | tests/planted.tests | Clusters with light edges between them, against the split that they were built from, with up to hundreds of parts, and how many nodes `refine` moves to get back to it |
+| tests/strays.tests | Examples of mending a split whose parts are full |
 | tests/stages.tests | The seed, and problems that are solved well only if one stage of the search runs |
 | test/clusters.stet | A thousand tight clusters |
 | test/large.stet, test/pinned.stet, test/budget.stet, test/renumber.stet | A million nodes, with and without weights, pins and budgets, and renumbered in a million parts |

@@ -6,6 +6,7 @@ import random { Rng }
 import ../moves { cost_between, is_budget }
 import ./borders { improve_borders, relay_overload }
 import ./clusters { find_clusters, spread_pins, tears_a_cluster }
+import ./drift { clear_jam, return_strays }
 import ./grow { grow_parts }
 import ./halve { halve }
 import ./layout { Layout, Ties, overload_of }
@@ -102,6 +103,7 @@ pub fn improve(level: Level, edit layout: Layout, loose_limit: Int, edit rng: Rn
   claim layout.is_split_of(level) and layout.limits == old layout.limits
   claim layout.is_no_worse_than(old layout, level)
 
+  return_strays(level, edit layout)
   tries = if layout.limits.all(limit => limit < loose_limit) {
     improvements_with_slack(level, layout, loose_limit, edit rng)
   } else {
@@ -109,6 +111,7 @@ pub fn improve(level: Level, edit layout: Layout, loose_limit: Int, edit rng: Rn
   }
 
   layout = choose(level, tries, edit rng)
+  clear_jam(level, edit layout)
 }
 
 // Returns one layout, and a tidier one too if repacking did little good.

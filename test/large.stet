@@ -28,6 +28,11 @@ fn main() {
   mended = splitter.refine(uneven, Goal { parts: 2, imbalance: 0 }, columns)
   if not mended.is_balanced or mended.crossing_weight > 10_000 { panic("refining is stuck") }
 
+  // Every edge is cut, and every part is full.
+  dealt = List.filled_by(nodes, node => node % 40_000)
+  unjammed = splitter.refine(mesh, Goal { parts: 40_000 }, dealt)
+  if not unjammed.is_balanced or unjammed.crossing_weight > 700_000 { panic("full parts jam") }
+
   star = Graph(List.filled(nodes, 1), List.filled_by(nodes - 1, leaf => Edge { a: 0, b: leaf + 1 }))
   spread = splitter.split(star, Goal { parts: 1000 })
   if not spread.is_balanced or spread.crossing_weight != nodes - spread.limit {
