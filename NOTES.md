@@ -1,7 +1,7 @@
 # Notes
 
 ## Open questions about the spec
-- **What should `renumber` do when its numbering would move a pinned node?** The ticket doesn't mention pins, and rule 2 outranks it. So on just those inputs, each fresh part that holds a pinned node keeps its number, and the others are numbered by the ticket's steps. If that doesn't lower the weight that changes part, the fresh split keeps all its numbers.
+None.
 
 ## Rules that must always hold
 1. Every node lands in exactly one of the parts that I asked for.
@@ -42,5 +42,6 @@
 - An empty list of costs isn't the same as giving none, and is refused unless the graph has no nodes.
 - `rebalance` spends what balance leaves of the budget on lowering the crossing weight, however small the gain. Among equally good splits that it finds, it takes the cheapest.
 - In `rebalance`, overload comes first, so cheap nodes leave a part that's a little over before dear ones leave the heaviest. Among nodes that shed as much for their cost, the heaviest part gives first, even if another's would cut less. Nothing moves only to lighten the heaviest part.
+- In `renumber`, pins come first. If its numbering would move a pinned node, each fresh part that holds a pinned node keeps its number, and the others are numbered as usual.
 - `renumber` refuses a fresh split that breaks a pin, but accepts a running one that does, since the pin may be new.
 - `renumber` looks at the goal and the fresh split before the running one, so input that `measure` refuses gets the same error, whatever else is wrong.
