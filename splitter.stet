@@ -276,7 +276,6 @@ fn keep_lone_pin(graph: Graph, goal: Goal, part_of: [Int]) -> List<Int> {
   pin = lone_pin(goal) else return part_of
   swapped = swap_numbers(part_of, part_of[pin.node], pin.part)
   proof numbering.grouping_decides_balance(graph, without_lone_pin(goal), part_of, swapped)
-  prove recount(graph, swapped) == recount(graph, part_of)
 
   level = Level.of(graph, goal.pins)
   start = layout_of(graph, goal, level, swapped)

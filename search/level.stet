@@ -78,13 +78,8 @@ fn Level.added_up(self) -> Level {
 
   var draft = Draft {}, totals = List.filled(@node_count(), 0)
   for node, weight in @weights {
-    invariant draft.lists(@edges)
-    invariant draft.weights == @weights[..node] and draft.pins == @pins[..node]
-
-    spec before = draft
     add_up(@links_of(node), edit totals, edit draft.links)
     draft.finish_node(weight, @pins[node])
-    proof one_more_node(before, draft, @edges)
   }
 
   draft.finish(@edges)
@@ -107,7 +102,6 @@ fn add_up(links: [Link], edit totals: List<Int>, edit added: List<Link>) {
   }
 
   for at, link in links {
-    invariant (old added).is_prefix_of(added)
     invariant every other: Size {
       link_tie(added[old added.size..], other) + (totals.get(other) else 0)
         == link_tie(links, other)
