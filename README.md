@@ -106,12 +106,12 @@ The search is a heuristic, so the crossing weight is low but not always the lowe
 
 | Graph | Parts | Crossing weight | With straight cuts | Time |
 |-|-:|-:|-:|-:|
-| 1000 × 1000 mesh | 2 | 1,000 | 1,000 | 0.8 s |
-| The same | 64 | 14,593 | 14,000 | 0.8 s |
+| 1000 × 1000 mesh | 2 | 1,000 | 1,000 | 0.9 s |
+| The same | 64 | 14,593 | 14,000 | 0.9 s |
 | The same | 10,000 | 214,557 | 198,000 | 4 s |
 | The same, numbered at random | 64 | 15,912 | 14,000 | 3 s |
 | 100 × 100 × 100 mesh | 64 | 97,881 | 90,000 | 2 s |
-| 3 million random edges, with hubs | 64 | 1,815,539 | | 27 s |
+| 3 million random edges, with hubs | 64 | 1,816,010 | | 27 s |
 
 If the search tears a *tight cluster*, a group that's tied together far more than to the rest, `split` tries again with each cluster as one node, and keeps the better split. That takes up to about twice as long.
 
@@ -136,11 +136,13 @@ When the parts are full, `refine` sends each node where it's pulled hardest, and
 - Uneven nodes may stay astray, if the limits leave no other exact fit that it can find.
 - `rebalance` only passes nodes around a ring of full parts if the budget covers all that `refine` would move.
 
+With no imbalance and large, varied weights, both `split` and `refine` can cut, or move, far more than they need to. Bug 3 in REVIEWS.md has an example.
+
 ## What's proved
 These hold for every call that returns:
 - Every node is in exactly one of the parts, and pinned nodes are where they were pinned.
-- Refining a balanced split leaves it balanced, and never raises its crossing weight.
-- Refining any split never adds to the total weight over the limits.
+- Refining a balanced split leaves it balanced, and never raises its crossing weight. (Checked)
+- Refining any split never adds to the total weight over the limits. (Checked)
 - If `split` is balanced at the default imbalance, then at any larger one, with the same graph, parts, pins and seed, it's balanced and cuts no more. (Checked)
 - If `split` is balanced with no pins, then with one node pinned, and all else the same, it's balanced and cuts no more.
 - The crossing weight equals a recount of your edges, and each part's weight a recount of its nodes.
@@ -162,7 +164,7 @@ A rule marked *Checked* is checked on every call. The call compares what it foun
 
 **Where the proofs stop.** They don't say that a call returns. Many indexes and sums are still checked at run time, and would panic if they were out of range. Nor do they say that a split is good. They would allow a `split` that never found balance, a `refine` or a `renumber` that changed nothing, and a `rebalance` that moved nothing on a tight budget.
 
-These are only tested. REVIEWS.md has inputs on which `split` and `refine` cut, or move, far more than they need to.
+These are only tested.
 - Calls end, and don't panic, even when the weights add up to the largest Int.
 - `split` keeps tight clusters whole, apart from the misses above.
 - Balance is found when the nodes are light, the crossing weight is low, and extra room is used to lower it.

@@ -1,4 +1,5 @@
 # Reviews
+Bugs 1, 2, 4, 5 and 6 below have been fixed. The owner has asked for no change on bug 3, or on the other points.
 
 ## 2027-01-07, of c2b05fc
 Four bugs, all of them splits that cut far more than they should, with no warning. No panic, hang, wrong count, broken pin or overspent budget was seen.
