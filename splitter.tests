@@ -63,6 +63,20 @@ test "refining a mesh whose corner got heavier moves few nodes" {
   expect count_moved(quarters, refined.part_of) <= 400
 }
 
+test "a tiny imbalance saves most of what an exact fit of large, varied weights cuts" {
+  weights = List.filled_by(10_000, node => 1_000_000 + node * node % 100_003)
+  graph = Graph(weights, grid(10_000, 1).edges)
+  start = List.filled_by(10_000, node => node / 625)
+  expect measure(graph, Goal { parts: 16 }, start).crossing_weight == 15
+
+  eased = refine(graph, Goal { parts: 16, imbalance: 0.001 }, start)
+  expect eased.is_balanced and eased.crossing_weight == 16
+  expect count_moved(start, eased.part_of) == 2
+
+  exact = refine(graph, Goal { parts: 16, imbalance: 0 }, start)
+  expect exact.is_balanced and exact.crossing_weight <= 2456
+}
+
 fn overload(found: Split) -> Int {
   found.part_weights.sum(weight => max(0, weight - found.limit))
 }

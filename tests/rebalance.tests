@@ -189,6 +189,29 @@ test "uneven nodes also leave the heaviest parts first" {
   expect found.split.part_weights.all(weight => weight <= even + 20)
 }
 
+test "cheap nodes leave a part that's a little over before dear ones leave the heaviest" {
+  start = List.filled_by(15, node => Int(node >= 8))
+  costs = List.filled_by(15, node => if node < 8 { 2 } else { 1 })
+  found = rebalance(Graph(List.filled(15, 1), []), Goal { parts: 3 }, start, 2, costs)
+  expect found.moves.map(move => (move.from, move.to)) == [(1, 2), (1, 2)] and found.cost == 2
+  expect found.split.limit == 5 and found.split.part_weights == [8, 5, 2]
+  expect not found.split.is_balanced
+}
+
+test "a new machine gets no work while the split is still balanced" {
+  mesh = grid(200, 200)
+  start = blocks(200, 8)
+  refined = splitter.refine(mesh, Goal { parts: 65 }, start)
+  expect refined.part_of == start and refined.limit == 634 and refined.is_balanced
+  expect refined.crossing_weight == 2800 and refined.part_weights[64] == 0
+
+  found = rebalance(mesh, Goal { parts: 65 }, start, Int.max_value())
+  expect found.split == refined and found.moves == []
+
+  spread = splitter.refine(mesh, Goal { parts: 67 }, start)
+  expect spread.limit == 615 and spread.is_balanced and not spread.part_weights.has(0)
+}
+
 test "the budget outranks the standard of dealing" {
   jobs = Graph([20, 45, 50, 5, 95, 95, 85], grid(7, 1).edges)
   start = [0, 0, 0, 1, 1, 2, 2]
@@ -232,9 +255,11 @@ test "what refine refuses is refused with the same error, whatever the budget" {
   expect rebalance(graph, Goal { parts: 0 }, [0, 0, 0, 1], budget) fails GoalError.no_parts
 }
 
-test "a graph with no nodes is balanced at no cost" {
-  found = rebalance(Graph([], []), halves, [], 0)
-  expect found.split.is_balanced and found.moves == [] and found.cost == 0
+test "a graph with no nodes is balanced at no cost, with no costs or an empty list of them" {
+  empty = Graph([], [])
+  for found in [rebalance(empty, halves, [], 0), rebalance(empty, halves, [], 0, List<Int>())] {
+    expect found.split.is_balanced and found.moves == [] and found.cost == 0
+  }
 }
 
 // Nodes 0 and 1 are the heavy ones.
