@@ -71,11 +71,7 @@ pub spec fn is_goal(graph: Graph, goal: Goal) -> Bool {
   }
 }
 
-// The pin, if just one node is pinned. It may be repeated.
-pub fn lone_pin(goal: Goal) -> Pin? {
-  first = try goal.pins.first()
-  if goal.pins.all(pin => pin == first) { first } else { none }
-}
+pub fn with_default_imbalance(goal: Goal) -> Goal { Goal { ..goal, imbalance: default_imbalance } }
 
 // The most that one part may weigh. No part can outweigh the whole graph, so the limit stops there.
 pub fn part_limit(graph: Graph, goal: Goal) -> Int {

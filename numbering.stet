@@ -49,11 +49,6 @@ pub fn match_running(graph: Graph, goal: Goal, fresh: [Int], running: [Int]) -> 
   apply_if_it_helps(choose_numbers(goal.parts, overlaps, goal.pins), weights, fresh, running)
 }
 
-// Returns each node's part, once two parts have exchanged their numbers.
-pub fn swap_numbers(part_of: [Int], first: Int, second: Int) -> List<Int> {
-  part_of.map(part => if part == first { second } else if part == second { first } else { part })
-}
-
 fn apply_if_it_helps(numbers: [Int], weights: [Int], fresh: [Int], running: [Int]) -> List<Int> {
   part_of = fresh.map(part => numbers[part])
   moves_less = moving_cost(running, part_of, weights) < moving_cost(running, fresh, weights)

@@ -3,20 +3,19 @@
 pub module
 
 import random
-import ./goal as goals { check_goal, is_goal, limit_for, lone_pin, part_limit }
+import ./goal as goals { check_goal, is_goal, with_default_imbalance }
 import ./graph as graphs
 import ./moves { are_moves, check_budget, cost_between, is_budget, list_moves }
-import ./numbering {
-  are_grouped_alike, check_running, is_running_split, match_running, swap_numbers,
-}
+import ./numbering { are_grouped_alike, check_running, is_running_split, match_running }
 import ./report as reports {
   check_placement, describe, is_better, is_placement, is_true_of, meets_limits, recount, report,
-  weight_in, weight_over_limits,
+  weight_over_limits,
 }
-import ./search/layout { Layout, overload_of }
+import ./search/layout { Layout }
 import ./search/level { Level }
-import ./search/multilevel { Quota, limit_with_slack, limits_of }
-import ./search/proofs/sums { crossing }
+import ./search/multilevel { limit_with_slack }
+import ./search/setup { layout_of, quotas_for, the_search_counts_truly }
+import ./search/splitting { find_split }
 
 pub type BudgetError = moves.BudgetError
 pub type Edge = graphs.Edge
@@ -42,34 +41,11 @@ pub fn split(graph: Graph, goal: Goal) -> Split fails GoalError {
     is_placement(graph, goal, result.part_of) and is_true_of(result, graph, goal)
   }
 
-  // proved.stet puts these two in terms of two calls.
-  claim if succeeds and goal.imbalance >= goals.default_imbalance {
-    usual_goal = with_default_imbalance(goal)
-    usual = keep_lone_pin(graph, usual_goal, searched(graph, without_lone_pin(usual_goal)).part_of)
-    (goal.imbalance > goals.default_imbalance or result.part_of == usual)
-      and if meets_limits(graph, usual_goal, usual) {
-        result.is_balanced and result.crossing_weight <= recount(graph, usual)
-      }
-  }
-
-  claim if succeeds {
-    unpinned = searched(graph, without_lone_pin(goal)).part_of
-    (lone_pin(goal) is not none or result.part_of == unpinned)
-      and if meets_limits(graph, goal, unpinned) {
-        result.is_balanced and result.crossing_weight <= recount(graph, unpinned)
-      }
-  }
+  // This lets proved.stet compare one call with another.
+  claim if succeeds { result.part_of == find_split(graph, goal) }
 
   check_goal(graph, goal)
-  free = searched(graph, without_lone_pin(goal))
-  found = describe(graph, goal, keep_lone_pin(graph, goal, free.part_of))
-  if lone_pin(goal) is none or goal.imbalance <= goals.default_imbalance { return found }
-
-  // Dealing around the pin can balance a split at the default imbalance where the search didn't.
-  dealt = describe(graph, goal, keep_lone_pin(graph, with_default_imbalance(goal), free.tighter))
-  is_preferred =
-    dealt.is_balanced and (not found.is_balanced or dealt.crossing_weight < found.crossing_weight)
-  if is_preferred { dealt } else { found }
+  describe(graph, goal, find_split(graph, goal))
 }
 
 // Improves a split that you already have, given as each node's part. A balanced split stays
@@ -214,83 +190,6 @@ pub fn measure(graph: Graph, goal: Goal, part_of: [Int]) -> Split fails GoalErro
   report(graph, goal, part_of)
 }
 
-// Each node's part, at the goal's imbalance and at the default, if that's tighter.
-data Searched { part_of: List<Int>, tighter: List<Int> }
-
-fn searched(graph: Graph, goal: Goal) -> Searched {
-  proved require is_goal(graph, goal)
-  claim is_placement(graph, goal, result.part_of) and is_placement(graph, goal, result.tighter)
-  claim if goal.imbalance >= goals.default_imbalance {
-    usual_goal = with_default_imbalance(goal)
-    usual = multilevel.search(
-      Level.of(graph, goal.pins),
-      quotas_for(graph, usual_goal),
-      goal.seed,
-      none,
-    ).part_of
-
-    result.tighter == usual
-      and (goal.imbalance > goals.default_imbalance or result.part_of == usual)
-      and if meets_limits(graph, usual_goal, usual) {
-        meets_limits(graph, goal, result.part_of)
-          and recount(graph, result.part_of) <= recount(graph, usual)
-      }
-  }
-
-  level = Level.of(graph, goal.pins)
-  quotas = quotas_for(graph, goal)
-
-  // Extra room can lure the search into a poor first cut, so it has to beat what it finds without.
-  usual_quotas = quotas_for(graph, with_default_imbalance(goal))
-  var rival: Layout? = none, tighter: List<Int>? = none
-  if usual_quotas[0].limit < quotas[0].limit {
-    usual = multilevel.search(level, usual_quotas, goal.seed, none)
-    proof the_search_counts_truly(graph, with_default_imbalance(goal), level, usual)
-    tighter = usual.part_of
-    if usual.overload() == 0 {
-      roomier = Layout(level, usual.part_of, limits_of(quotas))
-      proof the_search_counts_truly(graph, goal, level, roomier)
-      rival = roomier
-    }
-  }
-
-  layout = multilevel.search(level, quotas, goal.seed, rival)
-  proof the_search_counts_truly(graph, goal, level, layout)
-  Searched { part_of: layout.part_of, tighter: tighter else layout.part_of }
-}
-
-// A lone pin only decides a part's number, so the search is better off not knowing of it.
-fn without_lone_pin(goal: Goal) -> Goal {
-  if lone_pin(goal) is none { goal } else { Goal { ..goal, pins: [] } }
-}
-
-// Gives the pinned node's part the number that the pin asks for, if the search didn't know of it.
-fn keep_lone_pin(graph: Graph, goal: Goal, part_of: [Int]) -> List<Int> {
-  proved require is_goal(graph, goal) and is_placement(graph, without_lone_pin(goal), part_of)
-  claim is_placement(graph, goal, result)
-  claim if lone_pin(goal) is none { result == part_of }
-  claim if meets_limits(graph, goal, part_of) {
-    meets_limits(graph, goal, result) and recount(graph, result) <= recount(graph, part_of)
-  }
-
-  pin = lone_pin(goal) else return part_of
-  swapped = swap_numbers(part_of, part_of[pin.node], pin.part)
-  proof numbering.grouping_decides_balance(graph, without_lone_pin(goal), part_of, swapped)
-
-  level = Level.of(graph, goal.pins)
-  start = layout_of(graph, goal, level, swapped)
-  layout = multilevel.held_to_dealing(level, start, goal.seed)
-  proof the_search_counts_truly(graph, goal, level, start)
-  proof the_search_counts_truly(graph, goal, level, layout)
-  layout.part_of
-}
-
-fn layout_of(graph: Graph, goal: Goal, level: Level, part_of: [Int]) -> Layout {
-  proved require level.is_placed_by(part_of) and every part in part_of { 0 <= part < goal.parts }
-
-  Layout(level, part_of, List.filled(goal.parts, part_limit(graph, goal)))
-}
-
 fn refined(graph: Graph, goal: Goal, level: Level, take layout: Layout) -> Layout {
   proved require layout.is_split_of(level) and level.is_whole()
   claim result.is_split_of(level) and result.limits == old layout.limits
@@ -302,23 +201,4 @@ fn refined(graph: Graph, goal: Goal, level: Level, take layout: Layout) -> Layou
   var rng = random.new(goal.seed)
   multilevel.improve(level, edit layout, loose_limit, edit rng)
   layout
-}
-
-fn quotas_for(graph: Graph, goal: Goal) -> List<Quota> {
-  share = graph.total_weight.ceil_div(goal.parts)
-  List.filled(goal.parts, Quota { share, limit: part_limit(graph, goal) })
-}
-
-fn with_default_imbalance(goal: Goal) -> Goal {
-  Goal { ..goal, imbalance: goals.default_imbalance }
-}
-
-// What the search claims of a layout is also true in the caller's terms.
-proof fn the_search_counts_truly(graph: Graph, goal: Goal, level: Level, layout: Layout) {
-  require level.weights == graph.node_weights, level.edges == graph.edges, layout.is_split_of(level)
-  require layout.limits.size == goal.parts
-  require every limit in layout.limits { limit == limit_for(graph, goal) }
-  claim crossing(level.edges, layout.part_of) == recount(graph, layout.part_of)
-  claim overload_of(layout.rooms) == weight_over_limits(graph, goal, layout.part_of)
-  claim (overload_of(layout.rooms) == 0) == meets_limits(graph, goal, layout.part_of)
 }

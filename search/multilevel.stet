@@ -159,7 +159,7 @@ fn overload_margin(level: Level) -> Int { level.weights.sum() / 100 }
 // Takes the try that cuts least, among the balanced ones if there are any. Otherwise it's among
 // those within the margin of the lowest overload, counting that of dealing out the nodes by weight.
 // If none is, the nodes are dealt out, whatever that cuts.
-fn choose(level: Level, take tries: List<Layout>, edit rng: Rng) -> Layout {
+pub fn choose(level: Level, take tries: List<Layout>, edit rng: Rng) -> Layout {
   proved require tries.size > 0
     and every found in tries { found.is_split_of(level) and found.limits == tries[0].limits }
   claim result.is_split_of(level) and result.limits == (old tries)[0].limits
@@ -181,16 +181,6 @@ fn choose(level: Level, take tries: List<Layout>, edit rng: Rng) -> Layout {
     else return finished(level, dealt, edit rng)
 
   tries.swap_remove(tidiest)
-}
-
-// For a layout that was found without the level's pins, since dealing may do better with them.
-pub fn held_to_dealing(level: Level, layout: Layout, seed: Int) -> Layout {
-  proved require layout.is_split_of(level) and level.is_whole()
-  claim result.is_split_of(level) and result.limits == layout.limits
-  claim result.is_no_worse_than(layout, level)
-
-  var rng = random.new(seed)
-  choose(level, [layout], edit rng)
 }
 
 // Tries ever rougher ways of fitting heavy nodes.
