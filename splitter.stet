@@ -2,8 +2,7 @@
 
 pub module
 
-import random
-import ./goal as goals { check_goal, is_goal, with_default_imbalance }
+import ./goal as goals { check_goal, is_goal }
 import ./graph as graphs
 import ./moves { are_moves, check_budget, cost_between, is_budget, list_moves }
 import ./numbering { are_grouped_alike, check_running, is_running_split, match_running }
@@ -11,10 +10,10 @@ import ./report as reports {
   check_placement, describe, is_better, is_placement, is_true_of, meets_limits, recount, report,
   weight_over_limits,
 }
-import ./search/layout { Layout }
 import ./search/level { Level }
-import ./search/multilevel { limit_with_slack }
-import ./search/setup { layout_of, quotas_for, the_search_counts_truly }
+import ./search/rebalancing { improve_within }
+import ./search/refining { refined }
+import ./search/setup { layout_of, the_search_counts_truly }
 import ./search/splitting { find_split }
 
 pub type BudgetError = moves.BudgetError
@@ -137,7 +136,7 @@ pub fn rebalance(
   level = Level.of(graph, goal.pins)
   start = layout_of(graph, goal, level, part_of)
   rival = refined(graph, goal, level, start)
-  layout = multilevel.improve_within(level, start, rival, node_costs, budget, goal.seed)
+  layout = improve_within(level, start, rival, node_costs, budget, goal.seed)
   proof the_search_counts_truly(graph, goal, level, start)
   proof the_search_counts_truly(graph, goal, level, rival)
   proof the_search_counts_truly(graph, goal, level, layout)
@@ -188,17 +187,4 @@ pub fn measure(graph: Graph, goal: Goal, part_of: [Int]) -> Split fails GoalErro
   }
 
   report(graph, goal, part_of)
-}
-
-fn refined(graph: Graph, goal: Goal, level: Level, take layout: Layout) -> Layout {
-  proved require layout.is_split_of(level) and level.is_whole()
-  claim result.is_split_of(level) and result.limits == old layout.limits
-  claim result.is_no_worse_than(old layout, level)
-
-  // Slack takes time, so it's only lent up to what the default imbalance would allow.
-  usual = quotas_for(graph, with_default_imbalance(goal))[0]
-  loose_limit = min(limit_with_slack(level, usual.share), usual.limit)
-  var rng = random.new(goal.seed)
-  multilevel.improve(level, edit layout, loose_limit, edit rng)
-  layout
 }

@@ -1,3 +1,4 @@
+import random
 import ./samples { Recipe, Sample, clusters, count_moved, edge, grid, star }
 
 test "a measured split has its weights, its crossing weight and its outside neighbors" {

@@ -6,6 +6,9 @@ import ../goal { Pin }
 import ../graph { Edge, Graph }
 import ./proofs/sums { are_links_of, crossing, link_pull, link_tie, rising }
 
+// A graph of up to this many nodes and links takes only milliseconds, so it gets several tries.
+pub const small_graph_size = 50_000
+
 // One end's view of an edge.
 pub data Link { neighbor: Size, weight: Int }
 

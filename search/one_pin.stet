@@ -8,8 +8,8 @@ import ../graph { Graph }
 import ../numbering { grouping_decides_balance }
 import ../report { is_placement, meets_limits, recount }
 import ./level { Level }
-import ./multilevel { choose }
 import ./setup { layout_of, the_search_counts_truly }
+import ./tries { choose }
 
 // The pin, if just one node is pinned. It may be repeated.
 pub fn lone_pin(goal: Goal) -> Pin? {

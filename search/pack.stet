@@ -13,6 +13,29 @@ const max_passes = 8
 const max_exhaustive_nodes = 32
 const max_exhaustive_steps = 200_000
 
+// Tries ever rougher ways of fitting heavy nodes.
+pub fn repack(level: Level, edit layout: Layout) {
+  proved require layout.is_split_of(level)
+  claim layout.is_split_of(level) and layout.limits == old layout.limits
+  claim overload_of(layout.rooms) <= overload_of(old layout.rooms)
+
+  trade_nodes(level, edit layout)
+  if layout.overload() == 0 { return }
+
+  var displaced = copy layout
+  displace_lighter(level, edit displaced)
+  trade_nodes(level, edit displaced)
+  if displaced.overload() < layout.overload() { layout = displaced }
+  if layout.overload() == 0 { return }
+
+  // Starting afresh cuts most edges, so here it's only kept if it balances the split.
+  var fresh = copy layout
+  pack_afresh(level, edit fresh)
+  trade_nodes(level, edit fresh)
+  if fresh.overload() > 0 { pack_exhaustively(level, edit fresh) }
+  if fresh.overload() == 0 { layout = fresh }
+}
+
 // Swaps nodes of overloaded parts for lighter ones from parts with room. The overload never rises.
 pub fn trade_nodes(level: Level, edit layout: Layout) {
   proved require layout.is_split_of(level)
@@ -73,7 +96,7 @@ fn trade_among(level: Level, edit layout: Layout, take nodes: List<Int>) {
 
 // Sends the heavy nodes that don't fit in their parts to parts whose own nodes are lighter, and has
 // those shed some to make way. The overload may rise.
-pub fn displace_lighter(level: Level, edit layout: Layout) {
+fn displace_lighter(level: Level, edit layout: Layout) {
   proved require layout.is_split_of(level)
   claim layout.is_split_of(level) and layout.limits == old layout.limits
 
@@ -131,7 +154,7 @@ pub fn pack_afresh(level: Level, edit layout: Layout) {
 }
 
 // Leaves the layout as it is, unless this finds a balanced one.
-pub fn pack_exhaustively(level: Level, edit layout: Layout) {
+fn pack_exhaustively(level: Level, edit layout: Layout) {
   proved require layout.is_split_of(level)
   claim layout.is_split_of(level) and layout.limits == old layout.limits
 

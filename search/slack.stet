@@ -4,7 +4,14 @@
 // exactly, so it can be stuck however bad the split is. Here it works with looser limits, and the
 // little that ends up over the real ones is taken back afterward.
 
-part of multilevel
+import random { Rng }
+import ./borders { improve_borders }
+import ./layout { Layout }
+import ./level { Level }
+import ./multilevel { polish, settle }
+import ./pack { match_weights, trade_nodes }
+import ./shed { spread_overload }
+import ./tries { improvements }
 
 // The border search needs each part to have room for this many average nodes over its share.
 const nodes_of_slack = 2
@@ -18,7 +25,7 @@ pub fn limit_with_slack(level: Level, share: Int) -> Int {
 }
 
 // Like improvements, which it tries as well unless slack leads to a much better, balanced split.
-fn improvements_with_slack(
+pub fn improvements_with_slack(
   level: Level,
   start: Layout,
   loose_limit: Int,

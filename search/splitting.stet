@@ -1,13 +1,22 @@
 // The search for `split`, which starts from nothing.
 
+import random
 import ../goal { Goal, default_imbalance, is_goal, part_limit, with_default_imbalance }
 import ../graph { Graph }
 import ../report { is_placement, meets_limits, recount }
-import ./layout { Layout }
-import ./level { Level }
-import ./multilevel { search }
+import ./borders { improve_borders }
+import ./clusters { find_clusters, spread_pins, tears_a_cluster }
+import ./layout { Layout, overload_of }
+import ./level { Level, small_graph_size }
+import ./multilevel { Quota, divide, limits_of, settled }
 import ./one_pin { lone_pin, restore_lone_pin, without_lone_pin }
+import ./pack { repack }
 import ./setup { layout_of, quotas_for, the_search_counts_truly }
+import ./shed { fill_empty_parts }
+import ./shrink { merge_groups }
+import ./tries { choose, improvements }
+
+const max_searches = 6
 
 // Returns each node's part.
 pub fn find_split(graph: Graph, goal: Goal) -> List<Int> {
@@ -74,4 +83,65 @@ fn head_start(graph: Graph, goal: Goal, level: Level, usual: Layout) -> Layout? 
 // It's balanced, and cuts no more than the other.
 spec fn is_as_good(graph: Graph, goal: Goal, part_of: [Int], other: [Int]) -> Bool {
   meets_limits(graph, goal, part_of) and recount(graph, part_of) <= recount(graph, other)
+}
+
+// Splits a graph from scratch, into a part for each quota. If there's a balanced rival, the result
+// is balanced too, and cuts no more.
+fn search(level: Level, quotas: [Quota], seed: Int, rival: Layout?) -> Layout {
+  proved require quotas.size > 0 and level.is_pinned_within(0, quotas.size) and level.is_whole()
+  proved require if rival is some(known) {
+    known.is_split_of(level) and known.limits == limits_of(quotas)
+  }
+
+  claim result.is_split_of(level) and result.limits == limits_of(quotas)
+  claim if rival is some(known) and overload_of(known.rooms) == 0 {
+    result.is_no_worse_than(known, level)
+  }
+
+  size = level.node_count() + level.links.size + quotas.size
+  var rng = random.new(seed), tries = List<Layout>()
+  for at in 0..(small_graph_size / size).clamp(1, max_searches) {
+    invariant every found in tries {
+      found.is_split_of(level) and found.limits == limits_of(quotas)
+    }
+
+    invariant if at > 0 {
+      tries.size > 0 and if rival is some(known) { tries[0].is_no_worse_than(known, level) }
+    }
+
+    var layout = divide(level, quotas, if at == 0 { :numbered } else { :shuffled }, edit rng)
+    fill_empty_parts(level, edit layout)
+    if at == 0 { keep_clusters_whole(level, edit layout, quotas, seed) }
+    if at == 0 and rival is some(known) {
+      // Improving both would take too long, so the rival gets one border search to show its worth.
+      var eased = copy known
+      improve_borders(level, edit eased)
+      if eased.score(level) < layout.score(level) { layout = eased }
+    }
+
+    tries.append(improvements(level, layout, edit rng))
+  }
+
+  choose(level, tries, edit rng)
+}
+
+// Halving can give one side more clusters than it has parts for, and no border search undoes that.
+// So if a cluster is torn, the graph is split again with each cluster as one node.
+fn keep_clusters_whole(level: Level, edit layout: Layout, quotas: [Quota], seed: Int) {
+  proved require quotas.size > 0 and level.is_pinned_within(0, quotas.size)
+  proved require layout.is_split_of(level) and layout.limits == limits_of(quotas)
+  claim layout.is_split_of(level) and layout.limits == limits_of(quotas)
+
+  limit = quotas[0].limit
+  if not tears_a_cluster(level, layout.part_of, limit) { return }
+
+  group_of = find_clusters(level, limit)
+  shrunk = merge_groups(level.with_pins(spread_pins(level, group_of, layout.limits)), group_of)
+  var rng = random.new(seed)
+  var small = divide(shrunk.level, quotas, :numbered, edit rng)
+  repack(shrunk.level, edit small)
+
+  var whole = settled(level, shrunk.unmerge_parts(small.part_of), quotas)
+  fill_empty_parts(level, edit whole)
+  if whole.score(level) < layout.score(level) { layout = whole }
 }

@@ -1,6 +1,17 @@
-// The search for a better split that a budget pays for.
+// The search for `rebalance`, which seeks the best split that a budget pays for.
 
-part of multilevel
+import random { Rng }
+import ../moves { cost_between, is_budget }
+import ./borders { improve_borders }
+import ./layout { Layout, Ties }
+import ./ledger { Ledger, moving_cost }
+import ./level { Level, small_graph_size }
+import ./multilevel { best_of, polish }
+import ./pack { trade_nodes }
+import ./patches { shed_within_budget }
+import ./ration { Offer, Preference, list_offers }
+import ./roomiest { Roomiest }
+import ./shed { should_leave }
 
 // The prices that are tried, as fractions of the opening price.
 const price_steps = [0.7, 0.35, 0.1, 0.02]
