@@ -11,8 +11,8 @@ import ./report as reports {
   weight_over_limits,
 }
 import ./search/level { Level }
-import ./search/rebalancing { improve_within }
-import ./search/refining { refined }
+import ./search/rebalancing { find_rebalanced }
+import ./search/refining { find_refined }
 import ./search/setup { layout_of, the_search_counts_truly }
 import ./search/splitting { find_split }
 
@@ -67,7 +67,8 @@ pub fn refine(graph: Graph, goal: Goal, part_of: [Int]) -> Split fails GoalError
   // This lets proved.stet compare it with rebalance.
   claim if succeeds {
     whole = Level.of(graph, goal.pins)
-    result.part_of == refined(graph, goal, whole, layout_of(graph, goal, whole, part_of)).part_of
+    result.part_of
+      == find_refined(graph, goal, whole, layout_of(graph, goal, whole, part_of)).part_of
   }
 
   check_goal(graph, goal)
@@ -75,7 +76,7 @@ pub fn refine(graph: Graph, goal: Goal, part_of: [Int]) -> Split fails GoalError
   level = Level.of(graph, goal.pins)
   start = layout_of(graph, goal, level, part_of)
   proof the_search_counts_truly(graph, goal, level, start)
-  layout = refined(graph, goal, level, start)
+  layout = find_refined(graph, goal, level, start)
   proof the_search_counts_truly(graph, goal, level, layout)
   describe(graph, goal, layout.part_of)
 }
@@ -123,7 +124,7 @@ pub fn rebalance(
   // proved.stet puts this in terms of a call to refine.
   claim if succeeds {
     whole = Level.of(graph, goal.pins)
-    usual = refined(graph, goal, whole, layout_of(graph, goal, whole, part_of)).part_of
+    usual = find_refined(graph, goal, whole, layout_of(graph, goal, whole, part_of)).part_of
     cost_between(part_of, usual, charged) > budget
       or not is_better(graph, goal, usual, result.split.part_of)
   }
@@ -135,10 +136,10 @@ pub fn rebalance(
 
   level = Level.of(graph, goal.pins)
   start = layout_of(graph, goal, level, part_of)
-  rival = refined(graph, goal, level, start)
-  layout = improve_within(level, start, rival, node_costs, budget, goal.seed)
+  refined = find_refined(graph, goal, level, start)
+  layout = find_rebalanced(level, start, refined, node_costs, budget, goal.seed)
   proof the_search_counts_truly(graph, goal, level, start)
-  proof the_search_counts_truly(graph, goal, level, rival)
+  proof the_search_counts_truly(graph, goal, level, refined)
   proof the_search_counts_truly(graph, goal, level, layout)
   list_moves(part_of, describe(graph, goal, layout.part_of), node_costs)
 }

@@ -32,31 +32,31 @@ pub fn divide(level: Level, quotas: [Quota], order: Order, edit rng: Rng) -> Lay
     else return divide_smallest(level, quotas, edit rng)
 
   small = divide(shrunk.level, loosened(quotas, shrunk.level), order, edit rng)
-  settled(level, shrunk.unmerge_parts(small.part_of), quotas)
+  fit_to_limits(level, Layout(level, shrunk.unmerge_parts(small.part_of), limits_of(quotas)))
 }
 
 fn divide_smallest(level: Level, quotas: [Quota], edit rng: Rng) -> Layout {
   proved require quotas.size > 0 and level.is_pinned_within(0, quotas.size)
   claim result.is_split_of(level) and result.limits == limits_of(quotas)
 
+  limits = limits_of(quotas)
   var tries = List<Layout>()
   if quotas.size > 2 {
-    tries.push(settled(level, halve(level, quotas, edit rng), quotas))
+    tries.push(fit_to_limits(level, Layout(level, halve(level, quotas, edit rng), limits)))
   }
 
   // Halving usually beats growing many parts at once. But it keeps parts with close numbers side by
   // side, and pins may want them far apart.
   if quotas.size <= 2 or level.pins.any(pin => pin is not none) {
-    limits = limits_of(quotas)
     for _ in 0..growth_tries {
-      tries.push(settled(level, grow_parts(level, limits, edit rng), quotas))
+      tries.push(fit_to_limits(level, Layout(level, grow_parts(level, limits, edit rng), limits)))
     }
   }
 
-  best_of(level, tries)
+  best_scoring(level, tries)
 }
 
-pub fn best_of(level: Level, take tries: List<Layout>) -> Layout {
+pub fn best_scoring(level: Level, take tries: List<Layout>) -> Layout {
   claim (old tries).has(result)
 
   best = tries.find_min_by(layout => layout.score(level)) else panic("something was tried")
@@ -102,29 +102,21 @@ pub fn polish(level: Level, edit layout: Layout, edit rng: Rng) {
   improve_borders(level, edit layout)
 }
 
-pub fn settled(level: Level, take part_of: List<Int>, quotas: [Quota]) -> Layout {
-  proved require level.is_placed_by(part_of) and every part in part_of { 0 <= part < quotas.size }
-  claim result.is_split_of(level) and result.limits == limits_of(quotas)
-
-  var layout = Layout(level, part_of, limits_of(quotas))
-  settle(level, edit layout)
-  layout
-}
-
+// Improves the borders, and brings the parts within their limits as far as moving single nodes can.
 // Moving a border is the cheapest way to lose weight, and shedding is the dearest.
-pub fn settle(level: Level, edit layout: Layout) {
+pub fn fit_to_limits(level: Level, take layout: Layout) -> Layout {
   proved require layout.is_split_of(level)
-  claim layout.is_split_of(level) and layout.limits == old layout.limits
-  claim layout.is_no_worse_than(old layout, level)
+  claim result.is_split_of(level) and result.limits == old layout.limits
+  claim result.is_no_worse_than(old layout, level)
 
   improve_borders(level, edit layout)
-  if layout.overload() == 0 { return }
+  if layout.overload() == 0 { return layout }
 
-  before = copy layout
-  relay_overload(level, edit layout)
-  shed_overload(level, edit layout)
-  improve_borders(level, edit layout)
-  if before.score(level) <= layout.score(level) { layout = before }
+  var eased = copy layout
+  relay_overload(level, edit eased)
+  shed_overload(level, edit eased)
+  improve_borders(level, edit eased)
+  if eased.score(level) < layout.score(level) { eased } else { layout }
 }
 
 // Returns none once the graph is small enough for this many parts.

@@ -9,7 +9,7 @@ import ../numbering { grouping_decides_balance }
 import ../report { is_placement, meets_limits, recount }
 import ./level { Level }
 import ./setup { layout_of, the_search_counts_truly }
-import ./tries { choose }
+import ./tries { choose_or_deal }
 
 // The pin, if just one node is pinned. It may be repeated.
 pub fn lone_pin(goal: Goal) -> Pin? {
@@ -40,7 +40,7 @@ pub fn restore_lone_pin(graph: Graph, goal: Goal, part_of: [Int]) -> List<Int> {
   start = layout_of(graph, goal, level, swapped)
   proof the_search_counts_truly(graph, goal, level, start)
   var rng = random.new(goal.seed)
-  layout = choose(level, [start], edit rng)
+  layout = choose_or_deal(level, [start], edit rng)
   proof the_search_counts_truly(graph, goal, level, layout)
   layout.part_of
 }

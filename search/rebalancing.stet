@@ -6,7 +6,7 @@ import ./borders { improve_borders }
 import ./layout { Layout, Ties }
 import ./ledger { Ledger, moving_cost }
 import ./level { Level, small_graph_size }
-import ./multilevel { best_of, polish }
+import ./multilevel { best_scoring, polish }
 import ./pack { trade_nodes }
 import ./patches { shed_within_budget }
 import ./ration { Offer, Preference, list_offers }
@@ -19,31 +19,31 @@ const price_steps = [0.7, 0.35, 0.1, 0.02]
 // A node that sheds as much as this many average ones earns the largest nodes a try of their own.
 const nodes_in_large_offer = 16
 
-// Returns the start, unless it finds a better split within the budget. The rival is what `improve`
-// made of the start, and the result is no worse than that if the budget covers it.
-pub fn improve_within(
+// Returns the start, unless it finds a better split within the budget. `refined` is what
+// find_refined made of the start, and the result is no worse than that if the budget covers it.
+pub fn find_rebalanced(
   level: Level,
   start: Layout,
-  rival: Layout,
+  refined: Layout,
   costs: [Int],
   budget: Int,
   seed: Int,
 ) -> Layout {
   proved require start.is_split_of(level) and level.is_whole()
-  proved require rival.is_split_of(level) and rival.limits == start.limits
+  proved require refined.is_split_of(level) and refined.limits == start.limits
   proved require is_budget(level.weights.size, budget, costs)
   claim result.is_split_of(level) and result.limits == start.limits
   claim cost_between(start.part_of, result.part_of, costs) <= budget
   claim result.part_of == start.part_of or result.is_better_than(start, level)
-  claim cost_between(start.part_of, rival.part_of, costs) > budget
-    or not rival.is_better_than(result, level)
+  claim cost_between(start.part_of, refined.part_of, costs) > budget
+    or not refined.is_better_than(result, level)
 
   var best = copy start
-  keep_better(level, edit best, rival, start.part_of, costs, budget)
+  keep_better(level, edit best, refined, start.part_of, costs, budget)
 
-  left = budget - moving_cost(start.part_of, rival.part_of, costs)
+  left = budget - moving_cost(start.part_of, refined.part_of, costs)
   if left >= 0 {
-    var trimmed = copy rival
+    var trimmed = copy refined
     trimmed.set_ledger(Ledger { homes: start.part_of, costs, left })
     send_home(level, edit trimmed, start.part_of)
     shed_within_budget(level, edit trimmed)
@@ -101,7 +101,7 @@ fn ways_to_shed(level: Level, start: Layout) -> List<Layout> {
     tries.push(after_shedding(level, start, :cheapest))
   }
 
-  usual = best_of(level, tries)
+  usual = best_scoring(level, tries)
   if not has_large_offer(level, offers, start.overload() - usual.overload()) { return [usual] }
 
   largest = after_shedding(level, start, :largest)

@@ -1,16 +1,17 @@
 // The search for `refine`, which starts from the caller's split.
 
-import random { Rng }
+import random
 import ../goal { Goal, with_default_imbalance }
 import ../graph { Graph }
 import ./drift { clear_jam, return_strays }
 import ./layout { Layout }
 import ./level { Level }
 import ./setup { quotas_for }
-import ./slack { improvements_with_slack, limit_with_slack }
-import ./tries { choose, improvements }
+import ./slack { limit_with_slack, tries_with_slack }
+import ./tries { choose_or_deal, tries_within_limits }
 
-pub fn refined(graph: Graph, goal: Goal, level: Level, take layout: Layout) -> Layout {
+// Balances a layout if it needs that, and lowers its crossing weight. Its score never gets worse.
+pub fn find_refined(graph: Graph, goal: Goal, level: Level, take layout: Layout) -> Layout {
   proved require layout.is_split_of(level) and level.is_whole()
   claim result.is_split_of(level) and result.limits == old layout.limits
   claim result.is_no_worse_than(old layout, level)
@@ -18,25 +19,16 @@ pub fn refined(graph: Graph, goal: Goal, level: Level, take layout: Layout) -> L
   // Slack takes time, so it's only lent up to what the default imbalance would allow.
   usual = quotas_for(graph, with_default_imbalance(goal))[0]
   loose_limit = min(limit_with_slack(level, usual.share), usual.limit)
+
   var rng = random.new(goal.seed)
-  improve(level, edit layout, loose_limit, edit rng)
-  layout
-}
-
-// Balances a layout if it needs that, and lowers its crossing weight. Its score never gets worse.
-// If loose_limit is above the layout's own, it also tries passing through splits within that.
-fn improve(level: Level, edit layout: Layout, loose_limit: Int, edit rng: Rng) {
-  proved require layout.is_split_of(level) and level.is_whole()
-  claim layout.is_split_of(level) and layout.limits == old layout.limits
-  claim layout.is_no_worse_than(old layout, level)
-
   return_strays(level, edit layout)
   tries = if layout.limits.all(limit => limit < loose_limit) {
-    improvements_with_slack(level, layout, loose_limit, edit rng)
+    tries_with_slack(level, layout, loose_limit, edit rng)
   } else {
-    improvements(level, layout, edit rng)
+    tries_within_limits(level, layout, edit rng)
   }
 
-  layout = choose(level, tries, edit rng)
-  clear_jam(level, edit layout)
+  var chosen = choose_or_deal(level, tries, edit rng)
+  clear_jam(level, edit chosen)
+  chosen
 }

@@ -8,10 +8,10 @@ import random { Rng }
 import ./borders { improve_borders }
 import ./layout { Layout }
 import ./level { Level }
-import ./multilevel { polish, settle }
+import ./multilevel { fit_to_limits, polish }
 import ./pack { match_weights, trade_nodes }
 import ./shed { spread_overload }
-import ./tries { improvements }
+import ./tries { tries_within_limits }
 
 // The border search needs each part to have room for this many average nodes over its share.
 const nodes_of_slack = 2
@@ -24,8 +24,9 @@ pub fn limit_with_slack(level: Level, share: Int) -> Int {
   Int(min(share + nodes_of_slack * i128(total.ceil_div(level.node_count())), total))
 }
 
-// Like improvements, which it tries as well unless slack leads to a much better, balanced split.
-pub fn improvements_with_slack(
+// Like tries_within_limits, which it tries as well unless slack leads to a much better, balanced
+// split.
+pub fn tries_with_slack(
   level: Level,
   start: Layout,
   loose_limit: Int,
@@ -39,9 +40,9 @@ pub fn improvements_with_slack(
       and found.is_no_worse_than(start, level)
   }
 
-  var loose = Layout(level, start.part_of, List.filled(start.part_count(), loose_limit))
+  loose_limits = List.filled(start.part_count(), loose_limit)
+  var loose = fit_to_limits(level, Layout(level, start.part_of, loose_limits))
   var spare_rng = copy rng  // The usual way doesn't depend on this try.
-  settle(level, edit loose)
   polish(level, edit loose, edit spare_rng)
 
   // If slack gains under a tenth, the split wasn't stuck, and taking it back could cost as much.
@@ -50,12 +51,11 @@ pub fn improvements_with_slack(
   loose_cut = level.crossing_weight(loose.part_of)
   var tries = List<Layout>()
   if cut - loose_cut <= cut / 10 {
-    tries = improvements(level, start, edit rng)
+    tries = tries_within_limits(level, start, edit rng)
     if level.crossing_weight(tries[0].part_of) - loose_cut <= loose_cut { return tries }
   }
 
-  var tidy = Layout(level, loose.part_of, start.limits)
-  settle(level, edit tidy)
+  var tidy = fit_to_limits(level, Layout(level, loose.part_of, start.limits))
   var traded = copy tidy
   if traded.overload() > 0 {
     trade_nodes(level, edit traded)
@@ -64,7 +64,7 @@ pub fn improvements_with_slack(
 
   if tries.is_empty() {
     if traded.overload() == 0 and can_replace(level, traded, start) { return [traded] }
-    tries = improvements(level, start, edit rng)
+    tries = tries_within_limits(level, start, edit rng)
   }
 
   if tries[0].overload() == 0 {

@@ -8,13 +8,13 @@ import ./borders { improve_borders }
 import ./clusters { find_clusters, spread_pins, tears_a_cluster }
 import ./layout { Layout, overload_of }
 import ./level { Level, small_graph_size }
-import ./multilevel { Quota, divide, limits_of, settled }
+import ./multilevel { Quota, divide, fit_to_limits, limits_of }
 import ./one_pin { lone_pin, restore_lone_pin, without_lone_pin }
 import ./pack { repack }
 import ./setup { layout_of, quotas_for, the_search_counts_truly }
 import ./shed { fill_empty_parts }
 import ./shrink { merge_groups }
-import ./tries { choose, improvements }
+import ./tries { choose_or_deal, tries_within_limits }
 
 const max_searches = 6
 
@@ -26,7 +26,7 @@ pub fn find_split(graph: Graph, goal: Goal) -> List<Int> {
   // proved.stet puts the next two claims in terms of two calls.
   spec whole = Level.of(graph, without_lone_pin(goal).pins)
   spec default_goal = with_default_imbalance(goal)
-  spec at_default = search(whole, quotas_for(graph, default_goal), goal.seed, none)
+  spec at_default = split_level(whole, quotas_for(graph, default_goal), goal.seed, none)
   claim if goal.imbalance >= default_imbalance {
     promised = restore_lone_pin(graph, default_goal, at_default.part_of)
     (goal.imbalance > default_imbalance or result == promised)
@@ -36,25 +36,25 @@ pub fn find_split(graph: Graph, goal: Goal) -> List<Int> {
   }
 
   spec start = if has_extra_room(graph, goal) {
-    head_start(graph, goal, whole, at_default)
+    head_start_from(graph, goal, whole, at_default)
   } else {
     none
   }
 
-  spec unpinned = search(whole, quotas_for(graph, goal), goal.seed, start).part_of
+  spec unpinned = split_level(whole, quotas_for(graph, goal), goal.seed, start).part_of
   claim (lone_pin(goal) is not none or result == unpinned)
     and if meets_limits(graph, goal, unpinned) { is_as_good(graph, goal, result, unpinned) }
 
   level = Level.of(graph, without_lone_pin(goal).pins)
   quotas = quotas_for(graph, goal)
   if not has_extra_room(graph, goal) {
-    return restore_lone_pin(graph, goal, search(level, quotas, goal.seed, none).part_of)
+    return restore_lone_pin(graph, goal, split_level(level, quotas, goal.seed, none).part_of)
   }
 
   // Extra room can lure the search into a poor first cut, so it has to beat what it finds without.
   usual_goal = with_default_imbalance(goal)
-  usual = search(level, quotas_for(graph, usual_goal), goal.seed, none)
-  roomy = search(level, quotas, goal.seed, head_start(graph, goal, level, usual))
+  usual = split_level(level, quotas_for(graph, usual_goal), goal.seed, none)
+  roomy = split_level(level, quotas, goal.seed, head_start_from(graph, goal, level, usual))
   proof the_search_counts_truly(graph, usual_goal, level, usual)
   proof the_search_counts_truly(graph, goal, level, roomy)
   proof the_search_counts_truly(graph, goal, level, layout_of(graph, goal, level, usual.part_of))
@@ -74,7 +74,7 @@ fn has_extra_room(graph: Graph, goal: Goal) -> Bool {
 }
 
 // The split that was found at the default imbalance, if it's balanced, under the goal's own limits.
-fn head_start(graph: Graph, goal: Goal, level: Level, usual: Layout) -> Layout? {
+fn head_start_from(graph: Graph, goal: Goal, level: Level, usual: Layout) -> Layout? {
   proved require usual.is_split_of(level) and usual.limits.size == goal.parts
 
   if usual.overload() == 0 { layout_of(graph, goal, level, usual.part_of) } else { none }
@@ -85,16 +85,16 @@ spec fn is_as_good(graph: Graph, goal: Goal, part_of: [Int], other: [Int]) -> Bo
   meets_limits(graph, goal, part_of) and recount(graph, part_of) <= recount(graph, other)
 }
 
-// Splits a graph from scratch, into a part for each quota. If there's a balanced rival, the result
-// is balanced too, and cuts no more.
-fn search(level: Level, quotas: [Quota], seed: Int, rival: Layout?) -> Layout {
+// Splits a level into a part for each quota. If there's a balanced head start, the result is
+// balanced too, and cuts no more.
+fn split_level(level: Level, quotas: [Quota], seed: Int, head_start: Layout?) -> Layout {
   proved require quotas.size > 0 and level.is_pinned_within(0, quotas.size) and level.is_whole()
-  proved require if rival is some(known) {
+  proved require if head_start is some(known) {
     known.is_split_of(level) and known.limits == limits_of(quotas)
   }
 
   claim result.is_split_of(level) and result.limits == limits_of(quotas)
-  claim if rival is some(known) and overload_of(known.rooms) == 0 {
+  claim if head_start is some(known) and overload_of(known.rooms) == 0 {
     result.is_no_worse_than(known, level)
   }
 
@@ -106,23 +106,23 @@ fn search(level: Level, quotas: [Quota], seed: Int, rival: Layout?) -> Layout {
     }
 
     invariant if at > 0 {
-      tries.size > 0 and if rival is some(known) { tries[0].is_no_worse_than(known, level) }
+      tries.size > 0 and if head_start is some(known) { tries[0].is_no_worse_than(known, level) }
     }
 
     var layout = divide(level, quotas, if at == 0 { :numbered } else { :shuffled }, edit rng)
     fill_empty_parts(level, edit layout)
     if at == 0 { keep_clusters_whole(level, edit layout, quotas, seed) }
-    if at == 0 and rival is some(known) {
-      // Improving both would take too long, so the rival gets one border search to show its worth.
+    if at == 0 and head_start is some(known) {
+      // Improving both would take too long, so the head start just gets one border search.
       var eased = copy known
       improve_borders(level, edit eased)
       if eased.score(level) < layout.score(level) { layout = eased }
     }
 
-    tries.append(improvements(level, layout, edit rng))
+    tries.append(tries_within_limits(level, layout, edit rng))
   }
 
-  choose(level, tries, edit rng)
+  choose_or_deal(level, tries, edit rng)
 }
 
 // Halving can give one side more clusters than it has parts for, and no border search undoes that.
@@ -141,7 +141,8 @@ fn keep_clusters_whole(level: Level, edit layout: Layout, quotas: [Quota], seed:
   var small = divide(shrunk.level, quotas, :numbered, edit rng)
   repack(shrunk.level, edit small)
 
-  var whole = settled(level, shrunk.unmerge_parts(small.part_of), quotas)
+  part_of = shrunk.unmerge_parts(small.part_of)
+  var whole = fit_to_limits(level, Layout(level, part_of, layout.limits))
   fill_empty_parts(level, edit whole)
   if whole.score(level) < layout.score(level) { layout = whole }
 }

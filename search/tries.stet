@@ -4,12 +4,13 @@
 import random { Rng }
 import ./layout { Layout, overload_of }
 import ./level { Level }
-import ./multilevel { best_of, polish, settle }
+import ./multilevel { best_scoring, fit_to_limits, polish }
 import ./pack { pack_afresh, repack }
 import ./shed { spread_overload }
 
-// Returns one layout, and a tidier one too if repacking did little good.
-pub fn improvements(level: Level, take layout: Layout, edit rng: Rng) -> List<Layout> {
+// Balances a layout if it needs that, and polishes it. Returns one try, and a tidier one too if
+// repacking did little good.
+pub fn tries_within_limits(level: Level, take layout: Layout, edit rng: Rng) -> List<Layout> {
   proved require layout.is_split_of(level)
   claim result.size > 0
   claim every found in result {
@@ -19,23 +20,23 @@ pub fn improvements(level: Level, take layout: Layout, edit rng: Rng) -> List<La
   }
 
   // Single nodes move first. On a ragged border, merged ones would cut steps that are hard to undo.
-  settle(level, edit layout)
-  if layout.overload() == 0 { return [finished(level, layout, edit rng)] }
+  layout = fit_to_limits(level, layout)
+  if layout.overload() == 0 { return [polish_and_spread(level, layout, edit rng)] }
 
   var packed = copy layout
   repack(level, edit packed)
-  if packed.part_of == layout.part_of { return [finished(level, layout, edit rng)] }
+  if packed.part_of == layout.part_of { return [polish_and_spread(level, layout, edit rng)] }
 
-  packed = finished(level, packed, edit rng)
+  packed = polish_and_spread(level, packed, edit rng)
   if packed.overload() == 0 or layout.overload() - packed.overload() > overload_margin(level) {
     return [packed]
   }
 
   var spare_rng = copy rng  // Later tries don't depend on whether this one was made.
-  [packed, finished(level, layout, edit spare_rng)]
+  [packed, polish_and_spread(level, layout, edit spare_rng)]
 }
 
-fn finished(level: Level, take layout: Layout, edit rng: Rng) -> Layout {
+fn polish_and_spread(level: Level, take layout: Layout, edit rng: Rng) -> Layout {
   proved require layout.is_split_of(level)
   claim result.is_split_of(level) and result.limits == old layout.limits
   claim result.is_no_worse_than(old layout, level)
@@ -53,7 +54,7 @@ fn overload_margin(level: Level) -> Int { level.weights.sum() / 100 }
 // Takes the try that cuts least, among the balanced ones if there are any. Otherwise it's among
 // those within the margin of the lowest overload, counting that of dealing out the nodes by weight.
 // If none is, the nodes are dealt out, whatever that cuts.
-pub fn choose(level: Level, take tries: List<Layout>, edit rng: Rng) -> Layout {
+pub fn choose_or_deal(level: Level, take tries: List<Layout>, edit rng: Rng) -> Layout {
   proved require tries.size > 0
     and every found in tries { found.is_split_of(level) and found.limits == tries[0].limits }
   claim result.is_split_of(level) and result.limits == (old tries)[0].limits
@@ -64,7 +65,7 @@ pub fn choose(level: Level, take tries: List<Layout>, edit rng: Rng) -> Layout {
   }
 
   least = tries.map(found => found.overload()).min() else panic("something was tried")
-  if least == 0 { return best_of(level, tries) }
+  if least == 0 { return best_scoring(level, tries) }
 
   var dealt = copy tries[0]
   pack_afresh(level, edit dealt)
@@ -72,7 +73,7 @@ pub fn choose(level: Level, take tries: List<Layout>, edit rng: Rng) -> Layout {
   margin = overload_margin(level)
   tries.retain(found => found.overload() - lowest <= margin)
   tidiest = tries.find_min_by(found => (level.crossing_weight(found.part_of), found.overload()))
-    else return finished(level, dealt, edit rng)
+    else return polish_and_spread(level, dealt, edit rng)
 
   tries.swap_remove(tidiest)
 }
