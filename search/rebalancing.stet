@@ -74,22 +74,36 @@ fn rank_of(level: Level, layout: Layout) -> (Int, Int, Int, Int) {
   (layout.overload(), max(0, -least_room), cut, -layout.budget_left())
 }
 
-// A small graph gets a try for each preference, and one that lets the border search swap nodes
-// first. There's only time to finish one for a large graph, which sheds the tidiest nodes if the
-// budget stretches to that, and otherwise the cheapest. But those can use up what a heavy node
-// needs, so it may shed the largest instead. That begins with the best single move, so none does
-// better.
+// The tries that are worth finishing, each with as much overload shed as the budget pays for.
 fn ways_to_shed(level: Level, start: Layout) -> List<Layout> {
   proved require start.is_split_of(level)
   claim every found in result { found.is_split_of(level) and found.limits == start.limits }
 
   if start.overload() == 0 { return [start] }
   if is_small(level) {
-    var swapped = copy start
-    improve_borders(level, edit swapped)
-    return Preference.all.map(preference => after_shedding(level, start, preference))
-      + [after_shedding(level, swapped, :cheapest)]
+    shed_every_way(level, start)
+  } else {
+    [shed_the_likeliest_way(level, start)]
   }
+}
+
+// A small graph gets a try for each preference, and one that lets the border search swap nodes
+// first.
+fn shed_every_way(level: Level, start: Layout) -> List<Layout> {
+  proved require start.is_split_of(level)
+  claim every found in result { found.is_split_of(level) and found.limits == start.limits }
+
+  var swapped = copy start
+  improve_borders(level, edit swapped)
+  Preference.all.map(preference => after_shedding(level, start, preference))
+    + [after_shedding(level, swapped, :cheapest)]
+}
+
+// There's only time to finish one try for a large graph. It sheds the tidiest nodes if the budget
+// stretches to that, and otherwise the cheapest.
+fn shed_the_likeliest_way(level: Level, start: Layout) -> Layout {
+  proved require start.is_split_of(level)
+  claim result.is_split_of(level) and result.limits == start.limits
 
   offers = list_offers(level, start)
   var tries = List<Layout>()
@@ -102,10 +116,12 @@ fn ways_to_shed(level: Level, start: Layout) -> List<Layout> {
   }
 
   usual = best_scoring(level, tries)
-  if not has_large_offer(level, offers, start.overload() - usual.overload()) { return [usual] }
+  if not has_large_offer(level, offers, start.overload() - usual.overload()) { return usual }
 
+  // Those nodes can use up what a heavy one needs. Shedding the largest begins with the best single
+  // move, so no single move does better.
   largest = after_shedding(level, start, :largest)
-  if rank_of(level, largest) < rank_of(level, usual) { [largest] } else { [usual] }
+  if rank_of(level, largest) < rank_of(level, usual) { largest } else { usual }
 }
 
 // Whether one node would shed as much as a whole try did, or as much as many average nodes.

@@ -11,7 +11,7 @@ import ./level { Level }
 import ./multilevel { fit_to_limits, polish }
 import ./pack { match_weights, trade_nodes }
 import ./shed { spread_overload }
-import ./tries { tries_within_limits }
+import ./tries { are_tries_from, tries_within_limits }
 
 // The border search needs each part to have room for this many average nodes over its share.
 const nodes_of_slack = 2
@@ -33,40 +33,66 @@ pub fn tries_with_slack(
   edit rng: Rng,
 ) -> List<Layout> {
   proved require start.is_split_of(level) and level.is_whole()
-  claim result.size > 0
-  claim every found in result {
-    found.is_split_of(level)
-      and found.limits == start.limits
-      and found.is_no_worse_than(start, level)
-  }
+  claim are_tries_from(result, start, level)
 
   loose_limits = List.filled(start.part_count(), loose_limit)
   var loose = fit_to_limits(level, Layout(level, start.part_of, loose_limits))
   var spare_rng = copy rng  // The usual way doesn't depend on this try.
   polish(level, edit loose, edit spare_rng)
 
-  // If slack gains under a tenth, the split wasn't stuck, and taking it back could cost as much.
-  // Then it's only of use if balancing the usual way more than doubles the crossing weight.
   cut = level.crossing_weight(start.part_of)
   loose_cut = level.crossing_weight(loose.part_of)
-  var tries = List<Layout>()
-  if cut - loose_cut <= cut / 10 {
-    tries = tries_within_limits(level, start, edit rng)
-    if level.crossing_weight(tries[0].part_of) - loose_cut <= loose_cut { return tries }
+  if cut - loose_cut > cut / 10 {
+    tightened = take_back_slack(level, loose, start.limits)
+    traded = tightened.traded
+    if traded.overload() == 0 and can_replace(level, traded, start) { return [traded] }
+    return with_tightened(level, tries_within_limits(level, start, edit rng), tightened, start)
   }
 
-  var tidy = fit_to_limits(level, Layout(level, loose.part_of, start.limits))
+  // Slack gained at most a tenth, so the split wasn't stuck, and taking it back could cost as much.
+  // It's only of use if balancing the usual way more than doubles the crossing weight.
+  usual = tries_within_limits(level, start, edit rng)
+  if level.crossing_weight(usual[0].part_of) - loose_cut <= loose_cut { return usual }
+  with_tightened(level, usual, take_back_slack(level, loose, start.limits), start)
+}
+
+// A loose split under the real limits again, before and after trading nodes to meet them.
+data Tightened { tidy: Layout, traded: Layout }
+
+spec fn Tightened.are_splits_of(self, level: Level, limits: [Int]) -> Bool {
+  @tidy.is_split_of(level)
+    and @tidy.limits == limits
+    and @traded.is_split_of(level)
+    and @traded.limits == limits
+}
+
+fn take_back_slack(level: Level, loose: Layout, limits: [Int]) -> Tightened {
+  proved require loose.is_split_of(level) and limits.size == loose.limits.size
+  claim result.are_splits_of(level, limits)
+
+  tidy = fit_to_limits(level, Layout(level, loose.part_of, limits))
   var traded = copy tidy
   if traded.overload() > 0 {
     trade_nodes(level, edit traded)
     improve_borders(level, edit traded)
   }
 
-  if tries.is_empty() {
-    if traded.overload() == 0 and can_replace(level, traded, start) { return [traded] }
-    tries = tries_within_limits(level, start, edit rng)
-  }
+  Tightened { tidy, traded }
+}
 
+// Finishes both tightened splits, and adds those that beat the start to the usual tries.
+fn with_tightened(
+  level: Level,
+  take tries: List<Layout>,
+  take tightened: Tightened,
+  start: Layout,
+) -> List<Layout> {
+  proved require start.is_split_of(level) and level.is_whole()
+  proved require are_tries_from(tries, start, level)
+    and tightened.are_splits_of(level, start.limits)
+  claim are_tries_from(result, start, level)
+
+  var tidy = take tightened.tidy, traded = take tightened.traded
   if tries[0].overload() == 0 {
     // Trades can't find a balance among nodes of just a few weights, but it can be copied.
     match_weights(level, edit tidy, tries[0])

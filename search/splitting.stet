@@ -1,6 +1,6 @@
 // The search for `split`, which starts from nothing.
 
-import random
+import random { Rng }
 import ../goal { Goal, default_imbalance, is_goal, part_limit, with_default_imbalance }
 import ../graph { Graph }
 import ../report { is_placement, meets_limits, recount }
@@ -13,7 +13,7 @@ import ./one_pin { lone_pin, restore_lone_pin, without_lone_pin }
 import ./pack { repack }
 import ./setup { layout_of, quotas_for, the_search_counts_truly }
 import ./shed { fill_empty_parts }
-import ./shrink { merge_groups }
+import ./shrink { Order, merge_groups }
 import ./tries { choose_or_deal, tries_within_limits }
 
 const max_searches = 6
@@ -98,31 +98,40 @@ fn split_level(level: Level, quotas: [Quota], seed: Int, head_start: Layout?) ->
     result.is_no_worse_than(known, level)
   }
 
+  var rng = random.new(seed)
+  var first = rough_split(level, quotas, :numbered, edit rng)
+  keep_clusters_whole(level, edit first, quotas, seed)
+  if head_start is some(known) {
+    // Finishing both would take too long, so the head start just gets one border search.
+    var eased = copy known
+    improve_borders(level, edit eased)
+    if eased.score(level) < first.score(level) { first = eased }
+  }
+
   size = level.node_count() + level.links.size + quotas.size
-  var rng = random.new(seed), tries = List<Layout>()
-  for at in 0..(small_graph_size / size).clamp(1, max_searches) {
+  var tries = tries_within_limits(level, first, edit rng)
+  for _ in 1..min(small_graph_size / size, max_searches) {
     invariant every found in tries {
       found.is_split_of(level) and found.limits == limits_of(quotas)
     }
 
-    invariant if at > 0 {
-      tries.size > 0 and if head_start is some(known) { tries[0].is_no_worse_than(known, level) }
-    }
+    invariant tries.size > 0
+      and if head_start is some(known) { tries[0].is_no_worse_than(known, level) }
 
-    var layout = divide(level, quotas, if at == 0 { :numbered } else { :shuffled }, edit rng)
-    fill_empty_parts(level, edit layout)
-    if at == 0 { keep_clusters_whole(level, edit layout, quotas, seed) }
-    if at == 0 and head_start is some(known) {
-      // Improving both would take too long, so the head start just gets one border search.
-      var eased = copy known
-      improve_borders(level, edit eased)
-      if eased.score(level) < layout.score(level) { layout = eased }
-    }
-
-    tries.append(tries_within_limits(level, layout, edit rng))
+    another = rough_split(level, quotas, :shuffled, edit rng)
+    tries.append(tries_within_limits(level, another, edit rng))
   }
 
   choose_or_deal(level, tries, edit rng)
+}
+
+fn rough_split(level: Level, quotas: [Quota], order: Order, edit rng: Rng) -> Layout {
+  proved require quotas.size > 0 and level.is_pinned_within(0, quotas.size)
+  claim result.is_split_of(level) and result.limits == limits_of(quotas)
+
+  var layout = divide(level, quotas, order, edit rng)
+  fill_empty_parts(level, edit layout)
+  layout
 }
 
 // Halving can give one side more clusters than it has parts for, and no border search undoes that.

@@ -12,12 +12,7 @@ import ./shed { spread_overload }
 // repacking did little good.
 pub fn tries_within_limits(level: Level, take layout: Layout, edit rng: Rng) -> List<Layout> {
   proved require layout.is_split_of(level)
-  claim result.size > 0
-  claim every found in result {
-    found.is_split_of(level)
-      and found.limits == old layout.limits
-      and found.is_no_worse_than(old layout, level)
-  }
+  claim are_tries_from(result, old layout, level)
 
   // Single nodes move first. On a ragged border, merged ones would cut steps that are hard to undo.
   layout = fit_to_limits(level, layout)
@@ -34,6 +29,15 @@ pub fn tries_within_limits(level: Level, take layout: Layout, edit rng: Rng) -> 
 
   var spare_rng = copy rng  // Later tries don't depend on whether this one was made.
   [packed, polish_and_spread(level, layout, edit spare_rng)]
+}
+
+// There's at least one, and each is a split with the start's limits that's no worse than it.
+pub spec fn are_tries_from(tries: [Layout], start: Layout, level: Level) -> Bool {
+  tries.size > 0 and every found in tries {
+    found.is_split_of(level)
+      and found.limits == start.limits
+      and found.is_no_worse_than(start, level)
+  }
 }
 
 fn polish_and_spread(level: Level, take layout: Layout, edit rng: Rng) -> Layout {
