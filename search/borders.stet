@@ -72,10 +72,10 @@ fn sweep(level: Level, edit layout: Layout, edit seeds: List<Seed>, on_change: f
   for node in 0..level.node_count() {
     invariant ties.weight_to.size == layout.limits.size
 
-    home = layout.part_of[node]
-    if level.links_of(node).all(link => layout.part_of[link.neighbor] == home) { continue }
+    if not layout.is_on_border(level, node) { continue }
     if not level.is_free(node) or is_out_of_reach(level, layout, node) { continue }
 
+    home = layout.part_of[node]
     ties.gather(level, layout, node)
     fitting = ties.best_move(part => {
       level.weights[node] <= layout.rooms[part] and layout.can_afford(node, part)

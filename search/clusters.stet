@@ -24,9 +24,8 @@ const min_cut_share = 16
 pub fn tears_a_cluster(level: Level, part_of: [Int], limit: Int) -> Bool {
   var cuts = List<(Int, Int)>()
   for node, part in part_of {
-    links = level.links_of(node)
-    cut = links.sum(link => link.weight * Int(part_of[link.neighbor] != part))
-    if cut > 0 and cut > links.sum(link => link.weight) / min_cut_share { cuts.push((node, cut)) }
+    cut = level.links_of(node).sum(link => link.weight * Int(part_of[link.neighbor] != part))
+    if cut > 0 and cut > level.edge_weight_of(node) / min_cut_share { cuts.push((node, cut)) }
   }
 
   cuts.sort_by_int(((_, cut)) => -cut)
@@ -99,10 +98,8 @@ fn comes_first(a: Entry, b: Entry) -> Bool { (a.tie, b.order) > (b.tie, a.order)
 type Finder { nodes: List<NodeState>, limit: Int, joins_left: Int, queued: Int = 0 }
 
 fn Finder.new(level: Level, limit: Int, joins_left: Int) -> Finder {
-  nodes = List.filled_by(level.node_count(), node => {
-    NodeState { total: level.links_of(node).sum(link => link.weight) }
-  })
-
+  nodes =
+    List.filled_by(level.node_count(), node => NodeState { total: level.edge_weight_of(node) })
   Finder { nodes, limit, joins_left }
 }
 

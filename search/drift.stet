@@ -71,19 +71,17 @@ fn drift(level: Level, edit layout: Layout, is_restless: Bool) -> Int {
 
   if level.node_count() == 0 { return 0 }
 
-  average = level.weights.sum().ceil_div(level.node_count())
+  average = level.average_weight(:ceiling)
   var ties = Ties(layout.part_count()), gain = 0
   for node in 0..level.node_count() {
-    home = layout.part_of[node]
-    links = level.links_of(node)
-    if links.all(link => layout.part_of[link.neighbor] == home) { continue }
-    if not layout.can_leave(level, node) { continue }
+    if not layout.is_on_border(level, node) or not layout.can_leave(level, node) { continue }
 
     // On a tie it follows its lowest neighbor, which has probably had its turn. If it followed one
     // that was about to move, a whole row could shift along and gain nothing.
     ties.gather(level, layout, node)
+    home = layout.part_of[node]
     var to = home, best = (0, 0)
-    for link in links {
+    for link in level.links_of(node) {
       part = layout.part_of[link.neighbor]
       if part == home or layout.excess(part) / nodes_of_excess >= average { continue }
       rank = (ties.weight_to[part], -link.neighbor)

@@ -18,7 +18,7 @@ pub fn grow_parts(level: Level, limits: [Int], edit rng: Rng) -> List<Int> {
     rooms: limits,
     roomiest: Roomiest(limits),
     frontiers: List.filled_by(limits.size, _ => Heap<Entry>()),
-    edge_totals: List.filled_by(count, node => level.links_of(node).sum(link => link.weight)),
+    edge_totals: List.filled_by(count, node => level.edge_weight_of(node)),
   }
 
   for node, pin in level.pins {

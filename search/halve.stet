@@ -27,8 +27,7 @@ fn halve_range(level: Level, first: Int, end: Int, limit: Int, edit rng: Rng) ->
 
   middle = (first + end) / 2
   halves = [(first, middle), (middle, end)]
-  quotas =
-    halves.map(((from, to)) => side_quota(level.weights.sum(), to - from, end - first, limit))
+  quotas = halves.map(((from, to)) => side_quota(level.total_weight, to - from, end - first, limit))
   side_pins: List<Size?> = level.pins.map(pin => pin.map(part => Size(Int(part >= middle))))
   side_of = divide(level.with_pins(side_pins), quotas, :numbered, edit rng).part_of
 

@@ -98,6 +98,12 @@ pub fn Layout.score(self, level: Level) -> Score {
   Score { overload: @overload(), crossing_weight: level.crossing_weight(@part_of) }
 }
 
+// Whether the node has an edge to another part.
+pub inline fn Layout.is_on_border(self, level: Level, node: Int) -> Bool {
+  home = @part_of[node]
+  level.links_of(node).any(link => @part_of[link.neighbor] != home)
+}
+
 // A part keeps its last node, since a caller who asked for four parts has no use for three.
 pub fn Layout.can_spare_a_node(self, part: Int) -> Bool { @sizes[part] > 1 }
 
@@ -176,7 +182,7 @@ pub fn Layout.move(edit self, level: Level, node: Int, to: Int) {
 }
 
 // A move of a node to another part. Its gain is how much it lowers the crossing weight.
-pub data Move { to: Int, gain: Int }
+pub data CandidateMove { to: Int, gain: Int }
 
 // How strongly one node is tied to each part. It's reused from node to node.
 pub type Ties {
@@ -220,12 +226,12 @@ pub fn Ties.gather(edit self, level: Level, layout: Layout, node: Int) {
 // The weight of the node's edges within its own part.
 pub fn Ties.at_home(self) -> Int { @weight_to[@home] }
 
-pub fn Ties.move_to(self, part: Int) -> Move {
-  Move { to: part, gain: @weight_to[part] - @at_home() }
+pub fn Ties.move_to(self, part: Int) -> CandidateMove {
+  CandidateMove { to: part, gain: @weight_to[part] - @at_home() }
 }
 
 // The best move to a part that the node has an edge to, among those that are allowed.
-pub fn Ties.best_move(self, is_allowed: fn(Int) -> Bool) -> Move? {
+pub fn Ties.best_move(self, is_allowed: fn(Int) -> Bool) -> CandidateMove? {
   claim if result is some(move) {
     move.to != @home and is_allowed(move.to) and move == @move_to(move.to)
   }

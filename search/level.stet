@@ -9,6 +9,9 @@ import ./proofs/sums { are_links_of, crossing, link_pull, link_tie, rising }
 // A graph of up to this many nodes and links takes only milliseconds, so it gets several tries.
 pub const small_graph_size = 50_000
 
+// Among uneven nodes, the border search needs room in each part for this many average ones.
+const nodes_of_slack = 2
+
 // One end's view of an edge.
 pub data Link { neighbor: Size, weight: Int }
 
@@ -16,6 +19,7 @@ pub data Link { neighbor: Size, weight: Int }
 // edges join them. No link is weightless or leads back to its own node.
 pub type Level {
   pub readonly weights: List<Int>,
+  pub readonly total_weight: Int,
   // The part that each node is pinned to, if any.
   pub readonly pins: List<Size?>,
   // Node n's links are links[starts[n]..starts[n + 1]].
@@ -26,6 +30,7 @@ pub type Level {
 }
   claim @pins.size == @weights.size and @starts.size == @weights.size + 1
   claim every weight in @weights { weight >= 0 }
+  claim @total_weight == @weights.sum()
   claim lists_edges(@starts, @links, @edges)
 
 // Each node's links agree with the edges.
@@ -53,6 +58,7 @@ pub fn Level.of(graph: Graph, pins: [Pin]) -> Level {
 
   listed = Level {
     weights: graph.node_weights,
+    total_weight: graph.total_weight,
     pins: pin_of,
     starts,
     links,
@@ -183,11 +189,28 @@ fn can_cross(edge: Edge) -> Bool { edge.a != edge.b }
 
 pub fn Level.node_count(self) -> Size { @weights.size }
 
+pub fn Level.average_weight(self, rounding: Round) -> Int {
+  @total_weight.mul_div(1, @node_count(), rounding) else panic("there's a node")
+}
+
+// The limit that gives the border search the room that it needs, for a part with this share.
+pub fn Level.limit_with_slack(self, share: Int) -> Int {
+  Int(min(share + nodes_of_slack * i128(@average_weight(:ceiling)), @total_weight))
+}
+
+// What it costs to go over the level once.
+pub fn Level.size(self) -> Int { @node_count() + @links.size }
+
+pub fn Level.is_small(self) -> Bool { @size() <= small_graph_size }
+
 pub fn Level.links_of(self, node: Int) -> [Link] {
   claim are_links_of(result, @edges, node)
 
   @links[@starts[node]..@starts[node + 1]]
 }
+
+// The total weight of a node's edges.
+pub fn Level.edge_weight_of(self, node: Int) -> Int { @links_of(node).sum(link => link.weight) }
 
 pub fn Level.is_free(self, node: Int) -> Bool { @pins[node] is none }
 
@@ -270,5 +293,6 @@ pub fn Draft.finish(take self, edges: ProofOnly<List<Edge>>) -> Level {
   proved require @lists(edges)
 
   Draft { weights, pins, starts, links } = take self
-  Level { weights, pins, starts, links, edges }
+  total_weight = weights.sum()
+  Level { weights, total_weight, pins, starts, links, edges }
 }

@@ -64,12 +64,11 @@ pub fn best_scoring(level: Level, take tries: List<Layout>) -> Layout {
 }
 
 // Merged nodes are too lumpy to meet a tight limit without spoiling the border. So each part gets
-// room for two more average nodes, and the finer levels take that back.
+// slack, and the finer levels take that back.
 fn loosened(quotas: [Quota], small: Level) -> List<Quota> {
-  total = small.weights.sum()
-  slack = 2 * i128(total.ceil_div(small.node_count()))
-  quotas.map(quota => {
-    Quota { ..quota, limit: max(quota.limit, Int(min(quota.share + slack, total))) }
+  quotas.map(quota => Quota {
+    ..quota,
+    limit: max(quota.limit, small.limit_with_slack(quota.share)),
   })
 }
 
@@ -128,7 +127,7 @@ fn shrink_for(parts: Int, level: Level, group_of: [Int], order: Order, edit rng:
 
   enough = parts * nodes_per_part
   if level.node_count() <= enough { return none }
-  max_weight = level.weights.sum().ceil_div(enough) * 3 / 2
+  max_weight = level.total_weight.ceil_div(enough) * 3 / 2
   var shrunk = try shrink(level, group_of, max_weight, order, edit rng)
 
   // A tangled graph keeps most of its edges as it shrinks. Such a level would cost as much time and

@@ -5,7 +5,7 @@ import ../moves { cost_between, is_budget }
 import ./borders { improve_borders }
 import ./layout { Layout, Ties }
 import ./ledger { Ledger, moving_cost }
-import ./level { Level, small_graph_size }
+import ./level { Level }
 import ./multilevel { best_scoring, polish }
 import ./pack { trade_nodes }
 import ./patches { shed_within_budget }
@@ -80,7 +80,7 @@ fn ways_to_shed(level: Level, start: Layout) -> List<Layout> {
   claim every found in result { found.is_split_of(level) and found.limits == start.limits }
 
   if start.overload() == 0 { return [start] }
-  if is_small(level) {
+  if level.is_small() {
     shed_every_way(level, start)
   } else {
     [shed_the_likeliest_way(level, start)]
@@ -126,13 +126,11 @@ fn shed_the_likeliest_way(level: Level, start: Layout) -> Layout {
 
 // Whether one node would shed as much as a whole try did, or as much as many average nodes.
 fn has_large_offer(level: Level, offers: [List<Offer>], relief: Int) -> Bool {
-  average = level.weights.sum() / level.node_count()
+  average = level.average_weight(:floor)
   offers.any(listed => {
     listed.any(offer => offer.relief >= relief or offer.relief / nodes_in_large_offer > average)
   })
 }
-
-fn is_small(level: Level) -> Bool { level.node_count() + level.links.size <= small_graph_size }
 
 // About what it would cost to shed all that can be, if the nodes were picked at random.
 fn typical_cost(layout: Layout, all_offers: [List<Offer>]) -> F64 {
@@ -206,16 +204,13 @@ fn tidy_up(level: Level, edit layout: Layout, start: Layout, edit rng: Rng) {
 // Whether shedding cheap nodes from all over has put another fifth of a large graph on a border. A
 // full search of so long a border would take several times as long as refining did.
 fn is_riddled(level: Level, layout: Layout, start: Layout) -> Bool {
-  not is_small(level)
+  not level.is_small()
     and border_size(level, layout) - border_size(level, start) > level.node_count() / 5
 }
 
 fn border_size(level: Level, layout: Layout) -> Int {
   var count = 0
-  for node, part in layout.part_of {
-    count += Int(level.links_of(node).any(link => layout.part_of[link.neighbor] != part))
-  }
-
+  for node in 0..level.node_count() { count += Int(layout.is_on_border(level, node)) }
   count
 }
 

@@ -7,7 +7,7 @@ import ./drift { clear_jam, return_strays }
 import ./layout { Layout }
 import ./level { Level }
 import ./setup { quotas_for }
-import ./slack { limit_with_slack, tries_with_slack }
+import ./slack { tries_with_slack }
 import ./tries { choose_or_deal, tries_within_limits }
 
 // Balances a layout if it needs that, and lowers its crossing weight. Its score never gets worse.
@@ -16,10 +16,7 @@ pub fn find_refined(graph: Graph, goal: Goal, level: Level, take layout: Layout)
   claim result.is_split_of(level) and result.limits == old layout.limits
   claim result.is_no_worse_than(old layout, level)
 
-  // Slack takes time, so it's only lent up to what the default imbalance would allow.
-  usual = quotas_for(graph, with_default_imbalance(goal))[0]
-  loose_limit = min(limit_with_slack(level, usual.share), usual.limit)
-
+  loose_limit = loosest_limit(graph, goal, level)
   var rng = random.new(goal.seed)
   return_strays(level, edit layout)
   tries = if layout.limits.all(limit => limit < loose_limit) {
@@ -31,4 +28,12 @@ pub fn find_refined(graph: Graph, goal: Goal, level: Level, take layout: Layout)
   var chosen = choose_or_deal(level, tries, edit rng)
   clear_jam(level, edit chosen)
   chosen
+}
+
+// Equal nodes need no slack. It takes time, so it's only lent up to what the default imbalance
+// would allow.
+fn loosest_limit(graph: Graph, goal: Goal, level: Level) -> Int {
+  usual = quotas_for(graph, with_default_imbalance(goal))[0]
+  if level.weights.all(weight => weight == level.weights[0]) { return usual.share }
+  min(level.limit_with_slack(usual.share), usual.limit)
 }

@@ -1,6 +1,6 @@
 // Brings parts under their limits by moving their cheapest nodes to parts that have room.
 
-import ./layout { Layout, Move, Ties, overload_of }
+import ./layout { CandidateMove, Layout, Ties, overload_of }
 import ./level { Level, Link }
 import ./roomiest { Roomiest }
 
@@ -124,7 +124,7 @@ type Exits { ties: Ties, roomiest: Roomiest }
 
 // Where a node should go: to a neighbor's part if one has room, or else to the emptiest. Returns
 // none if the node should stay, or fits nowhere.
-fn Exits.best(edit self, level: Level, layout: Layout, node: Int) -> Move? {
+fn Exits.best(edit self, level: Level, layout: Layout, node: Int) -> CandidateMove? {
   proved require @ties.weight_to.size == layout.limits.size
   claim @ties.weight_to.size == layout.limits.size
   claim if result is some(move) { level.can_move(node) and 0 <= move.to < layout.limits.size }

@@ -13,17 +13,6 @@ import ./pack { match_weights, trade_nodes }
 import ./shed { spread_overload }
 import ./tries { are_tries_from, tries_within_limits }
 
-// The border search needs each part to have room for this many average nodes over its share.
-const nodes_of_slack = 2
-
-// The limit that gives the border search the room that it needs, which is none for equal nodes.
-pub fn limit_with_slack(level: Level, share: Int) -> Int {
-  if level.weights.all(weight => weight == level.weights[0]) { return share }
-
-  total = level.weights.sum()
-  Int(min(share + nodes_of_slack * i128(total.ceil_div(level.node_count())), total))
-}
-
 // Like tries_within_limits, which it tries as well unless slack leads to a much better, balanced
 // split.
 pub fn tries_with_slack(

@@ -108,9 +108,8 @@ fn split_level(level: Level, quotas: [Quota], seed: Int, head_start: Layout?) ->
     if eased.score(level) < first.score(level) { first = eased }
   }
 
-  size = level.node_count() + level.links.size + quotas.size
   var tries = tries_within_limits(level, first, edit rng)
-  for _ in 1..min(small_graph_size / size, max_searches) {
+  for _ in 1..search_count(level, quotas.size) {
     invariant every found in tries {
       found.is_split_of(level) and found.limits == limits_of(quotas)
     }
@@ -123,6 +122,13 @@ fn split_level(level: Level, quotas: [Quota], seed: Int, head_start: Layout?) ->
   }
 
   choose_or_deal(level, tries, edit rng)
+}
+
+// A small graph is searched as many times as it fits in small_graph_size. Unlike Level.is_small,
+// this counts the parts too, since each search from scratch has work to do for every part, even an
+// empty one. Three nodes in a million parts aren't a small job.
+fn search_count(level: Level, parts: Int) -> Int {
+  (small_graph_size / (level.size() + parts)).clamp(1, max_searches)
 }
 
 fn rough_split(level: Level, quotas: [Quota], order: Order, edit rng: Rng) -> Layout {

@@ -53,7 +53,7 @@ fn polish_and_spread(level: Level, take layout: Layout, edit rng: Rng) -> Layout
 }
 
 // If balance is out of reach, this much more overload is a fair price for tidier borders.
-fn overload_margin(level: Level) -> Int { level.weights.sum() / 100 }
+fn overload_margin(level: Level) -> Int { level.total_weight / 100 }
 
 // Takes the try that cuts least, among the balanced ones if there are any. Otherwise it's among
 // those within the margin of the lowest overload, counting that of dealing out the nodes by weight.
