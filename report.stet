@@ -1,7 +1,7 @@
 // Turns each node's part into the Split that a caller gets. Everything is counted afresh from the
 // caller's own graph, so no slip in a search's running totals can reach a result.
 
-import ./goal { Goal, GoalError, Pin, check_goal, is_goal, limit_for, part_limit }
+import ./goal { Goal, Pin, is_goal, limit_for, part_limit }
 import ./graph { Edge, Graph }
 
 pub type Split {
@@ -32,18 +32,7 @@ PlacementError is Shown {
   }
 }
 
-pub fn report(graph: Graph, goal: Goal, part_of: [Int]) -> Split fails GoalError | PlacementError {
-  claim succeeds == (is_goal(graph, goal) and is_placement(graph, goal, part_of))
-  claim if succeeds {
-    result.part_of == part_of and is_true_of(result, graph, goal)
-  }
-
-  check_goal(graph, goal)
-  check_placement(graph, goal, part_of)
-  describe(graph, goal, part_of)
-}
-
-// Like report, for a split that's known to be valid, as the search's are proved to be.
+// The goal and the split have to be valid, as the search's splits are proved to be.
 pub fn describe(graph: Graph, goal: Goal, part_of: [Int]) -> Split {
   proved require is_goal(graph, goal) and is_placement(graph, goal, part_of)
   claim result.part_of == part_of and is_true_of(result, graph, goal)

@@ -7,7 +7,7 @@ import ./graph as graphs
 import ./moves { are_moves, check_budget, cost_between, is_budget, list_moves }
 import ./numbering { are_grouped_alike, check_running, is_running_split, match_running }
 import ./report as reports {
-  check_placement, describe, is_better, is_placement, is_true_of, meets_limits, recount, report,
+  check_placement, describe, is_better, is_placement, is_true_of, meets_limits, recount,
   weight_over_limits,
 }
 import ./search/level { Level }
@@ -187,5 +187,7 @@ pub fn measure(graph: Graph, goal: Goal, part_of: [Int]) -> Split fails GoalErro
     result.part_of == part_of and is_true_of(result, graph, goal)
   }
 
-  report(graph, goal, part_of)
+  check_goal(graph, goal)
+  check_placement(graph, goal, part_of)
+  describe(graph, goal, part_of)
 }

@@ -368,6 +368,6 @@ fn Search.cross(edit self, level: Level, edit layout: Layout, node: Int) {
     sums.a_move_shifts_pull(level.edges, old layout.part_of, node, to, other, to)
   }
 
-  // Newcomers join afterward, or one with two links to this node would count the second twice.
+  // Newcomers' gains already count this move. They're queued last, so among equals they go first.
   for link in links { @admit(level, layout, link.neighbor) }
 }

@@ -12,6 +12,10 @@ import ./shed { shed_overload, spread_overload }
 
 const max_sweeps = 8
 
+// Each sweep costs a pass over the whole graph, and most gain less than the one before. So they
+// stop once one gains no more than the crossing weight that's left, divided by this.
+const min_gain_share = 50
+
 // A part takes no more nodes while it's over its limit by this many average ones.
 const nodes_of_excess = 4
 
@@ -25,6 +29,9 @@ pub fn return_strays(level: Level, edit layout: Layout) {
   var loose = copy layout
   gain = drift(level, edit loose, is_restless: false)
   if gain == 0 or loose.overload() > layout.overload() { return }
+
+  // Strays were the main fault only if sending them home at least halved the crossing weight. Any
+  // other split is left as the caller gave it, for the border search, which weighs whole borders.
   if gain >= level.crossing_weight(loose.part_of) { layout = loose }
 }
 
@@ -43,7 +50,7 @@ pub fn clear_jam(level: Level, edit layout: Layout) {
     // If the moves so far have made room for each other, those that gain nothing aren't needed.
     gain = drift(level, edit loose, is_restless: loose.overload() > layout.overload())
     left -= gain
-    if gain <= left / 50 { break }
+    if gain <= left / min_gain_share { break }
   }
 
   if left == cut { return }

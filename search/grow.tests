@@ -1,6 +1,6 @@
 import ../goal { Pin, part_limit }
-import ../report { report }
 import ../samples { Recipe, Sample, grid }
+import ../splitter { measure }
 
 test "parts grow outward from their pins" {
   var rng = random.new(each(0..5))
@@ -12,6 +12,6 @@ test "every node is placed, and equal nodes are shared out evenly" (recipe: Reci
   Sample { graph, goal, .. } = recipe.sample()
   var rng = random.new(goal.seed)
   limits = List.filled(goal.parts, part_limit(graph, goal))
-  grown = report(graph, goal, grow_parts(Level.of(graph, goal.pins), limits, edit rng))
+  grown = measure(graph, goal, grow_parts(Level.of(graph, goal.pins), limits, edit rng))
   if recipe.node_weights is :ones { expect grown.is_balanced }
 }

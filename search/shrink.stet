@@ -61,11 +61,10 @@ pub fn shrink(
   }
 
   count = level.node_count()
-  var merger = Merger { level, group_of, max_weight, rings: Rings(count), remaining: count }
-
+  var merger = Merger(level, group_of)
   merger.merge_alike(node => not level.is_free(node))
-  merger.pair_neighbors(order, edit rng)
-  if merger.remaining * 3 > count * 2 { merger.pair_siblings() }
+  merger.pair_neighbors(max_weight, order, edit rng)
+  if merger.remaining * 3 > count * 2 { merger.pair_siblings(max_weight) }
   if merger.remaining * 10 >= count * 9 { return none }
   merger.contract()
 }
@@ -75,8 +74,7 @@ pub fn merge_groups(level: Level, group_of: [Int]) -> Shrunk {
   proved require group_of.size == level.node_count()
   claim result.comes_from(level)
 
-  count = level.node_count()
-  var merger = Merger { level, group_of, max_weight: 0, rings: Rings(count), remaining: count }
+  var merger = Merger(level, group_of)
   merger.merge_alike(_ => true)
   merger.contract()
 }
@@ -113,7 +111,6 @@ pub fn Shrunk.continue_to(edit self, take smaller: Shrunk) {
 type Merger {
   level: read Level,
   group_of: [Int],
-  max_weight: Int,
   rings: Rings,
   // The number of rings.
   remaining: Int,
@@ -123,12 +120,19 @@ type Merger {
     @level.pins[node] == @level.pins[first] and @group_of[node] == @group_of[first]
   }
 
+// Every node starts in a ring of its own.
+fn Merger.new(level: Level, group_of: [Int]) -> Merger {
+  proved require group_of.size == level.node_count()
+
+  Merger { level, group_of, rings: Rings(level.node_count()), remaining: level.node_count() }
+}
+
 fn Merger.is_single(self, node: Int) -> Bool { @rings.is_single(node) and @level.is_free(node) }
 
-fn Merger.can_pair(self, node: Int, other: Int) -> Bool {
+fn Merger.can_pair(self, node: Int, other: Int, max_weight: Int) -> Bool {
   @is_single(other)
     and @group_of[node] == @group_of[other]
-    and @level.weights[node] + @level.weights[other] <= @max_weight
+    and @level.weights[node] + @level.weights[other] <= max_weight
 }
 
 // Joins two different rings.
@@ -166,13 +170,15 @@ fn Merger.merge_alike(edit self, is_included: fn(Int) -> Bool) {
   }
 }
 
-fn Merger.pair_neighbors(edit self, order: Order, edit rng: Rng) {
+fn Merger.pair_neighbors(edit self, max_weight: Int, order: Order, edit rng: Rng) {
   count = @level.node_count()
   for start in 0..count by block_size {
     var block = List.filled_by(min(block_size, count - start), offset => start + offset)
     if order is :shuffled { rng.shuffle(edit block) }
     for node in block {
-      if @is_single(node) and @closest_single(node) is some(other) { @join(node, other) }
+      if @is_single(node) and @closest_single(node, max_weight) is some(other) {
+        @join(node, other)
+      }
     }
   }
 }
@@ -180,11 +186,14 @@ fn Merger.pair_neighbors(edit self, order: Order, edit rng: Rng) {
 // Prefers a heavy edge, which then can't be cut, and a light neighbor, which keeps weights even.
 // An edge of under half the node's heaviest won't do, even if the closer neighbors are all taken.
 // That's where a border belongs, and no smaller graph could put one there.
-fn Merger.closest_single(self, node: Int) -> Int? {
+fn Merger.closest_single(self, node: Int, max_weight: Int) -> Int? {
   heaviest = try @heaviest_link(node)
   var closest: Int? = none, best = 0.0
   for link in @level.links_of(node) {
-    if link.weight < heaviest.weight / 2 or not @can_pair(node, link.neighbor) { continue }
+    if link.weight < heaviest.weight / 2 or not @can_pair(node, link.neighbor, max_weight) {
+      continue
+    }
+
     closeness = F64(link.weight) * F64(link.weight) / (F64(@level.weights[link.neighbor]) + 1.0)
     if closeness > best { (closest, best) = (link.neighbor, closeness) }
   }
@@ -198,12 +207,12 @@ fn Merger.heaviest_link(self, node: Int) -> Link? {
 
 // Pairs nodes whose heaviest edges lead to the same neighbor, or that have no edges. Without this,
 // a star would lose only one node at each level.
-fn Merger.pair_siblings(edit self) {
+fn Merger.pair_siblings(edit self, max_weight: Int) {
   var waiting = Map<(Int, Size?), Int>()
   for node in 0..@level.node_count() {
     if not @is_single(node) { continue }
     family = (@group_of[node], @heaviest_link(node)?.neighbor)
-    if waiting.get(family) is some(other) and @can_pair(node, other) {
+    if waiting.get(family) is some(other) and @can_pair(node, other, max_weight) {
       @join(node, other)
     } else {
       waiting[family] = node

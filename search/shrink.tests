@@ -1,7 +1,7 @@
 import ../goal { Pin }
 import ../graph { Graph }
-import ../report { report }
 import ../samples { Recipe, Sample, edge, grid, star }
+import ../splitter { measure }
 
 fn shrink_freely(graph: Graph, max_weight: Int, pins: [Pin] = []) -> Shrunk? {
   var rng = random.new(1)
@@ -52,7 +52,7 @@ test "a split weighs and cuts the same in the smaller graph" (recipe: Recipe, tw
 
   var loads = List.filled(goal.parts, 0)
   for merged, part in merged_parts { loads[part] += shrunk.level.weights[merged] }
-  measured = report(graph, goal, part_of)
+  measured = measure(graph, goal, part_of)
   expect loads == measured.part_weights
   expect shrunk.level.crossing_weight(merged_parts) == measured.crossing_weight
 }

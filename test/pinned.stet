@@ -1,5 +1,5 @@
-// Splits a million-node mesh that has uneven weights and 10,000 pins, and rebalances it after a
-// change of load. Every result is recounted here.
+// Splits a million-node mesh that has uneven weights and 10,000 pins, and refines it before and
+// after a change of load. Every result is recounted here.
 
 import random
 import splitter { Edge, Goal, Graph, Pin, Split }
@@ -49,9 +49,11 @@ fn main() {
     edges,
   )
 
-  rebalanced = splitter.refine(loaded, goal, refined.part_of)
-  recount(loaded, goal, rebalanced)
-  if rebalanced.crossing_weight * 10 > straight * 11 { panic("rebalancing cut too much") }
+  adjusted = splitter.refine(loaded, goal, refined.part_of)
+  recount(loaded, goal, adjusted)
+  if adjusted.crossing_weight * 10 > straight * 11 {
+    panic("refining for the new load cut too much")
+  }
 }
 
 fn recount(graph: Graph, goal: Goal, split: Split) {
