@@ -3,7 +3,7 @@
 
 import random
 import splitter { Goal, Graph }
-import ../samples { clusters, count_moved, edge, grid }
+import ../../samples { clusters, count_moved, edge, grid }
 
 fn scattered(nodes: Int, parts: Int, seed: Int) -> List<Int> {
   var rng = random.new(seed), part_of = List.filled_by(nodes, node => node % parts)

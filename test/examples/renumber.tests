@@ -1,7 +1,7 @@
 // Examples of renumbering a fresh split to match the running one.
 
 import splitter { Goal, GoalError, Graph, Pin, PlacementError, RunningSplitError, renumber }
-import ../samples { grid }
+import ../../samples { grid }
 
 const halves = Goal { parts: 2 }
 const thirds = Goal { parts: 3 }

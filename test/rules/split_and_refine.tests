@@ -1,8 +1,8 @@
 // Checks the rules in NOTES.md and README.md on whole problems, using none of the package's counts.
 
 import splitter { Goal, Imbalance, Split }
-import ../samples { Sample }
-import ./problems { lumpy_problem_for, problem_for, topped_up }
+import ../../samples { Sample }
+import ../support/problems { lumpy_problem_for, problem_for, topped_up }
 
 test "the rules hold on 3,000 tiny problems, where packing is tightest" {
   expect_rules(problem_for(each(0..3000), 12))

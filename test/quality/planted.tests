@@ -2,7 +2,7 @@
 
 import random { Rng }
 import splitter { Edge, Goal, Graph, Imbalance, Pin }
-import ../samples { count_moved, edge }
+import ../../samples { count_moved, edge }
 
 type Shape = chain | star | mesh | tangle
 

@@ -1,7 +1,7 @@
 // Examples of rebalancing within a budget.
 
 import splitter { BudgetError, Goal, GoalError, Graph, Move, Pin, PlacementError, Split, rebalance }
-import ../samples { edge, grid }
+import ../../samples { edge, grid }
 
 const halves = Goal { parts: 2 }
 

@@ -2,9 +2,9 @@
 
 import random
 import splitter { Goal, Graph, Move, Rebalanced }
-import ../samples { Sample, Weights, draw }
-import ./problems { lumpy_problem_for, problem_for, topped_up }
-import ./rules {
+import ../../samples { Sample, Weights, draw }
+import ../support/problems { lumpy_problem_for, problem_for, topped_up }
+import ./split_and_refine {
   crossing, expect_no_worse, expect_true, limit, loads, nodes_that_should_move, overload,
 }
 

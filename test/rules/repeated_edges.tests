@@ -2,8 +2,8 @@
 
 import random
 import splitter { Edge, Goal, Graph }
-import ../samples { Sample, edge }
-import ./problems { problem_for }
+import ../../samples { Sample, edge }
+import ../support/problems { problem_for }
 
 // Keeps the first edge between two nodes, in its place and direction, with the weight of them all.
 fn added_up(graph: Graph) -> Graph {

@@ -3,7 +3,7 @@
 
 import random { Rng }
 import splitter { Edge, Goal, Graph, Imbalance, Pin }
-import ../samples { Sample, Weights, draw }
+import ../../samples { Sample, Weights, draw }
 
 type Shape = mesh | tangle | hubs | islands
 
