@@ -2,46 +2,8 @@
 
 import random
 import ./goal { Goal, Imbalance, Pin }
-import ./graph { Edge, Graph }
-
-pub fn edge(a: Int, b: Int, weight: Int = 1) -> Edge { Edge { a, b, weight } }
-
-// Nodes are numbered row by row, and every weight is 1.
-pub fn grid(width: Int, height: Int) -> Graph {
-  var edges = List<Edge>()
-  for node in 0..width * height {
-    if node % width > 0 { edges.push(edge(node - 1, node)) }
-    if node >= width { edges.push(edge(node - width, node)) }
-  }
-
-  Graph(List.filled(width * height, 1), edges)
-}
-
-// Within a cluster, every two nodes have an edge of 1,000. Edges of 1, which are listed last, join
-// the clusters in a row.
-pub fn clusters(sizes: [Int]) -> Graph {
-  var edges = List<Edge>(), joins = List<Edge>(), first = 0
-  for size in sizes {
-    if first > 0 { joins.push(edge(first - 1, first)) }
-    for a in first..first + size {
-      for b in a + 1..first + size { edges.push(edge(a, b, 1000)) }
-    }
-
-    first += size
-  }
-
-  Graph(List.filled(first, 1), edges + joins)
-}
-
-// Node 0 is the hub.
-pub fn star(leaves: Int) -> Graph {
-  Graph(List.filled(leaves + 1, 1), List.filled_by(leaves, leaf => edge(0, leaf + 1)))
-}
-
-// How many nodes have changed part.
-pub fn count_moved(before: [Int], after: [Int]) -> Int {
-  List.filled_by(before.size, node => Int(before[node] != after[node])).sum()
-}
+import ./graph { Graph }
+import ./test/support/shapes { edge }
 
 // With :huge, the weights add up to nearly the largest Int.
 pub type Weights = ones | small | skewed | huge

@@ -1,5 +1,7 @@
 import random
-import ./samples { Recipe, Sample, clusters, count_moved, edge, grid, star }
+import ./samples { Recipe, Sample }
+import ./test/support/counts { count_moved, reported_overload }
+import ./test/support/shapes { chain_of_edges, chain_of_nodes, clusters, edge, grid, star }
 
 test "a measured split has its weights, its crossing weight and its outside neighbors" {
   graph = Graph([1, 2, 3, 4], [edge(0, 1, 5), edge(3, 1, 2), edge(1, 2, 7), edge(0, 2, 1)])
@@ -41,7 +43,7 @@ test "refining spreads out a split that has everything in one part" {
 }
 
 test "refining after a change of load moves only what it has to" {
-  graph = Graph([3, 1, 1, 1, 1, 1, 1, 1], grid(8, 1).edges)
+  graph = chain_of_nodes([3, 1, 1, 1, 1, 1, 1, 1])
   refined = refine(graph, Goal { parts: 2 }, [0, 0, 0, 0, 1, 1, 1, 1])
   expect refined.part_of == [0, 0, 0, 1, 1, 1, 1, 1]
 }
@@ -66,7 +68,7 @@ test "refining a mesh whose corner got heavier moves few nodes" {
 
 test "a tiny imbalance saves most of what an exact fit of large, varied weights cuts" {
   weights = List.filled_by(10_000, node => 1_000_000 + node * node % 100_003)
-  graph = Graph(weights, grid(10_000, 1).edges)
+  graph = chain_of_nodes(weights)
   start = List.filled_by(10_000, node => node / 625)
   expect measure(graph, Goal { parts: 16 }, start).crossing_weight == 15
 
@@ -78,16 +80,13 @@ test "a tiny imbalance saves most of what an exact fit of large, varied weights 
   expect exact.is_balanced and exact.crossing_weight <= 2456
 }
 
-fn overload(found: Split) -> Int {
-  found.part_weights.sum(weight => max(0, weight - found.limit))
-}
-
 test "refining only raises the crossing weight to lower the overload" (recipe: Recipe) {
   Sample { graph, goal, part_of } = recipe.sample()
   var before = measure(graph, goal, part_of)
   for _ in 0..2 {
     after = refine(graph, goal, before.part_of)
-    expect (overload(after), after.crossing_weight) <= (overload(before), before.crossing_weight)
+    expect (reported_overload(after), after.crossing_weight)
+      <= (reported_overload(before), before.crossing_weight)
     before = after
   }
 }
@@ -105,8 +104,8 @@ test "a ring of tight clusters is cut between the clusters" {
 }
 
 test "a chain is cut at its weak links, when they divide it evenly" {
-  edges = List.filled_by(39_999, at => edge(at, at + 1, if at % 2500 == 2499 { 1 } else { 1000 }))
-  found = split(Graph(List.filled(40_000, 1), edges), Goal { parts: 16 })
+  chain = chain_of_edges(List.filled_by(39_999, at => if at % 2500 == 2499 { 1 } else { 1000 }))
+  found = split(chain, Goal { parts: 16 })
   expect found.is_balanced and found.crossing_weight == 15
 }
 
@@ -124,8 +123,7 @@ test "tight clusters stay whole when more imbalance is allowed" {
 }
 
 test "more imbalance is used to reach a weak link" {
-  edges = List.filled_by(99, at => edge(at, at + 1, if at == 59 { 1 } else { 1000 }))
-  chain = Graph(List.filled(100, 1), edges)
+  chain = chain_of_edges(List.filled_by(99, at => if at == 59 { 1 } else { 1000 }))
   expect split(chain, Goal { parts: 2 }).crossing_weight == 1000
 
   found = split(chain, Goal { parts: 2, imbalance: 0.2 })
@@ -161,7 +159,7 @@ test "pins that overfill a part are kept, and the result isn't marked balanced" 
 }
 
 test "a node that's over the limit by itself gets a part of its own" {
-  found = split(Graph([1, 1, 50, 1, 1], grid(5, 1).edges), Goal { parts: 3 })
+  found = split(chain_of_nodes([1, 1, 50, 1, 1]), Goal { parts: 3 })
   expect found.part_weights.sorted() == [2, 2, 50] and not found.is_balanced
 }
 
@@ -171,17 +169,17 @@ test "refining separates two nodes that are each over the limit, if a part is em
 }
 
 test "when balance is out of reach, no machine gets far more than it has to" {
-  jobs = Graph([20, 45, 50, 5, 95, 95, 85], grid(7, 1).edges)
+  jobs = chain_of_nodes([20, 45, 50, 5, 95, 95, 85])
   refined = refine(jobs, Goal { parts: 3 }, [0, 0, 0, 1, 1, 2, 2])
   expect refined.limit == 135 and not refined.is_balanced
-  expect overload(refined) == 5 and refined.part_weights.max() == 140
+  expect reported_overload(refined) == 5 and refined.part_weights.max() == 140
 }
 
 test "a mesh keeps tidy borders around a node that's over the limit by itself" {
   weights = List.filled_by(10_000, node => if node == 0 { 5000 } else { 1 })
   found = split(Graph(weights, grid(100, 100).edges), Goal { parts: 4 })
   expect found.limit == 3862 and not found.is_balanced
-  expect overload(found) == 1138 and found.crossing_weight <= 250
+  expect reported_overload(found) == 1138 and found.crossing_weight <= 250
 }
 
 test "borders aren't given up for an overload that's only slightly lower" {
@@ -205,7 +203,7 @@ test "a star's hub keeps as many leaves as fit" {
 test "no nodes, one part, no weight and more parts than nodes all work" {
   expect split(Graph([], []), Goal { parts: 3 }).part_weights == [0, 0, 0]
   expect split(grid(9, 9), Goal { parts: 1 }).part_weights == [81]
-  expect split(Graph(List.filled(99, 0), grid(99, 1).edges), Goal { parts: 2 }).crossing_weight == 1
+  expect split(chain_of_nodes(List.filled(99, 0)), Goal { parts: 2 }).crossing_weight == 1
   expect split(grid(3, 1), Goal { parts: 5 }).part_weights.sorted() == [0, 0, 1, 1, 1]
 }
 

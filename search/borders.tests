@@ -1,6 +1,7 @@
 import ../goal { Pin, part_limit }
 import ../graph { Graph }
-import ../samples { Recipe, Sample, edge, grid }
+import ../samples { Recipe, Sample }
+import ../test/support/shapes { edge, grid }
 
 fn improved(graph: Graph, part_of: [Int], limit: Int, pins: [Pin] = []) -> List<Int> {
   level = Level.of(graph, pins)

@@ -1,6 +1,6 @@
 import ../goal { Pin }
 import ../graph { Graph }
-import ../samples { clusters, edge, grid }
+import ../test/support/shapes { clusters, edge, grid }
 
 fn groups_of(graph: Graph, limit: Int) -> List<List<Int>> {
   group_of = find_clusters(Level.of(graph, []), limit)

@@ -1,6 +1,7 @@
 import ../goal { Pin, part_limit }
-import ../samples { Recipe, Sample, grid }
 import ../splitter { measure }
+import ../samples { Recipe, Sample }
+import ../test/support/shapes { grid }
 
 test "parts grow outward from their pins" {
   var rng = random.new(each(0..5))

@@ -1,6 +1,7 @@
 import ../goal { part_limit }
 import ../graph { Graph }
-import ../samples { Recipe, Sample, edge, grid }
+import ../samples { Recipe, Sample }
+import ../test/support/shapes { edge, grid }
 
 fn shed(graph: Graph, part_of: [Int], limits: [Int]) -> Layout {
   level = Level.of(graph, [])

@@ -1,7 +1,8 @@
 import ../goal { Pin }
 import ../graph { Graph }
-import ../samples { Recipe, Sample, edge, grid, star }
 import ../splitter { measure }
+import ../samples { Recipe, Sample }
+import ../test/support/shapes { edge, grid, star }
 
 fn shrink_freely(graph: Graph, max_weight: Int, pins: [Pin] = []) -> Shrunk? {
   var rng = random.new(1)

@@ -3,24 +3,17 @@
 
 import random
 import splitter { Edge, Goal, Graph, Pin, Split }
+import ./support/shapes { blocks, grid }
 
 const side = 1000
 const nodes = side * side
 
 fn main() {
-  var rng = random.new(1), edges = List<Edge>()
-  for node in 0..nodes {
-    if node % side > 0 {
-      edges.push(Edge { a: node - 1, b: node, weight: rng.below(100) })
-    }
-
-    if node >= side {
-      edges.push(Edge { a: node - side, b: node, weight: rng.below(100) })
-    }
-  }
+  var rng = random.new(1)
+  edges = grid(side, side).edges.map(edge => Edge { ..edge, weight: rng.below(100) })
 
   // The pins agree with a split into 8 by 8 squares, whose numbers are in no helpful order.
-  squares = List.filled_by(nodes, node => (node / side / 125 * 8 + node % side / 125) * 27 % 64)
+  squares = blocks(side, 8).map(block => block * 27 % 64)
   pins = List.filled_by(10_000, _ => {
     node = rng.below(nodes)
     Pin { node, part: squares[node] }

@@ -1,13 +1,13 @@
 // Renumbers a chain of a million nodes, in a million parts and in a thousand.
 
 import random
-import splitter { Edge, Goal, Graph, Pin }
+import splitter { Goal, Graph, Pin }
+import ./support/shapes { grid }
 
 const nodes = 1_000_000
 
 fn main() {
-  edges = List.filled_by(nodes - 1, node => Edge { a: node, b: node + 1 })
-  chain = Graph(List.filled(nodes, 1), edges)
+  chain = grid(nodes, 1)
   fresh = List.filled_by(nodes, node => node)
   running = List.filled_by(nodes, node => (node + 1) % nodes)
   if renumber_in_time(chain, Goal { parts: nodes }, fresh, running) != running {

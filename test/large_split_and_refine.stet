@@ -2,13 +2,14 @@
 // It also refines a smaller mesh from a random split, and tries the calls that search twice.
 
 import random
-import splitter { Edge, Goal, Graph }
+import splitter { Goal, Graph }
+import ./support/shapes { grid, star }
 
 const side = 1000
 const nodes = side * side
 
 fn main() {
-  mesh = square_mesh(side)
+  mesh = grid(side, side)
   found = splitter.split(mesh, Goal { parts: 64 })
 
   // Seven straight lines each way cut 14,000 edges.
@@ -33,8 +34,7 @@ fn main() {
   unjammed = splitter.refine(mesh, Goal { parts: 40_000 }, dealt)
   if not unjammed.is_balanced or unjammed.crossing_weight > 700_000 { panic("full parts jam") }
 
-  star = Graph(List.filled(nodes, 1), List.filled_by(nodes - 1, leaf => Edge { a: 0, b: leaf + 1 }))
-  spread = splitter.split(star, Goal { parts: 1000 })
+  spread = splitter.split(star(nodes - 1), Goal { parts: 1000 })
   if not spread.is_balanced or spread.crossing_weight != nodes - spread.limit {
     panic("the star is badly split")
   }
@@ -43,18 +43,8 @@ fn main() {
   // `polish`.
   var rng = random.new(1)
   scattered = List.filled_by(300 * 300, _ => rng.below(16))
-  gathered = splitter.refine(square_mesh(300), Goal { parts: 16 }, scattered)
+  gathered = splitter.refine(grid(300, 300), Goal { parts: 16 }, scattered)
   if not gathered.is_balanced or gathered.crossing_weight > 3600 {
     panic("the random split is badly refined")
   }
-}
-
-fn square_mesh(width: Int) -> Graph {
-  var edges = List<Edge>()
-  for node in 0..width * width {
-    if node % width > 0 { edges.push(Edge { a: node - 1, b: node }) }
-    if node >= width { edges.push(Edge { a: node - width, b: node }) }
-  }
-
-  Graph(List.filled(width * width, 1), edges)
 }

@@ -2,9 +2,9 @@
 
 import random
 import splitter { Goal, Graph, Pin, PlacementError }
-import ../../samples { clusters, grid }
-import ../support/problems { lumpy_problem_for, problem_for }
 import ../rules/split_and_refine { expect_sound }
+import ../support/problems { lumpy_problem_for, problem_for }
+import ../support/shapes { clusters, grid }
 
 test "one pin keeps 64 clusters whole" {
   goal = Goal { parts: 64, pins: [Pin { node: 640, part: 0 }], seed: each(0..8) }

@@ -1,27 +1,12 @@
 // Examples of rebalancing within a budget.
 
-import splitter { BudgetError, Goal, GoalError, Graph, Move, Pin, PlacementError, Split, rebalance }
-import ../../samples { edge, grid }
+import splitter { BudgetError, Goal, GoalError, Graph, Move, Pin, PlacementError, rebalance }
+import ../support/counts { reported_overload }
+import ../support/shapes { blocks, chain_of_edges, chain_of_nodes, edge, grid }
 
 const halves = Goal { parts: 2 }
 
-// Its nodes weigh 1.
-fn chain(edge_weights: [Int]) -> Graph {
-  edges = List.filled_by(edge_weights.size, at => edge(at, at + 1, edge_weights[at]))
-  Graph(List.filled(edges.size + 1, 1), edges)
-}
-
-// Cuts a square mesh into square blocks, which are numbered row by row.
-fn blocks(side: Int, per_row: Int) -> List<Int> {
-  width = side / per_row
-  List.filled_by(side * side, node => node / side / width * per_row + node % side / width)
-}
-
 fn to_part_1(nodes: [Int]) -> List<Move> { nodes.map(node => Move { node, from: 0, to: 1 }) }
-
-fn overload(split: Split) -> Int {
-  split.part_weights.sum(weight => max(0, weight - split.limit))
-}
 
 test "nothing moves on a budget of 0" {
   found = rebalance(grid(8, 1), halves, [0, 0, 0, 0, 0, 0, 0, 1], 0)
@@ -42,28 +27,28 @@ test "a budget that falls short of balance goes as far as it can" {
 }
 
 test "among nodes that cost the same, the one that cuts least moves" {
-  found = rebalance(chain([1, 2, 3]), halves, [0, 0, 0, 1], 1)
+  found = rebalance(chain_of_edges([1, 2, 3]), halves, [0, 0, 0, 1], 1)
   expect found.moves == to_part_1([2])
   expect found.split.is_balanced and found.split.crossing_weight == 2
 }
 
 test "a cheap node moves in place of a dear one, and a free one even on a budget of 0" {
   (cost, budget) = each((1, 4), (0, 0))
-  found = rebalance(chain([1, 2, 3]), halves, [0, 0, 0, 1], budget, [cost, 3, 5, 1])
+  found = rebalance(chain_of_edges([1, 2, 3]), halves, [0, 0, 0, 1], budget, [cost, 3, 5, 1])
   expect found.moves == to_part_1([0]) and found.cost == cost
   expect found.split.is_balanced and found.split.crossing_weight == 4
 }
 
 test "a pinned node stays, however cheap it is" {
   goal = Goal { parts: 2, pins: [Pin { node: 0, part: 0 }] }
-  found = rebalance(chain([1, 2, 3]), goal, [0, 0, 0, 1], 4, [1, 3, 5, 1])
+  found = rebalance(chain_of_edges([1, 2, 3]), goal, [0, 0, 0, 1], 4, [1, 3, 5, 1])
   expect found.moves == to_part_1([1]) and found.cost == 3
   expect found.split.is_balanced and found.split.crossing_weight == 6
-  expect rebalance(chain([1, 2, 3]), goal, [0, 0, 0, 1], 2, [1, 3, 5, 1]).moves == []
+  expect rebalance(chain_of_edges([1, 2, 3]), goal, [0, 0, 0, 1], 2, [1, 3, 5, 1]).moves == []
 }
 
 test "two full parts swap nodes only if the budget covers both" {
-  graph = chain([10, 1, 10])
+  graph = chain_of_edges([10, 1, 10])
   stuck = rebalance(graph, halves, [0, 1, 0, 1], 1)
   expect stuck.moves == [] and stuck.split.crossing_weight == 21
   found = rebalance(graph, halves, [0, 1, 0, 1], 2)
@@ -71,7 +56,7 @@ test "two full parts swap nodes only if the budget covers both" {
 }
 
 test "a balanced split gets as many swaps as the budget covers" {
-  graph = chain([10, 1, 10, 0, 10, 1, 10])
+  graph = chain_of_edges([10, 1, 10, 0, 10, 1, 10])
   found = rebalance(graph, halves, [0, 1, 0, 1, 0, 1, 0, 1], each(2, 3))
   expect found.cost == 2 and found.split.is_balanced and found.split.crossing_weight <= 22
 }
@@ -150,7 +135,8 @@ test "a node that's over the limit by itself doesn't make the others scatter" {
   start = List.filled_by(nodes + 1, node => Int(node >= 100 * 120) + Int(node == nodes))
   costs = List.filled_by(nodes + 1, node => 1 + node % 7)
   found = rebalance(graph, Goal { parts: 3 }, start, 16_000, costs)
-  expect overload(found.split) == 9000 - found.split.limit and found.split.crossing_weight <= 121
+  expect reported_overload(found.split) == 9000 - found.split.limit
+    and found.split.crossing_weight <= 121
 }
 
 test "a hot spot is sent to distant parts in patches" {
@@ -213,15 +199,15 @@ test "a new machine gets no work while the split is still balanced" {
 }
 
 test "the budget outranks the standard of dealing" {
-  jobs = Graph([20, 45, 50, 5, 95, 95, 85], grid(7, 1).edges)
+  jobs = chain_of_nodes([20, 45, 50, 5, 95, 95, 85])
   start = [0, 0, 0, 1, 1, 2, 2]
   stuck = rebalance(jobs, Goal { parts: 3 }, start, 84)
-  expect stuck.moves == [] and stuck.split.limit == 135 and overload(stuck.split) == 45
-  expect overload(rebalance(jobs, Goal { parts: 3 }, start, 395).split) == 5
+  expect stuck.moves == [] and stuck.split.limit == 135 and reported_overload(stuck.split) == 45
+  expect reported_overload(rebalance(jobs, Goal { parts: 3 }, start, 395).split) == 5
 }
 
 test "a bad budget or bad costs are refused" {
-  graph = chain([1, 2, 3])
+  graph = chain_of_edges([1, 2, 3])
   start = [0, 0, 0, 1]
   expect rebalance(graph, halves, start, -1) fails BudgetError.negative_budget
   expect rebalance(graph, halves, start, 1, [1, -1, 1, 1]) fails BudgetError.negative_cost(1)
@@ -242,7 +228,7 @@ test "a bad budget or bad costs are refused" {
 }
 
 test "what refine refuses is refused with the same error, whatever the budget" {
-  graph = chain([1, 2, 3])
+  graph = chain_of_edges([1, 2, 3])
   budget = each(-1, 1)
   pin = Pin { node: 0, part: 1 }
   expect rebalance(
@@ -287,6 +273,6 @@ test "several parts of a large graph each give up one heavy node" {
   // Every other part has two heavy nodes, so no single move does much.
   weights = List.filled_by(20_000, node => if node % 2000 < 2 { 3000 } else { 1 })
   start = List.filled_by(20_000, node => node / 1000)
-  found = rebalance(Graph(weights, grid(20_000, 1).edges), Goal { parts: 20 }, start, 30_000)
+  found = rebalance(chain_of_nodes(weights), Goal { parts: 20 }, start, 30_000)
   expect found.split.is_balanced and found.moves.size == 10
 }

@@ -1,12 +1,10 @@
 // Examples of renumbering a fresh split to match the running one.
 
 import splitter { Goal, GoalError, Graph, Pin, PlacementError, RunningSplitError, renumber }
-import ../../samples { grid }
+import ../support/shapes { chain_of_nodes, grid }
 
 const halves = Goal { parts: 2 }
 const thirds = Goal { parts: 3 }
-
-fn chain(node_weights: [Int]) -> Graph { Graph(node_weights, grid(node_weights.size, 1).edges) }
 
 test "the running split under other numbers gets its own numbers back" {
   found = renumber(grid(6, 1), thirds, [2, 2, 0, 0, 1, 1], [0, 0, 1, 1, 2, 2])
@@ -16,7 +14,7 @@ test "the running split under other numbers gets its own numbers back" {
 }
 
 test "parts are matched by the weight that they share, and not by their count of nodes" {
-  found = renumber(chain([1, 1, 5, 3, 4]), halves, [0, 0, 0, 1, 1], [0, 0, 1, 0, 0])
+  found = renumber(chain_of_nodes([1, 1, 5, 3, 4]), halves, [0, 0, 0, 1, 1], [0, 0, 1, 0, 0])
   expect found.part_of == [1, 1, 1, 0, 0]
 }
 
@@ -37,14 +35,14 @@ test "on a tie within a fresh part, the lower running part goes first" {
 }
 
 test "the fresh split keeps its numbers if the new ones would move more, or as much" {
-  expect renumber(chain([2, 3, 2]), halves, [0, 0, 1], [0, 1, 1]).part_of == [0, 0, 1]
+  expect renumber(chain_of_nodes([2, 3, 2]), halves, [0, 0, 1], [0, 1, 1]).part_of == [0, 0, 1]
   expect renumber(grid(4, 1), halves, [1, 1, 0, 0], [0, 1, 0, 1]).part_of == [1, 1, 0, 0]
-  expect renumber(chain([1, 2, 1]), halves, [0, 0, 1], [0, 1, 1]).part_of == [0, 0, 1]
+  expect renumber(chain_of_nodes([1, 2, 1]), halves, [0, 0, 1], [0, 1, 1]).part_of == [0, 0, 1]
 }
 
 test "parts that share nothing take the numbers left over in order, and so do empty ones" {
   // Part 0 takes number 3. Then the empty part 1 takes 0, and the weightless part 2 takes 1.
-  expect renumber(chain([1, 0]), Goal { parts: 4 }, [0, 2], [3, 2]).part_of == [3, 1]
+  expect renumber(chain_of_nodes([1, 0]), Goal { parts: 4 }, [0, 2], [3, 2]).part_of == [3, 1]
 }
 
 test "a pinned node stays, though the running split has it elsewhere" {
@@ -60,13 +58,13 @@ test "a pinned node's part keeps its number, and the others are renumbered aroun
 
 test "a pin holds even if both splits keep it, and its part shares more with another" {
   goal = Goal { parts: 3, pins: [Pin { node: 0, part: 0 }] }
-  found = renumber(chain([each(0, 1), 5, 2, 2]), goal, [0, 0, 1, 2], [0, 1, 2, 1])
+  found = renumber(chain_of_nodes([each(0, 1), 5, 2, 2]), goal, [0, 0, 1, 2], [0, 1, 2, 1])
   expect found.part_of == [0, 0, 2, 1]
 }
 
 test "the fresh split keeps its numbers if numbering around a pin would move more" {
   // Without the pin, parts 2 and 3 would trade numbers, which makes up for the trade of 0 and 1.
-  graph = chain([2, 3, 2, 9])
+  graph = chain_of_nodes([2, 3, 2, 9])
   fresh: List<Int> = [0, 0, 1, 2]
   running: List<Int> = [0, 1, 1, 3]
   expect renumber(graph, Goal { parts: 4 }, fresh, running).part_of == [1, 1, 0, 3]
@@ -79,7 +77,7 @@ test "a pin that the usual result keeps makes no difference" {
   // Trading 0 with 1 loses more than trading 2 with 3 saves, so the usual result is the fresh
   // split.
   goal = Goal { parts: 4, pins: [Pin { node: 0, part: 0 }] }
-  found = renumber(chain([20, 30, 20, 1]), goal, [0, 0, 1, 2], [0, 1, 1, 3])
+  found = renumber(chain_of_nodes([20, 30, 20, 1]), goal, [0, 0, 1, 2], [0, 1, 1, 3])
   expect found.part_of == [0, 0, 1, 2]
 }
 

@@ -1,7 +1,8 @@
 // Splits whose parts are full, so that no node can move unless another makes way.
 
 import splitter { Goal, Graph }
-import ../../samples { clusters, count_moved, grid }
+import ../support/counts { count_moved }
+import ../support/shapes { clusters, grid }
 
 // Each cluster of 20 has its sixth node in the next part.
 fn with_strays(count: Int) -> List<Int> {

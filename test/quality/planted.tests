@@ -2,7 +2,8 @@
 
 import random { Rng }
 import splitter { Edge, Goal, Graph, Imbalance, Pin }
-import ../../samples { count_moved, edge }
+import ../support/counts { count_moved }
+import ../support/shapes { clique_edges, edge }
 
 type Shape = chain | star | mesh | tangle
 
@@ -82,15 +83,6 @@ fn clustered_problem_for(seed: Int) -> Clustered {
 
   graph = Graph(List.filled(nodes.size, 1), inner_edges + joins)
   Clustered { graph, goal: Goal { parts, seed }, part_of, inner_edges }
-}
-
-fn clique_edges(members: [Int], weight: Int) -> List<Edge> {
-  var edges = List<Edge>()
-  for at, a in members {
-    for b in members[at + 1..] { edges.push(edge(a, b, weight)) }
-  }
-
-  edges
 }
 
 test "tight clusters stay whole, whatever their number and size, and with pins" {

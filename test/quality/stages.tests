@@ -3,7 +3,8 @@
 
 import random
 import splitter { Goal, Graph }
-import ../../samples { clusters, count_moved, edge, grid }
+import ../support/counts { count_moved }
+import ../support/shapes { clusters, edge, grid }
 
 fn scattered(nodes: Int, parts: Int, seed: Int) -> List<Int> {
   var rng = random.new(seed), part_of = List.filled_by(nodes, node => node % parts)

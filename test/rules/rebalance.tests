@@ -2,11 +2,11 @@
 
 import random
 import splitter { Goal, Graph, Move, Rebalanced }
-import ../../samples { Sample, Weights, draw }
-import ../support/problems { lumpy_problem_for, problem_for, topped_up }
 import ./split_and_refine {
   crossing, expect_no_worse, expect_true, limit, loads, nodes_that_should_move, overload,
 }
+import ../../samples { Sample, Weights, draw }
+import ../support/problems { lumpy_problem_for, problem_for, topped_up }
 
 test "the rules of rebalancing hold on 1,500 tiny problems" {
   expect_rules(problem_for(each(0..1500), 12))

@@ -2,9 +2,10 @@
 
 import random
 import splitter { Goal, Graph, Pin, measure, renumber }
-import ../../samples { Sample, grid }
-import ../support/problems { problem_for, topped_up }
 import ./split_and_refine { expect_true }
+import ../../samples { Sample }
+import ../support/problems { problem_for, topped_up }
+import ../support/shapes { grid }
 
 test "every pair of splits of four nodes in three parts, with and without a pin" {
   graph = Graph([2, 3, 2, each(0, 1)], grid(4, 1).edges)
