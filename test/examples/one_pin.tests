@@ -2,8 +2,8 @@
 
 import random
 import splitter { Goal, Graph, Pin, PlacementError }
-import ../rules/split_and_refine { expect_sound }
 import ../support/problems { lumpy_problem_for, problem_for }
+import ../support/recounts { expect_sound }
 import ../support/shapes { clusters, grid }
 
 test "one pin keeps 64 clusters whole" {

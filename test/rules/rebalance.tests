@@ -2,11 +2,11 @@
 
 import random
 import splitter { Goal, Graph, Move, Rebalanced }
-import ./split_and_refine {
-  crossing, expect_no_worse, expect_true, limit, loads, nodes_that_should_move, overload,
-}
 import ../../samples { Sample, Weights, draw }
 import ../support/problems { lumpy_problem_for, problem_for, topped_up }
+import ../support/recounts {
+  crossing, expect_no_worse, expect_true, limit, loads, nodes_that_should_move, overload,
+}
 
 test "the rules of rebalancing hold on 1,500 tiny problems" {
   expect_rules(problem_for(each(0..1500), 12))
@@ -50,7 +50,7 @@ test "the rules of rebalancing hold when the budget just covers one of a few hea
   costs = weights.map(weight => weight * (1 + rng.below(1 + seed % 3)))
   budget = costs.max() else panic("there's a node")
   found = splitter.rebalance(sample.graph, sample.goal, sample.part_of, budget, costs)
-  expect_sound(sample, costs, budget, found)
+  expect_rebalanced(sample, costs, budget, found)
 }
 
 test "rebalancing doesn't overflow when weights and costs add up to the largest Int" (seed: Int) {
@@ -80,7 +80,7 @@ fn expect_even_shedding(take sample: Sample) {
   before = overload(sample, sample.part_of)
   for budget in [rng.below(before + 1), before, before + 3] {
     found = splitter.rebalance(sample.graph, sample.goal, sample.part_of, budget)
-    expect_sound(sample, sample.graph.node_weights, budget, found)
+    expect_rebalanced(sample, sample.graph.node_weights, budget, found)
     expect overload(sample, found.split.part_of) == max(0, before - budget)
     if budget >= before { continue }
 
@@ -108,14 +108,14 @@ fn expect_rules_with(sample: Sample, costs: [Int]) {
   enough = moves_between(part_of, refined).sum(move => costs[move.node])
   for budget in Set.of([0, enough / 5, max(0, enough - 1), enough, Int.max_value()]) {
     found = splitter.rebalance(graph, goal, part_of, budget, costs)
-    expect_sound(sample, costs, budget, found)
+    expect_rebalanced(sample, costs, budget, found)
     if budget >= enough {
       expect (score(sample, found.split.part_of), found.cost) <= (score(sample, refined), enough)
     }
   }
 }
 
-fn expect_sound(sample: Sample, costs: [Int], budget: Int, found: Rebalanced) {
+fn expect_rebalanced(sample: Sample, costs: [Int], budget: Int, found: Rebalanced) {
   (before, after) = (sample.part_of, found.split.part_of)
   expect_true(sample, found.split)
   expect_no_worse(sample, before, after)

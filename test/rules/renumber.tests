@@ -2,9 +2,9 @@
 
 import random
 import splitter { Goal, Graph, Pin, measure, renumber }
-import ./split_and_refine { expect_true }
 import ../../samples { Sample }
 import ../support/problems { problem_for, topped_up }
+import ../support/recounts { expect_true }
 import ../support/shapes { grid }
 
 test "every pair of splits of four nodes in three parts, with and without a pin" {
