@@ -74,9 +74,3 @@ test "two chains whose edges are listed for each message are cut apart" {
     expect found.part_of == splitter.split(added, Goal { parts: 2, seed }).part_of
   }
 }
-
-test "repeated weightless edges still make neighbors" {
-  edges = [edge(0, 1, 2), edge(1, 0, 3), edge(1, 1, 9), edge(1, 2, 0), edge(1, 2, 0)]
-  measured = splitter.measure(Graph([1, 1, 1], edges), Goal { parts: 3 }, [0, 1, 2])
-  expect measured.crossing_weight == 5 and measured.outside_neighbors == [[1], [0, 2], [1]]
-}

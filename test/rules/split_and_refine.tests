@@ -1,6 +1,7 @@
 // Checks the rules of splitting and refining on whole problems, using none of the package's counts.
 
-import splitter { Goal, Imbalance }
+import random
+import splitter { Goal, Imbalance, Pin }
 import ../../samples { Sample }
 import ../support/problems { lumpy_problem_for, problem_for, topped_up }
 import ../support/recounts { expect_no_worse, expect_sound }
@@ -42,6 +43,21 @@ test "more imbalance than the default never unbalances a split, or makes it cut 
   for imbalance in imbalances {
     found = splitter.split(graph, Goal { ..goal, imbalance })
     expect found.is_balanced and found.crossing_weight <= usual.crossing_weight
+  }
+}
+
+test "a pin on any one node, even if it's repeated, never unbalances a split or makes it cut more" {
+  seed = each(0..150)
+  var sample = if seed % 3 == 0 { lumpy_problem_for(seed, 20) } else { problem_for(seed, 150) }
+  free = splitter.split(sample.graph, Goal { ..sample.goal, pins: [] })
+
+  var rng = random.new(~seed)
+  pin = Pin { node: rng.below(free.part_of.size), part: rng.below(sample.goal.parts) }
+  sample.goal.pins = List.filled(1 + rng.below(2), pin)
+  found = splitter.split(sample.graph, sample.goal)
+  expect_sound(sample, found)
+  if free.is_balanced {
+    expect found.is_balanced and found.crossing_weight <= free.crossing_weight
   }
 }
 
