@@ -1,6 +1,6 @@
-import ../goal { Pin, part_limit }
+import ../goal { Goal, Pin, part_limit }
 import ../graph { Graph }
-import ../samples { Recipe, Sample }
+import ../test/support/problems { Sample, small_problem_for }
 import ../test/support/shapes { edge, grid }
 
 fn improved(graph: Graph, part_of: [Int], limit: Int, pins: [Pin] = []) -> List<Int> {
@@ -29,25 +29,36 @@ test "a part that's over its limit gives up nodes, even at a cost" {
   expect improved(chain, [0, 0, 0, 1], 2) == [0, 0, 1, 1]
 }
 
-test "the score never gets worse, and the running totals stay true" (recipe: Recipe) {
-  expect_no_worse(recipe)
+test "the score never gets worse, and the running totals stay true" (seed: Int) {
+  expect_borders_no_worse(small_problem_for(seed))
 }
 
 test "a seed that an earlier search moved to a third part is left out" {
-  expect_no_worse(Recipe {
-    nodes: 12,
-    edges_per_node: 1,
-    node_weights: :skewed,
-    edge_weights: :huge,
-    parts: 3,
-    imbalance_percent: 0,
-    pins: 0,
-    seed: 0,
+  heavy = Int.max_value() / 12
+  edges = [
+    edge(1, 7, heavy - 1),
+    edge(3, 8, heavy),
+    edge(6, 0, heavy),
+    edge(5, 3, heavy - 1),
+    edge(11, 3, heavy - 1),
+    edge(10, 11, heavy - 2),
+    edge(1, 3, heavy - 2),
+    edge(1, 11, heavy - 2),
+    edge(10, 2, heavy),
+    edge(4, 8, heavy - 2),
+    edge(0, 1, heavy - 2),
+    edge(9, 2, heavy - 2),
+  ]
+
+  expect_borders_no_worse(Sample {
+    graph: Graph([64, 128, 2, 16, 128, 512, 16, 32, 256, 512, 2, 1], edges),
+    goal: Goal { parts: 3, imbalance: 0 },
+    part_of: [2, 1, 0, 2, 0, 1, 1, 2, 2, 0, 0, 1],
   })
 }
 
-fn expect_no_worse(recipe: Recipe) {
-  Sample { graph, goal, part_of } = recipe.sample()
+fn expect_borders_no_worse(sample: Sample) {
+  Sample { graph, goal, part_of } = sample
   level = Level.of(graph, goal.pins)
   before = Layout(level, part_of, List.filled(goal.parts, part_limit(graph, goal)))
   var after = copy before

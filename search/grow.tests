@@ -1,6 +1,6 @@
 import ../goal { Pin, part_limit }
 import ../splitter { measure }
-import ../samples { Recipe, Sample }
+import ../test/support/problems { Sample, small_problem_for }
 import ../test/support/shapes { grid }
 
 test "parts grow outward from their pins" {
@@ -9,10 +9,10 @@ test "parts grow outward from their pins" {
   expect grow_parts(level, [2, 4], edit rng) == [1, 1, 1, 1, 0, 0]
 }
 
-test "every node is placed, and equal nodes are shared out evenly" (recipe: Recipe) {
-  Sample { graph, goal, .. } = recipe.sample()
+test "every node is placed, and equal nodes are shared out evenly" (seed: Int) {
+  Sample { graph, goal, .. } = small_problem_for(seed)
   var rng = random.new(goal.seed)
   limits = List.filled(goal.parts, part_limit(graph, goal))
   grown = measure(graph, goal, grow_parts(Level.of(graph, goal.pins), limits, edit rng))
-  if recipe.node_weights is :ones { expect grown.is_balanced }
+  if graph.node_weights.all(weight => weight == 1) { expect grown.is_balanced }
 }

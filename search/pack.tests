@@ -1,6 +1,6 @@
 import ../goal { part_limit }
 import ../graph { Graph }
-import ../samples { Recipe, Sample }
+import ../test/support/problems { Sample, small_problem_for }
 
 test "a heavy node is traded for a lighter one when neither fits alone" {
   level = Level.of(Graph([3, 3, 2, 2, 2], []), [])
@@ -23,10 +23,8 @@ test "packing afresh deals out the heaviest nodes first" {
   expect layout.part_of == [0, 0, 1, 1]
 }
 
-test "matching another split's weights gives each part its load, and keeps the pins" (
-  recipe: Recipe,
-) {
-  Sample { graph, goal, part_of } = recipe.sample()
+test "matching another split's weights gives each part its load, and keeps the pins" (seed: Int) {
+  Sample { graph, goal, part_of } = small_problem_for(seed)
   level = Level.of(graph, goal.pins)
   limits = List.filled(goal.parts, part_limit(graph, goal))
   model = Layout(level, part_of, limits)
@@ -37,8 +35,8 @@ test "matching another split's weights gives each part its load, and keeps the p
   expect goal.pins.all(pin => layout.part_of[pin.node] == pin.part)
 }
 
-test "trading adds to no part's excess" (recipe: Recipe) {
-  Sample { graph, goal, part_of } = recipe.sample()
+test "trading adds to no part's excess" (seed: Int) {
+  Sample { graph, goal, part_of } = small_problem_for(seed)
   level = Level.of(graph, goal.pins)
   before = Layout(level, part_of, List.filled(goal.parts, part_limit(graph, goal)))
   var after = copy before

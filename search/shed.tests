@@ -1,6 +1,6 @@
 import ../goal { part_limit }
 import ../graph { Graph }
-import ../samples { Recipe, Sample }
+import ../test/support/problems { Sample, small_problem_for }
 import ../test/support/shapes { edge, grid }
 
 fn shed(graph: Graph, part_of: [Int], limits: [Int]) -> Layout {
@@ -21,11 +21,11 @@ test "neighbors leave together" {
   expect layout.rooms == [0, 0, 0] and Level.of(path, []).crossing_weight(layout.part_of) == 2
 }
 
-test "no part's excess grows, and equal nodes always end up balanced" (recipe: Recipe) {
-  Sample { graph, goal, part_of } = recipe.sample()
+test "no part's excess grows, and equal nodes always end up balanced" (seed: Int) {
+  Sample { graph, goal, part_of } = small_problem_for(seed)
   lopsided = part_of.map(part => part / 3)
   before = Layout(Level.of(graph, []), lopsided, List.filled(goal.parts, part_limit(graph, goal)))
   after = shed(graph, lopsided, before.limits)
   for part in 0..goal.parts { expect after.excess(part) <= before.excess(part) }
-  if recipe.node_weights is :ones { expect after.overload() == 0 }
+  if graph.node_weights.all(weight => weight == 1) { expect after.overload() == 0 }
 }

@@ -1,7 +1,7 @@
 import ../goal { Pin }
 import ../graph { Graph }
 import ../splitter { measure }
-import ../samples { Recipe, Sample }
+import ../test/support/problems { Sample, small_problem_for }
 import ../test/support/shapes { edge, grid, star }
 
 fn shrink_freely(graph: Graph, max_weight: Int, pins: [Pin] = []) -> Shrunk? {
@@ -36,8 +36,8 @@ test "the nodes that are pinned to one part become one" {
   expect shrunk.merged_into == [0, 1, 2, 0] and shrunk.level.pins == [1, 0, none]
 }
 
-test "a split weighs and cuts the same in the smaller graph" (recipe: Recipe, twice: Bool) {
-  Sample { graph, goal, part_of } = recipe.sample()
+test "a split weighs and cuts the same in the smaller graph" (seed: Int, twice: Bool) {
+  Sample { graph, goal, part_of } = small_problem_for(seed)
   var rng = random.new(goal.seed)
   level = Level.of(graph, goal.pins)
   var shrunk = shrink(level, part_of, graph.total_weight, :shuffled, edit rng) else return

@@ -2,8 +2,7 @@
 
 import random
 import splitter { Goal, Graph, Move, Rebalanced }
-import ../../samples { Sample, Weights, draw }
-import ../support/problems { lumpy_problem_for, problem_for, topped_up }
+import ../support/problems { Sample, Weights, draw, lumpy_problem_for, problem_for, topped_up }
 import ../support/recounts {
   crossing, expect_no_worse, expect_true, limit, loads, nodes_that_should_move, overload,
 }

@@ -2,8 +2,7 @@
 
 import random
 import splitter { Goal, Graph, Pin, measure, renumber }
-import ../../samples { Sample }
-import ../support/problems { problem_for, topped_up }
+import ../support/problems { Sample, problem_for, topped_up }
 import ../support/recounts { expect_true }
 import ../support/shapes { grid }
 

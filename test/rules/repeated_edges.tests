@@ -2,8 +2,7 @@
 
 import random
 import splitter { Edge, Goal, Graph }
-import ../../samples { Sample }
-import ../support/problems { problem_for }
+import ../support/problems { Sample, problem_for }
 import ../support/shapes { edge }
 
 // Keeps the first edge between two nodes, in its place and direction, with the weight of them all.

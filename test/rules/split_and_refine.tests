@@ -2,8 +2,7 @@
 
 import random
 import splitter { Goal, Imbalance, Pin }
-import ../../samples { Sample }
-import ../support/problems { lumpy_problem_for, problem_for, topped_up }
+import ../support/problems { Sample, lumpy_problem_for, problem_for, small_problem_for, topped_up }
 import ../support/recounts { expect_no_worse, expect_sound }
 
 test "the rules hold on 3,000 tiny problems, where packing is tightest" {
@@ -12,6 +11,10 @@ test "the rules hold on 3,000 tiny problems, where packing is tightest" {
 
 test "the rules hold on 300 problems with two or three heavy nodes to a part" {
   expect_rules(lumpy_problem_for(each(0..300), 12))
+}
+
+test "the rules hold on small problems, even with no nodes or no edges" (seed: Int) {
+  expect_rules(small_problem_for(seed))
 }
 
 test "the rules hold on problems of up to 300 nodes" (seed: Int) {
@@ -32,6 +35,17 @@ test "the rules hold, and nothing overflows, when the weights add up to the larg
   seed: Int,
 ) {
   expect_rules(topped_up(problem_for(seed, 200)))
+}
+
+test "a split repeats" (seed: Int) {
+  Sample { graph, goal, .. } = small_problem_for(seed)
+  expect splitter.split(graph, goal) == splitter.split(graph, goal)
+}
+
+test "refining a second time does no harm either" (seed: Int) {
+  sample = small_problem_for(seed)
+  once = splitter.refine(sample.graph, sample.goal, sample.part_of).part_of
+  expect_no_worse(sample, once, splitter.refine(sample.graph, sample.goal, once).part_of)
 }
 
 test "more imbalance than the default never unbalances a split, or makes it cut more" {

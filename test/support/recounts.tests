@@ -2,7 +2,7 @@
 // and use none of the package's counts.
 
 import splitter { Split }
-import ../../samples { Sample }
+import ./problems { Sample }
 
 // It keeps every rule that holds for any one result of `split` or `refine`.
 pub fn expect_sound(sample: Sample, found: Split) {
