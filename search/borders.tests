@@ -29,8 +29,8 @@ test "a part that's over its limit gives up nodes, even at a cost" {
   expect improved(chain, [0, 0, 0, 1], 2) == [0, 0, 1, 1]
 }
 
-test "the score never gets worse, and the running totals stay true" (seed: Int) {
-  expect_borders_no_worse(small_problem_for(seed))
+test "the score never gets worse, and the running totals stay true" {
+  expect_borders_no_worse(small_problem_for(each(0..5000)))
 }
 
 test "a seed that an earlier search moved to a third part is left out" {

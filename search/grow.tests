@@ -9,8 +9,8 @@ test "parts grow outward from their pins" {
   expect grow_parts(level, [2, 4], edit rng) == [1, 1, 1, 1, 0, 0]
 }
 
-test "every node is placed, and equal nodes are shared out evenly" (seed: Int) {
-  Sample { graph, goal, .. } = small_problem_for(seed)
+test "every node is placed, and equal nodes are shared out evenly" {
+  Sample { graph, goal, .. } = small_problem_for(each(0..1000))
   var rng = random.new(goal.seed)
   limits = List.filled(goal.parts, part_limit(graph, goal))
   grown = measure(graph, goal, grow_parts(Level.of(graph, goal.pins), limits, edit rng))

@@ -23,8 +23,8 @@ test "packing afresh deals out the heaviest nodes first" {
   expect layout.part_of == [0, 0, 1, 1]
 }
 
-test "matching another split's weights gives each part its load, and keeps the pins" (seed: Int) {
-  Sample { graph, goal, part_of } = small_problem_for(seed)
+test "matching another split's weights gives each part its load, and keeps the pins" {
+  Sample { graph, goal, part_of } = small_problem_for(each(0..1000))
   level = Level.of(graph, goal.pins)
   limits = List.filled(goal.parts, part_limit(graph, goal))
   model = Layout(level, part_of, limits)
@@ -35,8 +35,8 @@ test "matching another split's weights gives each part its load, and keeps the p
   expect goal.pins.all(pin => layout.part_of[pin.node] == pin.part)
 }
 
-test "trading adds to no part's excess" (seed: Int) {
-  Sample { graph, goal, part_of } = small_problem_for(seed)
+test "trading adds to no part's excess" {
+  Sample { graph, goal, part_of } = small_problem_for(each(0..1000))
   level = Level.of(graph, goal.pins)
   before = Layout(level, part_of, List.filled(goal.parts, part_limit(graph, goal)))
   var after = copy before

@@ -21,8 +21,8 @@ test "neighbors leave together" {
   expect layout.rooms == [0, 0, 0] and Level.of(path, []).crossing_weight(layout.part_of) == 2
 }
 
-test "no part's excess grows, and equal nodes always end up balanced" (seed: Int) {
-  Sample { graph, goal, part_of } = small_problem_for(seed)
+test "no part's excess grows, and equal nodes always end up balanced" {
+  Sample { graph, goal, part_of } = small_problem_for(each(0..1000))
   lopsided = part_of.map(part => part / 3)
   before = Layout(Level.of(graph, []), lopsided, List.filled(goal.parts, part_limit(graph, goal)))
   after = shed(graph, lopsided, before.limits)

@@ -36,11 +36,12 @@ test "the nodes that are pinned to one part become one" {
   expect shrunk.merged_into == [0, 1, 2, 0] and shrunk.level.pins == [1, 0, none]
 }
 
-test "a split weighs and cuts the same in the smaller graph" (seed: Int, twice: Bool) {
-  Sample { graph, goal, part_of } = small_problem_for(seed)
+test "a split weighs and cuts the same in the smaller graph" {
+  Sample { graph, goal, part_of } = small_problem_for(each(0..1000))
   var rng = random.new(goal.seed)
   level = Level.of(graph, goal.pins)
   var shrunk = shrink(level, part_of, graph.total_weight, :shuffled, edit rng) else return
+  twice = each(false, true)
   if twice {
     groups = shrunk.merge_parts(part_of)
     smaller = shrink(shrunk.level, groups, graph.total_weight, :numbered, edit rng) else return

@@ -13,8 +13,8 @@ test "the rules hold on 300 problems with two or three heavy nodes to a part" {
   expect_rules(lumpy_problem_for(each(0..300), 12))
 }
 
-test "the rules hold on small problems, even with no nodes or no edges" (seed: Int) {
-  expect_rules(small_problem_for(seed))
+test "the rules hold on 600 small problems, even with no nodes or no edges" {
+  expect_rules(small_problem_for(each(0..600)))
 }
 
 test "the rules hold on problems of up to 300 nodes" (seed: Int) {
@@ -37,13 +37,13 @@ test "the rules hold, and nothing overflows, when the weights add up to the larg
   expect_rules(topped_up(problem_for(seed, 200)))
 }
 
-test "a split repeats" (seed: Int) {
-  Sample { graph, goal, .. } = small_problem_for(seed)
+test "a split repeats" {
+  Sample { graph, goal, .. } = small_problem_for(each(0..600))
   expect splitter.split(graph, goal) == splitter.split(graph, goal)
 }
 
-test "refining a second time does no harm either" (seed: Int) {
-  sample = small_problem_for(seed)
+test "refining a second time does no harm either" {
+  sample = small_problem_for(each(0..600))
   once = splitter.refine(sample.graph, sample.goal, sample.part_of).part_of
   expect_no_worse(sample, once, splitter.refine(sample.graph, sample.goal, once).part_of)
 }

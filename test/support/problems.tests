@@ -31,7 +31,7 @@ pub fn problem_for(seed: Int, max_nodes: Int) -> Sample {
 // the parts equal numbers of nodes, so if those weigh 1 the pins always fit.
 pub fn small_problem_for(seed: Int) -> Sample {
   var rng = random.new(seed)
-  nodes = rng.below(pick([4, 20, 161, 161], edit rng))
+  nodes = rng.below(pick([4, 12, 20, 161], edit rng))
   parts = 1 + rng.below(7)
   graph = draw_graph(nodes, rng.below(4), edit rng)
   var part_of = List.filled_by(nodes, node => node % parts)
