@@ -60,7 +60,8 @@ pub fn find_split(graph: Graph, goal: Goal) -> List<Int> {
   proof the_search_counts_truly(graph, goal, level, layout_of(graph, goal, level, usual.part_of))
   if lone_pin(goal) is none { return roomy.part_of }
 
-  // Restoring the pin can balance the usual split, too late for it to be a head start.
+  // Restoring the pin can balance the usual split, too late for it to be a head start. So here it's
+  // the fallback, if it's within the goal's limits.
   found = layout_of(graph, goal, level, restore_lone_pin(graph, goal, roomy.part_of))
   fallback = layout_of(graph, goal, level, restore_lone_pin(graph, usual_goal, usual.part_of))
   proof the_search_counts_truly(graph, goal, level, found)
