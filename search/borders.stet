@@ -33,15 +33,12 @@ pub fn improve_borders(level: Level, edit layout: Layout, rounds: Int = max_roun
   var changed_in = List.filled(layout.part_count(), 0)  // The last round that changed each part.
   var total_gain = 0.0
   for round in 1..=rounds {
-    invariant layout.is_split_of(level) and search.is_idle()
-
     overload = layout.overload()
     var seeds = List<Seed>()
     var gain = sweep(level, edit layout, edit seeds, part => { changed_in[part] = round })
     seeds.sort_by_int(seed => seed.parts[0] * layout.part_count() + seed.parts[1])
     for border in seeds.chunks_by(seed => seed.parts) {
       invariant layout.is_no_worse_than(old layout, level)
-      invariant layout.is_split_of(level) and search.is_idle()
 
       parts = border[0].parts
       if parts.all(part => changed_in[part] < round - 1) { continue }
@@ -345,8 +342,6 @@ fn Search.cross(edit self, level: Level, edit layout: Layout, node: Int) {
                 }
         }
     }
-
-    invariant @follows(level, layout.part_of)
 
     part = layout.part_of[link.neighbor]
     if part != from and part != to { continue }

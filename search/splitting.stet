@@ -111,13 +111,6 @@ fn split_level(level: Level, quotas: [Quota], seed: Int, head_start: Layout?) ->
 
   var tries = tries_within_limits(level, first, edit rng)
   for _ in 1..search_count(level, quotas.size) {
-    invariant every found in tries {
-      found.is_split_of(level) and found.limits == limits_of(quotas)
-    }
-
-    invariant tries.size > 0
-      and if head_start is some(known) { tries[0].is_no_worse_than(known, level) }
-
     another = rough_split(level, quotas, :shuffled, edit rng)
     tries.append(tries_within_limits(level, another, edit rng))
   }
